@@ -1,0 +1,8 @@
+// Samples and marks that several modules' tests use.
+import ./samples { Marks, Sample }
+
+pub const rig_marks = Marks { critical: Set.of(["alarm"]), routine: Set.of(["depth", "pressure"]) }
+
+pub fn second(n: Int) -> Moment { Moment.from_seconds(1_803_891_600 + n) }
+
+pub fn reading(channel: Str, n: Int) -> Sample { Sample { time: second(n), channel, value: "{n}" } }
