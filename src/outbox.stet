@@ -1,0 +1,39 @@
+// The batches that have been given a number, and that the office hasn't confirmed yet.
+import bytes { Bytes }
+import ./reports { Report }
+import ./samples { Priority, Sample }
+
+// Reports and the two priorities never share a batch, so that routine samples can be withdrawn
+// without taking anything else with them.
+pub type Contents = report(Report) | samples(Priority, List<Sample>)
+
+pub data Batch { number: Int, contents: Contents }
+
+pub fn Batch.holds(self, priority: Priority) -> Bool {
+  @contents is :samples(held, _) and held == priority
+}
+
+pub type Outbox { pub readonly batches: List<Batch> = [], pub readonly next_number: Int = 1 }
+  claim every batch in @batches { batch.number < @next_number }
+  claim every i in 1..@batches.size { @batches[i - 1].number < @batches[i].number }
+  // A batch is either exactly as it was, or has a number that has never been used.
+  claim every method {
+    @next_number >= old @next_number and every batch in @batches {
+      batch.number >= old @next_number or any earlier in old @batches { identical(earlier, batch) }
+    }
+  }
+
+pub Outbox is Bytes
+
+pub fn Outbox.new() -> Outbox { Outbox {} }
+
+pub fn Outbox.add(edit self, take contents: Contents) {
+  @batches.push(Batch { number: @next_number, contents })
+  @next_number += 1
+}
+
+pub fn Outbox.remove(edit self, at: Int) -> Batch {
+  require 0 <= at < @batches.size
+
+  @batches.remove(at)
+}
