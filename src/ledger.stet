@@ -1,0 +1,94 @@
+// The buffer's bookkeeping, and its two decisions: what to send next, and what to drop next.
+//
+// Samples wait in segments, which are files of one priority each. The ledger only numbers them, and
+// its caller reads one when the ledger needs its samples.
+import bytes { Bytes }
+import ./outbox { Outbox }
+import ./reports { Gaps, Incident, Report, Withdrawal }
+import ./samples { Marks, Priority, Sample }
+
+pub data Segment { priority: Priority, number: Int }
+
+// The segments from `first` up to, but not including, `end`.
+pub data Backlog { first: Int = 0, end: Int = 0 } where 0 <= first <= end
+
+pub fn Backlog.size(self) -> Int { @end - @first }
+
+pub type Ledger {
+  // Names this series of batch numbers, so that a buffer that's wiped can't repeat an earlier one.
+  pub readonly stream: Text,
+  pub readonly outbox: Outbox,
+  pub readonly routine: Backlog = Backlog {},
+  pub readonly critical: Backlog = Backlog {},
+  // What has gone missing since the last report was put in the outbox.
+  pub readonly report: Report = Report {},
+}
+
+pub Ledger is Bytes { is_saved = true }
+
+pub fn Ledger.new(stream: Str) -> Ledger { Ledger { stream, outbox: Outbox.new() } }
+
+pub fn Ledger.backlog(self, priority: Priority) -> Backlog {
+  match priority {
+    :routine => @routine
+    :critical => @critical
+  }
+}
+
+fn Ledger.set_backlog(edit self, priority: Priority, backlog: Backlog) {
+  match priority {
+    :routine => @routine = backlog
+    :critical => @critical = backlog
+  }
+}
+
+// Records that this segment has been written. An empty backlog starts from it.
+pub fn Ledger.add_segment(edit self, segment: Segment) {
+  require segment.number >= @backlog(segment.priority).end
+
+  backlog = @backlog(segment.priority)
+  first = if backlog.size() == 0 { segment.number } else { backlog.first }
+  @set_backlog(segment.priority, Backlog { first, end: segment.number + 1 })
+}
+
+fn Ledger.oldest(self, priority: Priority) -> Segment? {
+  backlog = @backlog(priority)
+  if backlog.size() > 0 { Segment { priority, number: backlog.first } } else { none }
+}
+
+fn Ledger.remove_oldest(edit self, priority: Priority) {
+  backlog = @backlog(priority)
+  @set_backlog(priority, Backlog { ..backlog, first: backlog.first + 1 })
+}
+
+pub fn Ledger.note(edit self, incident: Incident, from: Moment, to: Moment) {
+  @report.note(incident, from, to)
+}
+
+// ## Sending
+
+pub fn Ledger.next_to_send(self) -> Segment? { @oldest(:critical) else @oldest(:routine) }
+
+// Fills the empty outbox with the report and with `samples`, which are those of `next_to_send`.
+//
+// Taking both at once means that neither can starve the other. It also closes every gap before a
+// sample is sent, so what one gap counts is an unbroken stretch of its channel.
+pub fn Ledger.seal(edit self, take samples: List<Sample>) {
+  require @outbox.batches.is_empty()
+  claim (old @report).is_empty()
+    or (@outbox.batches.first()?.contents is some(:report(sent)) and identical(sent, old @report))
+
+  if not @report.is_empty() { @outbox.add(:report(replace(edit @report, Report {}))) }
+
+  segment = @next_to_send() else return
+  @remove_oldest(segment.priority)
+  if not samples.is_empty() { @outbox.add(:samples(segment.priority, samples)) }
+}
+
+// Forgets a batch that the office has stored, unless it has been withdrawn meanwhile.
+pub fn Ledger.confirm(edit self, number: Int) {
+  claim every batch in old @outbox.batches { batch.number == number or @outbox.batches.has(batch) }
+
+  at = @outbox.batches.find_where(batch => batch.number == number) else return
+  _ = @outbox.remove(at)
+}

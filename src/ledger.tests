@@ -1,0 +1,41 @@
+import ./fixtures { reading, second }
+
+fn ledger_with(routine: Int, critical: Int) -> Ledger {
+  var ledger = Ledger.new("stream")
+  for number in 0..routine { ledger.add_segment(Segment { priority: :routine, number }) }
+  for number in 0..critical { ledger.add_segment(Segment { priority: :critical, number }) }
+  ledger
+}
+
+fn Ledger.numbers(self) -> List<Int> { @outbox.batches.map(batch => batch.number) }
+
+test "critical samples are sent first, and then the oldest" {
+  var ledger = ledger_with(routine: 2, critical: 2), order = ""
+  while ledger.next_to_send() is some(segment) {
+    ledger.seal([reading("depth", 0)])
+    number = ledger.outbox.batches[0].number
+    order.add("{number}:{segment.priority.name}{segment.number} ")
+    ledger.confirm(number)
+  }
+
+  expect order == "1:critical0 2:critical1 3:routine0 4:routine1 "
+}
+
+test "a report goes ahead of the samples, and later news waits for the next one" {
+  var ledger = ledger_with(routine: 0, critical: 1)
+  ledger.note(:restarted, second(0), second(0))
+  ledger.seal([reading("alarm", 0)])
+  ledger.note(:feed_lost, second(1), second(1))
+
+  expect ledger.outbox.batches[0].contents is :report(sent) and sent.incidents.size == 1
+  expect ledger.outbox.batches[1].holds(:critical)
+  expect ledger.report.incidents.keys() == [:feed_lost]
+}
+
+test "confirming a batch again changes nothing" {
+  var ledger = ledger_with(routine: 1, critical: 0)
+  ledger.note(:restarted, second(0), second(0))
+  ledger.seal([reading("depth", 0)])
+  for _ in 0..2 { ledger.confirm(1) }
+  expect ledger.numbers() == [2]
+}
