@@ -92,3 +92,65 @@ pub fn Ledger.confirm(edit self, number: Int) {
   at = @outbox.batches.find_where(batch => batch.number == number) else return
   _ = @outbox.remove(at)
 }
+
+// ## Dropping
+
+// Each segment takes a slot, and keeps it as a batch until that's confirmed or withdrawn.
+pub fn Ledger.slots_used(self) -> Int {
+  @routine.size()
+    + @critical.size()
+    + @outbox.batches.count(batch => batch.contents is :samples(_, _))
+}
+
+spec fn Ledger.has_routine(self) -> Bool {
+  @routine.first < @routine.end
+    or any batch in @outbox.batches { batch.contents is :samples(:routine, _) }
+}
+
+// What has to go when samples arrive and there's no slot for them.
+pub type Victim = segment(Segment) | batch(at: Int) | arrivals
+
+pub fn Ledger.next_to_drop(self, arriving: Priority) -> Victim {
+  claim if @has_routine() { result is not :arrivals }
+
+  if @oldest(:routine) is some(segment) { return :segment(segment) }
+  if @outbox.batches.find_where(batch => batch.holds(:routine)) is some(at) { return :batch(at) }
+  if arriving is :critical and @oldest(:critical) is some(segment) { return :segment(segment) }
+  :arrivals
+}
+
+// Drops `next_to_drop`, and records the loss. `samples` are the victim's, unless it's a batch.
+pub fn Ledger.drop_next(edit self, arriving: Priority, samples: [Sample], marks: Marks) {
+  // No stored critical sample is dropped while there's a routine one.
+  claim if (old self).has_routine() or arriving is :routine { @critical == old @critical }
+  claim every batch in old @outbox.batches {
+    batch.contents is :samples(:routine, _) or @outbox.batches.has(batch)
+  }
+
+  // Whatever is dropped is in the report.
+  claim if (old self).next_to_drop(arriving) is :batch(at) {
+    (old @outbox.batches)[at].contents is :samples(_, held)
+      and @report.withdrawn.last() is some(withdrawal)
+      and withdrawal.batch == (old @outbox.batches)[at].number
+      and every sample in held { withdrawal.gaps.explains(sample, marks) }
+  } else {
+    every sample in samples { @report.gaps.explains(sample, marks) }
+  }
+
+  match @next_to_drop(arriving) {
+    :segment(segment) => {
+      @remove_oldest(segment.priority)
+      @report.gaps.record(samples, marks)
+    }
+    :batch(at) => @withdraw(at, marks)
+    :arrivals => @report.gaps.record(samples, marks)
+  }
+}
+
+fn Ledger.withdraw(edit self, at: Int, marks: Marks) {
+  batch = @outbox.remove(at)
+  :samples(_, held) = batch.contents else panic("a report is never withdrawn")
+  var gaps = Gaps {}
+  gaps.record(held, marks)
+  @report.withdrawn.push(Withdrawal { batch: batch.number, gaps })
+}

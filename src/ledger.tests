@@ -1,4 +1,4 @@
-import ./fixtures { reading, second }
+import ./fixtures { reading, rig_marks, second }
 
 fn ledger_with(routine: Int, critical: Int) -> Ledger {
   var ledger = Ledger.new("stream")
@@ -37,5 +37,35 @@ test "confirming a batch again changes nothing" {
   ledger.note(:restarted, second(0), second(0))
   ledger.seal([reading("depth", 0)])
   for _ in 0..2 { ledger.confirm(1) }
+  expect ledger.numbers() == [2]
+}
+
+test "routine segments are dropped first, then the routine batch, and only then critical ones" {
+  var ledger = ledger_with(routine: 2, critical: 0)
+  ledger.seal([reading("depth", 0)])
+  ledger.add_segment(Segment { priority: :critical, number: 0 })
+  expect ledger.slots_used() == 3
+
+  expect ledger.next_to_drop(:critical) == :segment(Segment { priority: :routine, number: 1 })
+  ledger.drop_next(:critical, [reading("depth", 1)], rig_marks)
+
+  expect ledger.next_to_drop(:critical) == :batch(0)
+  ledger.drop_next(:critical, [], rig_marks)
+
+  expect ledger.next_to_drop(:routine) == :arrivals
+  expect ledger.next_to_drop(:critical) == :segment(Segment { priority: :critical, number: 0 })
+  ledger.drop_next(:critical, [reading("alarm", 2)], rig_marks)
+
+  expect ledger.slots_used() == 0
+  expect ledger.report.gaps.by_channel.keys() == ["depth", "alarm"]
+  expect ledger.report.withdrawn.map(withdrawal => withdrawal.batch) == [1]
+}
+
+test "a withdrawn batch's number isn't used again, and its late confirmation is ignored" {
+  var ledger = ledger_with(routine: 1, critical: 0)
+  ledger.seal([reading("depth", 0)])
+  ledger.drop_next(:critical, [], rig_marks)
+  ledger.seal([])
+  ledger.confirm(1)
   expect ledger.numbers() == [2]
 }
