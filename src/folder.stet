@@ -1,0 +1,78 @@
+// The buffer's folder. Each file in it is saved whole, with a checksum.
+//
+// Nobody may be watching the rig, so a disk that fails is tried again until it works. These calls
+// fail only if their task is canceled meanwhile.
+import backoff
+import crc
+import file_changes
+import io
+
+const checksum_bytes = 4
+
+// A bad sector never gets better, and mustn't hold up the samples behind it.
+const max_bad_reads = 5
+
+pub type Folder { files: io.Folder, lock: io.Lock }
+
+pub data InUse {}
+
+InUse is Shown {
+  fn text(self) -> LogLine { "another forwarder is using this buffer" }
+}
+
+// Unlike the other calls, this gives up at once, since the technician is there to see why.
+pub fn Folder.open(path: Path) -> Folder {
+  io.make_folders(path)
+  files = io.Folder.open_to_edit(path)
+  lock = files.lock(0s) catch io.Error { reason: :busy, .. } { fail InUse {} }
+  _ = file_changes.remove_temps(path)
+
+  // A run that was killed may have left files whose names wouldn't yet survive a power cut.
+  files.sync()
+  Folder { files, lock }
+}
+
+pub fn Folder.names(self) -> List<Text> { keep_trying(() => @files.list_names()) }
+
+pub fn Folder.save(self, name: Str, take contents: List<u8>) {
+  contents.put_be32(crc.crc32c(0, contents))
+  keep_trying(() => @files.save(name, contents))
+}
+
+pub type Loaded = intact(List<u8>) | missing | damaged
+
+pub fn Folder.load(self, name: Str) -> Loaded {
+  var bad_reads = 0
+  keep_trying(() => verify(@files.read(name)) catch e {
+    if e.reason is :missing { return Loaded.missing }
+    if e.reason is :other { bad_reads += 1 }
+    if bad_reads < max_bad_reads { fail e }
+    Loaded.damaged
+  })
+}
+
+fn verify(take saved: List<u8>) -> Loaded {
+  size = saved.size - checksum_bytes
+  if size < 0 or saved.be32(size) != crc.crc32c(0, saved[..size]) { return :damaged }
+  saved.truncate(size)
+  :intact(saved)
+}
+
+// After a power cut the file may be back, unless something has been saved since.
+pub fn Folder.remove(self, name: Str) { keep_trying(() => @files.remove(name, durable: false)) }
+
+// Returns none if the disk won't say.
+pub fn Folder.free_bytes(self) -> Int? {
+  if Disk.free_space(@files.handle) is :ok(free) { free } else { none }
+}
+
+fn keep_trying<T>(attempt: fn() -> T fails io.Error) -> T {
+  var pauses = backoff.Backoff.new(max_attempts: Int.max_value(), max_delay: 30s)
+  loop {
+    return attempt() catch e {
+      Log.line("the buffer's disk is failing: {e}")
+      if pauses.wait() { continue }
+      fail e
+    }
+  }
+}

@@ -1,0 +1,40 @@
+import clock { FakeRandom }
+import system { FakeDisk, FakeLog }
+
+with Fs, Disk, FileInfo, FileControl = FakeDisk.new(),
+  Log = FakeLog.new(),
+  Random = FakeRandom.new()
+
+test "a file reads back, even if the disk failed at first" {
+  folder = Folder.open("buffer")
+  expect folder.load("a") is :missing
+
+  Fs.failing_syncs = 3
+  folder.save("a", [1, 2, 3])
+  expect folder.load("a") == :intact([1, 2, 3]) and Log.lines.size == 3
+
+  folder.remove("a")
+  expect folder.names().is_empty()
+}
+
+test "a file that has been changed or cut short is damaged" {
+  folder = Folder.open("buffer")
+  folder.save("a", [1, 2, 3])
+  at = each(0..7)
+  if each(true, false) { Fs.files["buffer/a"][at] ^= 1 } else { Fs.files["buffer/a"].truncate(at) }
+  expect folder.load("a") is :damaged
+}
+
+test "a file that the disk can't read is damaged only after several tries" {
+  folder = Folder.open("buffer")
+  folder.save("a", [1])
+  Fs.failing_calls = [0, 0]
+  expect folder.load("a") == :intact([1])
+  Fs.failing_calls = List.filled(100, 0)
+  expect folder.load("a") is :damaged
+}
+
+test "only one run can have the folder" {
+  _first = Folder.open("buffer")
+  expect Folder.open("buffer") fails InUse(_)
+}
