@@ -1,0 +1,144 @@
+// The buffer on disk: the ledger's file, and a file for each segment.
+//
+// Saving the ledger is what makes a send or a drop happen. A batch is in the saved ledger before
+// anyone can send it, and a segment's file is removed only after a ledger without it is saved. A
+// new segment needs no such save, since the next run finds it by its name.
+import bytes
+import uuid
+import ./folder { Folder }
+import ./ledger { Ledger, Segment }
+import ./reports { Incident }
+import ./samples { Marks, Priority, Sample }
+import ./segments
+
+const ledger_file = "ledger"
+
+pub type Store { folder: Folder, pub readonly marks: Marks, pub readonly ledger: Ledger }
+
+pub data DamagedLedger {}
+
+DamagedLedger is Shown {
+  fn text(self) -> LogLine {
+    "the buffer's file \"ledger\" is damaged. Remove it to send the waiting samples as a new stream"
+  }
+}
+
+pub fn Store.open(path: Path, marks: Marks) -> Store {
+  files = Folder.open(path)
+  saved = load_ledger(files)
+  found = files.names().filter_map(name => segments.from_name(name))
+  var store = Store { folder: files, marks, ledger: saved }
+  for segment in found {
+    if segment.number >= store.ledger.backlog(segment.priority).end {
+      store.ledger.add_segment(segment)
+    }
+  }
+
+  store.commit(found)
+  store
+}
+
+fn load_ledger(files: Folder) -> Ledger {
+  contents = match files.load(ledger_file) {
+    :intact(saved) => saved
+    :missing => return Ledger.new("{uuid.v4(Random.bytes(16))}")
+    :damaged => fail DamagedLedger {}
+  }
+
+  var loaded = bytes.try_decode<Ledger>(contents) else fail DamagedLedger {}
+  now = Clock.now()
+  loaded.note(:restarted, now, now)
+  loaded
+}
+
+// Saves the ledger, and then removes the files of any of these segments that it has let go.
+fn Store.commit(self, touched: [Segment] = []) {
+  @folder.save(ledger_file, bytes.encode(@ledger))
+  for segment in touched {
+    if segment.number < @ledger.backlog(segment.priority).first {
+      @folder.remove(segments.name(segment))
+    }
+  }
+}
+
+pub fn Store.note(edit self, incidents: [(Incident, Moment, Moment)]) {
+  if incidents.is_empty() { return }
+  for (incident, from, to) in incidents { @ledger.note(incident, from, to) }
+  @commit()
+}
+
+// A segment that can't be read is reported, and has no samples.
+fn Store.read(edit self, segment: Segment) -> List<Sample> {
+  if @folder.load(segments.name(segment)) is :intact(saved)
+      and bytes.try_decode<List<Sample>>(saved) is some(held) {
+    return held
+  }
+
+  Log.line("{segments.name(segment)} is damaged or missing, so its samples are lost")
+  now = Clock.now()
+  @note([(:damaged_file, now, now)])
+  []
+}
+
+fn Store.write(self, segment: Segment, held: [Sample]) {
+  @folder.save(segments.name(segment), bytes.encode(held))
+}
+
+// ## Adding samples
+
+pub fn Store.add(edit self, arrivals: [Sample]) {
+  for priority in [Priority.routine, Priority.critical] {
+    group = arrivals.filter(sample => @marks.priority(sample.channel) == priority)
+    if group.is_empty() { continue }
+
+    var done = @top_up(priority, group)
+    while done < group.size {
+      count = segments.count_that_fit(group[done..])
+      @start_segment(priority, group[done..done + count])
+      done += count
+    }
+  }
+}
+
+// Adds as many as fit to the newest segment, and returns how many that was.
+fn Store.top_up(edit self, priority: Priority, arrivals: [Sample]) -> Int {
+  backlog = @ledger.backlog(priority)
+  if backlog.size() == 0 { return 0 }
+
+  newest = Segment { priority, number: backlog.end - 1 }
+  var joined = @read(newest)
+  already_held = joined.size
+  joined.extend(arrivals)
+  count = segments.count_that_fit(joined)
+  if count <= already_held { return 0 }
+
+  @write(newest, joined[..count])
+  count - already_held
+}
+
+fn Store.start_segment(edit self, priority: Priority, arrivals: [Sample]) {
+  segment = Segment { priority, number: @ledger.backlog(priority).end }
+  @write(segment, arrivals)
+  @ledger.add_segment(segment)
+}
+
+// ## Sending them
+
+// Numbers the next batches, unless the office has yet to confirm the last ones.
+pub fn Store.fill_outbox(edit self) {
+  if not @ledger.outbox.batches.is_empty() { return }
+
+  if @ledger.next_to_send() is some(segment) {
+    held = @read(segment)
+    @ledger.seal(held)
+    @commit([segment])
+  } else if not @ledger.report.is_empty() {
+    @ledger.seal([])
+    @commit()
+  }
+}
+
+pub fn Store.confirm(edit self, number: Int) {
+  @ledger.confirm(number)
+  @commit()
+}
