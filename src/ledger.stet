@@ -154,3 +154,13 @@ fn Ledger.withdraw(edit self, at: Int, marks: Marks) {
   gaps.record(held, marks)
   @report.withdrawn.push(Withdrawal { batch: batch.number, gaps })
 }
+
+// The most gaps that any one list can come to have, in this ledger or the ones that follow it.
+pub fn Ledger.max_gaps(self, marks: Marks) -> Int {
+  var most = @report.max_gaps(marks)
+  for batch in @outbox.batches {
+    if batch.contents is :report(report) { most = max(most, report.max_gaps(marks)) }
+  }
+
+  most
+}

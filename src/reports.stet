@@ -78,3 +78,10 @@ pub fn Report.is_empty(self) -> Bool {
 pub fn Report.note(edit self, incident: Incident, from: Moment, to: Moment) {
   @incidents[incident] = widen(@incidents.get(incident), Span { from, to, count: 1 })
 }
+
+// The most gaps that any one of this report's lists can come to have.
+pub fn Report.max_gaps(self, marks: Marks) -> Int {
+  var most = @gaps.max_size(marks)
+  for withdrawal in @withdrawn { most = max(most, withdrawal.gaps.max_size(marks)) }
+  most
+}

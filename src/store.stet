@@ -5,15 +5,21 @@
 // new segment needs no such save, since the next run finds it by its name.
 import bytes
 import uuid
+import ./allowance { Allowance }
 import ./folder { Folder }
-import ./ledger { Ledger, Segment }
+import ./ledger { Ledger, Segment, Victim }
 import ./reports { Incident }
 import ./samples { Marks, Priority, Sample }
 import ./segments
 
 const ledger_file = "ledger"
 
-pub type Store { folder: Folder, pub readonly marks: Marks, pub readonly ledger: Ledger }
+pub type Store {
+  folder: Folder,
+  allowance: Allowance,
+  pub readonly marks: Marks,
+  pub readonly ledger: Ledger,
+}
 
 pub data DamagedLedger {}
 
@@ -23,16 +29,20 @@ DamagedLedger is Shown {
   }
 }
 
-pub fn Store.open(path: Path, marks: Marks) -> Store {
+pub fn Store.open(path: Path, allowed_bytes: Int, marks: Marks) -> Store {
   files = Folder.open(path)
   saved = load_ledger(files)
   found = files.names().filter_map(name => segments.from_name(name))
-  var store = Store { folder: files, marks, ledger: saved }
+  room = Allowance.new(allowed_bytes, saved.max_gaps(marks))
+  var store = Store { folder: files, allowance: room, marks, ledger: saved }
   for segment in found {
     if segment.number >= store.ledger.backlog(segment.priority).end {
       store.ledger.add_segment(segment)
     }
   }
+
+  // The allowance may have been lowered since the last run.
+  while store.ledger.slots_used() > room.slots { _ = store.drop_next(:critical, []) }
 
   store.commit(found)
   store
@@ -87,6 +97,7 @@ fn Store.write(self, segment: Segment, held: [Sample]) {
 // ## Adding samples
 
 pub fn Store.add(edit self, arrivals: [Sample]) {
+  // Routine arrivals go in first, so that they're there to be dropped before any critical sample.
   for priority in [Priority.routine, Priority.critical] {
     group = arrivals.filter(sample => @marks.priority(sample.channel) == priority)
     if group.is_empty() { continue }
@@ -117,9 +128,34 @@ fn Store.top_up(edit self, priority: Priority, arrivals: [Sample]) -> Int {
 }
 
 fn Store.start_segment(edit self, priority: Priority, arrivals: [Sample]) {
+  if not @allowance.has_free_slot(@ledger.slots_used(), @folder.free_bytes()) {
+    match @drop_next(priority, arrivals) {
+      :segment(dropped) => @commit([dropped])
+      :batch(_) => @commit()
+      :arrivals => return @commit()
+    }
+  }
+
   segment = Segment { priority, number: @ledger.backlog(priority).end }
   @write(segment, arrivals)
   @ledger.add_segment(segment)
+}
+
+// Drops one slot's worth of samples from the ledger, for the caller to commit.
+fn Store.drop_next(edit self, arriving: Priority, arrivals: [Sample]) -> Victim {
+  if @ledger.report.gaps.by_channel.is_empty() {
+    Log.line("the buffer is full, so samples are being dropped")
+  }
+
+  victim = @ledger.next_to_drop(arriving)
+  lost: List<Sample> = match victim {
+    :segment(segment) => @read(segment)
+    :batch(_) => []
+    :arrivals => arrivals
+  }
+
+  @ledger.drop_next(arriving, lost, @marks)
+  victim
 }
 
 // ## Sending them

@@ -1,13 +1,16 @@
 import clock { FakeRandom }
 import system { FakeDisk, FakeLog }
-import ./fixtures { reading, rig_marks }
+import ./fixtures { reading, rig_marks, second }
 import ./outbox { Batch }
+import ./reports { Span }
 
 with Fs, Disk, FileInfo, FileControl = FakeDisk.new(),
   Log = FakeLog.new(),
   Random = FakeRandom.new()
 
-fn open() -> Store { Store.open("buffer", rig_marks) }
+const four_slots = 170_000
+
+fn open(allowed_bytes: Int = 10_000_000) -> Store { Store.open("buffer", allowed_bytes, rig_marks) }
 
 fn readings(channel: Str, from: Int, to: Int) -> List<Sample> {
   List.filled_by(to - from, i => reading(channel, from + i))
@@ -99,4 +102,114 @@ test "a damaged ledger is refused, and without it the samples are sent as a new 
   var after = open()
   expect after.ledger.stream != stream
   expect samples_in(after.deliver_all()) == [reading("depth", 2)]
+}
+
+// ## Running out of space
+
+// Fifteen of these fill a segment.
+fn bulky(channel: Str, from: Int, to: Int) -> List<Sample> {
+  readings(channel, from, to).map(sample => Sample { ..sample, value: "v".repeat(1024) })
+}
+
+fn gaps_in(batches: [Batch]) -> List<(Text, Span)> {
+  var all = List<(Text, Span)>()
+  for batch in batches {
+    :report(report) = batch.contents else continue
+    for gaps in report.withdrawn.map(withdrawal => copy withdrawal.gaps) + [copy report.gaps] {
+      for channel, span in gaps.by_channel { all.push((channel, span)) }
+    }
+  }
+
+  all
+}
+
+// Each sample was either delivered once or lies in one gap, and each gap's count is exact.
+fn expect_accounted_for(added: [Sample], delivered: [Batch]) {
+  var times = samples_in(delivered).map(sample => sample.time)
+  for (channel, span) in gaps_in(delivered) {
+    inside =
+      added.filter(sample => sample.channel == channel and span.from <= sample.time <= span.to)
+    expect inside.size == span.count
+    times.extend(inside.map(sample => sample.time))
+  }
+
+  expect times.sorted() == added.map(sample => sample.time)
+}
+
+fn bytes_on_disk() -> Int {
+  Fs.files.values().sum(contents => contents.size.round_up(4096))
+}
+
+fn Store.has_routine(self) -> Bool {
+  @ledger.routine.size() > 0 or @ledger.outbox.batches.any(batch => batch.holds(:routine))
+}
+
+type Step = arrive(depth: Burst, pressure: Burst, alarm: Burst) | number | deliver | cut_power
+type Burst = Int where 0 <= it <= 50
+type Story = List<Step> where it.size <= 12
+
+test "whatever happens, each sample is delivered or reported, within the allowance" (story: Story) {
+  var store = open(four_slots), added = List<Sample>(), delivered = List<Batch>()
+  for step in story {
+    match step {
+      :arrive(depth, pressure, alarm) => {
+        start = added.size
+        for (channel, count) in [("alarm", alarm), ("depth", depth), ("pressure", pressure)] {
+          added.append(bulky(channel, added.size, added.size + count))
+        }
+
+        alarms_lost = copy store.ledger.report.gaps.by_channel.get("alarm")
+        store.add(added[start..])
+        if store.has_routine() {
+          expect store.ledger.report.gaps.by_channel.get("alarm") == alarms_lost
+        }
+      }
+      :number => store.fill_outbox()
+      :deliver => if store.deliver_one() is some(batch) { delivered.push(batch) }
+      :cut_power => {
+        _ = take store
+        Disk.restart(added.size)
+        store = open(four_slots)
+      }
+    }
+
+    expect bytes_on_disk() <= four_slots
+  }
+
+  expect_accounted_for(added, delivered + store.deliver_all())
+}
+
+test "nothing is dropped until every slot is full, and then the oldest segment goes" {
+  var store = open(four_slots)
+  for sample in bulky("depth", 0, 60) { store.add([sample]) }
+  expect store.ledger.report.is_empty()
+
+  store.add(bulky("depth", 60, 61))
+  delivered = store.deliver_all()
+  expect gaps_in(delivered) == [("depth", Span { from: second(0), to: second(14), count: 15 })]
+  expect samples_in(delivered) == bulky("depth", 15, 61)
+}
+
+test "a lower allowance takes effect at the start, and routine samples go first" {
+  added = bulky("alarm", 0, 45) + bulky("depth", 45, 300)
+  var before = open()
+  before.add(added)
+  _ = take before
+
+  var after = open(four_slots)
+  expect bytes_on_disk() <= four_slots
+  delivered = after.deliver_all()
+  expect samples_in(delivered) == bulky("alarm", 0, 45) + bulky("depth", 285, 300)
+  expect_accounted_for(added, delivered)
+}
+
+test "a disk that's smaller than the allowance sheds in the same way" {
+  Fs.free_bytes = 300_000
+  added = bulky("alarm", 0, 45) + bulky("depth", 45, 600)
+  var store = open()
+  for group in added.chunks(20) { store.add(group) }
+
+  delivered = store.deliver_all()
+  expect gaps_in(delivered).map(gap => copy gap.0) == ["depth"]
+  expect_accounted_for(added, delivered)
 }

@@ -1,0 +1,47 @@
+// Divides the disk allowance. The largest possible ledger is paid for first, so that a full buffer
+// can still record a gap. What's left becomes slots for segments.
+import ./samples
+import ./segments
+
+// With this many, a full buffer always holds something older than the samples that are arriving.
+const min_slots = 4
+
+const block_bytes = 4096
+
+// A segment, and its entry in the folder.
+const slot_bytes = segments.max_bytes + 64
+
+// Upper bounds on one encoded gap, and on all that a ledger has besides gaps and samples.
+const gap_bytes = samples.max_channel_bytes + 40
+const ledger_overhead = 2048
+
+// A ledger has one batch of samples and two reports at most, of which one is in the outbox. Each
+// report has its own gaps, and those of one withdrawn batch.
+pub fn max_ledger_bytes(max_gaps: Int) -> Int {
+  (ledger_overhead + segments.max_bytes + 4 * max_gaps * gap_bytes).round_up(block_bytes)
+}
+
+pub type Allowance { pub readonly slots: Int, reserved_bytes: Int }
+
+pub data TooSmall { needed_bytes: Int }
+
+TooSmall is Shown {
+  fn text(self) -> LogLine {
+    "these channels need an allowance of at least {@needed_bytes.ceil_div(1024)}K"
+  }
+}
+
+pub fn Allowance.new(total_bytes: Int, max_gaps: Int) -> Allowance {
+  // While a file is saved, its old copy is on the disk too. The folder itself takes a block.
+  reserved_bytes = 2 * max_ledger_bytes(max_gaps) + block_bytes
+  needed_bytes = reserved_bytes + min_slots * slot_bytes
+  if total_bytes < needed_bytes { fail TooSmall { needed_bytes } }
+  Allowance { slots: (total_bytes - reserved_bytes) / slot_bytes, reserved_bytes }
+}
+
+// The disk may run short before the allowance does. Then the buffer stops growing while there's
+// still room to record what it drops.
+pub fn Allowance.has_free_slot(self, slots_used: Int, free_bytes: Int?) -> Bool {
+  is_disk_short = free_bytes is some(free) and free < @reserved_bytes + min_slots * slot_bytes
+  slots_used < if is_disk_short { min_slots } else { @slots }
+}

@@ -1,0 +1,29 @@
+import bytes
+import ./ledger { Ledger, Segment }
+import ./reports { Incident }
+
+test "the smallest allowance has four slots" {
+  expect Allowance.new(0, 68) fails TooSmall { needed_bytes: 168_192 }
+  expect Allowance.new(168_191, 68) fails TooSmall { .. }
+  expect Allowance.new(168_192, 68).slots == 4
+}
+
+test "the fullest ledger fits in the room that's kept for it" {
+  latest = Moment.from_seconds(253_402_300_799)
+  names = List.filled_by(each(70, 600), i => i.zero_pad(64))
+  marks = samples.Marks { routine: Set.of(names[65..]) }
+  all = names.map(channel => samples.Sample { time: latest, channel, value: "1" })
+
+  var full = Ledger.new("s".repeat(36))
+  limit = max_ledger_bytes(full.max_gaps(marks))
+  for number in 0..2 {
+    full.add_segment(Segment { priority: :routine, number })
+    full.seal(all)
+    for _ in 0..2 { full.drop_next(:routine, all, marks) }
+    for incident in Incident.all { full.note(incident, latest, latest) }
+  }
+
+  expect full.outbox.batches[0].contents is :report(sent) and sent.withdrawn.size == 1
+  expect bytes.encode(full).size + segments.max_bytes <= limit
+  expect max_ledger_bytes(full.max_gaps(marks)) == limit
+}
