@@ -151,7 +151,7 @@ fn Store.drop_next(edit self, arriving: Priority, arrivals: [Sample]) -> Victim 
   lost: List<Sample> = match victim {
     :segment(segment) => @read(segment)
     :batch(_) => []
-    :arrivals => arrivals
+    :arrivals => copy arrivals
   }
 
   @ledger.drop_next(arriving, lost, @marks)

@@ -1,0 +1,25 @@
+// What the feeds and the sender tell the one task that owns the store.
+import queue
+import tasks
+import ./reports { Incident }
+import ./samples { Sample }
+
+pub type Event = sample(Sample) | incident(Incident) | confirmed(batch: Int) | ready_to_retry
+
+// When this many are waiting, as they will be if the disk stalls, the feeds are no longer read.
+pub const max_waiting = 4096
+
+pub shared port Inbox = queue.Queue<Event> { handle }
+
+fn inbox(take request: queue.Request<Event>) -> queue.Response<Event> { Inbox.handle(request) }
+
+pub fn send(take event: Event) { _ = queue.put(inbox, event) }
+
+// Waits up to `limit` for some events, and returns none once there will be no more.
+pub fn receive(limit: Duration) -> List<Event>? {
+  match tasks.limit_waits(limit, () => queue.pop_many(inbox, max_waiting)) {
+    :ok(received) => received
+    :not_yet => List<Event>()
+    :done => none
+  }
+}

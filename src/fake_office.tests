@@ -1,0 +1,48 @@
+// An office that behaves as README.md asks, and fails the test if a number ever changes its
+// meaning. It reads the JSON with types of its own, so it shares no mistake with the forwarder.
+import json { Json }
+import server/scenarios { FakeResponse, PeerRequest, Peers }
+
+pub data Reading { time: Moment, channel: Text, value: Text }
+pub data Gap { channel: Text, from: Moment, to: Moment, count: Int, withdrawn_batch: Int? = none }
+pub data Incident { kind: Text, from: Moment, to: Moment, count: Int }
+
+pub data Posted is Json {
+  stream: Text,
+  batch: Int,
+  samples: List<Reading>,
+  gaps: List<Gap>,
+  incidents: List<Incident>,
+}
+
+pub shared type FakeOffice { pub bodies: Map<Int, Text> = Map(), pub stored: List<Posted> = [] }
+
+pub FakeOffice is Peers {
+  fn respond(edit self, request: PeerRequest) -> FakeResponse {
+    expect request.route == ["POST", "batches"]
+    posted = json.try_decode<Posted>(request.body) else panic("a batch is always readable")
+    expect @stored.all(earlier => earlier.stream == posted.stream)
+    if not @bodies.has(posted.batch) {
+      @bodies[posted.batch] = request.body
+      @stored.push(posted)
+    }
+
+    expect @bodies[posted.batch] == request.body
+    FakeResponse { body: json.object().put("stored", posted.batch).finish() }
+  }
+}
+
+pub fn FakeOffice.samples(self) -> List<Reading> { @stored.flat_map(posted => posted.samples) }
+
+pub fn FakeOffice.values(self) -> Text { @samples().map(sample => copy sample.value).join(" ") }
+
+// A withdrawn batch that arrived after all leaves no gap.
+pub fn FakeOffice.gaps(self) -> List<Gap> {
+  @stored
+    .flat_map(posted => posted.gaps)
+    .filter(gap => not (gap.withdrawn_batch is some(number) and @bodies.has(number)))
+}
+
+pub fn FakeOffice.incidents(self, kind: Str) -> List<Incident> {
+  @stored.flat_map(posted => posted.incidents).filter(incident => incident.kind == kind)
+}

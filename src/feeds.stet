@@ -1,0 +1,52 @@
+// Reading samples from a local feed.
+import backoff
+import net
+import settings
+import streams
+import tasks
+import ./events
+import ./samples { Sample }
+
+// This is ample for the longest sample, and stops a feed with no line ends from filling the memory.
+const max_line_bytes = 4096
+
+// Follows the feed until the task is canceled, and connects again whenever it's lost.
+pub fn follow(feed: settings.Peer) {
+  name = "{feed.host}:{feed.port}"
+  var pauses = backoff.Backoff.new(max_attempts: Int.max_value(), first_delay: 250ms, max_delay: 5s)
+  var is_known_down = false
+  loop {
+    var has_warned = false
+    reason = read_until_lost(feed, parsed => {
+      pauses.reset()
+      if replace(edit is_known_down, false) { Log.line("feed {name} is back") }
+      if parsed is some(sample) { return events.send(:sample(sample)) }
+
+      if not replace(edit has_warned, true) { Log.line("feed {name} sent an unreadable line") }
+      events.send(:incident(:unreadable_line))
+    })
+
+    if tasks.is_canceled() { return }
+
+    // Each failed try is an incident, so that together they tell the office how long it lasted.
+    if not replace(edit is_known_down, true) { Log.line("feed {name} is down: {reason}") }
+    events.send(:incident(:feed_lost))
+    if not pauses.wait() { return }
+  }
+}
+
+// Passes on each line's sample, or none for a line that isn't one. Returns why it had to stop.
+fn read_until_lost(feed: settings.Peer, handle: fn(Sample?)) -> LogLine {
+  connection = net.connect(feed.host, feed.port) catch e { return "{e}" }
+  var lines = streams.LineReader.new(max_line_bytes)
+  loop {
+    has_line = connection.next_line(edit lines) catch e {
+      if e.cause is not :long_line(..) { return "{e}" }
+      handle(none)
+      continue
+    }
+
+    if not has_line { return "it closed the connection" }
+    handle(samples.parse(lines.line()))
+  }
+}

@@ -1,0 +1,126 @@
+// The running forwarder. One task owns the store, one talks to the office, and one reads each feed,
+// so a dead link or a quiet feed holds up nothing else.
+import backoff
+import queue
+import settings
+import tasks
+import ./events { Event, Inbox }
+import ./feeds
+import ./office { Office }
+import ./outbox { Batch }
+import ./reports { Incident }
+import ./samples { Sample }
+import ./store { Store }
+
+// Arrivals are saved together, to spare the disk. This is also how much a power cut can lose.
+const save_interval = 1s
+const max_unsaved = 4096
+
+const first_pause = 1s
+const longest_pause = 1m
+
+// Carries one batch at a time from the keeper to the sender, for one try.
+shared port Handover = queue.Queue<Batch> { handle }
+
+fn handover(take request: queue.Request<Batch>) -> queue.Response<Batch> {
+  Handover.handle(request)
+}
+
+pub fn run(take buffer: Store, sources: [settings.Peer], destination: Office) {
+  stream = copy buffer.ledger.stream
+  var keeper = Keeper { store: buffer }
+  with Inbox = queue.Queue<Event>.new(events.max_waiting), Handover = queue.Queue<Batch>.new(1) {
+    _ = tasks.all(
+      () => keeper.run(),
+      () => send_batches(destination, stream),
+      () => tasks.each_index(sources.size, i => feeds.follow(sources[i])),
+    )
+  }
+}
+
+// No answer makes this give up on a batch, since even a refusal may be mended at the office.
+fn send_batches(destination: Office, stream: Str) {
+  var pauses = backoff.Backoff.new(Int.max_value(), first_pause, longest_pause)
+  var trouble: Text? = none
+  while queue.pop(handover) is :ok(batch) {
+    destination.post(stream, batch) catch e {
+      if tasks.is_canceled() { return }
+      if trouble != e.reason {
+        Log.line("batch {batch.number} will be tried again: {e.reason}")
+      }
+
+      trouble = e.reason
+      if not pauses.wait() { return }
+      events.send(:ready_to_retry)
+      continue
+    }
+
+    if trouble.take() is not none { Log.line("the office is taking batches again") }
+    pauses.reset()
+    events.send(:confirmed(batch.number))
+  }
+}
+
+type Keeper {
+  store: Store,
+  unsaved_samples: List<Sample> = [],
+  unsaved_incidents: List<(Incident, Moment, Moment)> = [],
+  save_due: MonotonicTime? = none,
+  is_sender_busy: Bool = false,
+  warned_channels: Set<Text> = Set(),
+}
+
+fn Keeper.run(edit self) {
+  @offer_batch()
+  while events.receive(@time_until_save()) is some(received) {
+    for event in received { @handle(event) }
+    if @time_until_save() <= 0s or @unsaved_count() >= max_unsaved { @save() }
+    @offer_batch()
+  }
+}
+
+fn Keeper.time_until_save(self) -> Duration {
+  if @save_due is some(due) { due - Clock.monotonic() } else { forever }
+}
+
+fn Keeper.unsaved_count(self) -> Int { @unsaved_samples.size + @unsaved_incidents.size }
+
+fn Keeper.handle(edit self, event: Event) {
+  match event {
+    :sample(sample) => {
+      @warn_if_unmarked(sample.channel)
+      @unsaved_samples.push(sample)
+    }
+    :incident(incident) => {
+      now = Clock.now()
+      @unsaved_incidents.push((incident, now, now))
+    }
+    :confirmed(number) => {
+      @store.confirm(number)
+      @is_sender_busy = false
+    }
+    :ready_to_retry => @is_sender_busy = false
+  }
+
+  if @save_due is none and @unsaved_count() > 0 { @save_due = Clock.monotonic() + save_interval }
+}
+
+fn Keeper.warn_if_unmarked(edit self, channel: Str) {
+  if @store.marks.has(channel) or @warned_channels.size >= reports.max_unmarked_gaps { return }
+  if @warned_channels.add(channel) { Log.line("channel {channel} isn't marked, so it's routine") }
+}
+
+fn Keeper.save(edit self) {
+  @store.add(replace(edit @unsaved_samples, []))
+  @store.note(replace(edit @unsaved_incidents, []))
+  @save_due = none
+}
+
+// The sender asks again for each try, so it doesn't go on with a batch that has been withdrawn.
+fn Keeper.offer_batch(edit self) {
+  if @is_sender_busy { return }
+  @store.fill_outbox()
+  batch = @store.ledger.outbox.batches.first() else return
+  if not queue.try_put(handover, batch) { panic("an idle sender has taken its last batch") }
+  @is_sender_busy = true
+}
