@@ -22,6 +22,8 @@ pub type Ledger {
   pub readonly critical: Backlog = Backlog {},
   // What has gone missing since the last report was put in the outbox.
   pub readonly report: Report = Report {},
+  // Whether the last batch of samples took all the critical ones that were waiting.
+  has_critical_caught_up: Bool = false,
 }
 
 pub Ledger is Bytes { is_saved = true }
@@ -67,7 +69,12 @@ pub fn Ledger.note(edit self, incident: Incident, from: Moment, to: Moment) {
 
 // ## Sending
 
-pub fn Ledger.next_to_send(self) -> Segment? { @oldest(:critical) else @oldest(:routine) }
+// Critical samples go first, but routine ones get a turn whenever those have caught up. Otherwise
+// one critical sample in each round trip would keep the link to itself, and leave it nearly idle.
+pub fn Ledger.next_to_send(self) -> Segment? {
+  (routine, critical) = (@oldest(:routine), @oldest(:critical))
+  if @has_critical_caught_up { routine else critical } else { critical else routine }
+}
 
 // Fills the empty outbox with the report and with `samples`, which are those of `next_to_send`.
 //
@@ -82,6 +89,7 @@ pub fn Ledger.seal(edit self, take samples: List<Sample>) {
 
   segment = @next_to_send() else return
   @remove_oldest(segment.priority)
+  @has_critical_caught_up = segment.priority is :critical and @critical.size() == 0
   if not samples.is_empty() { @outbox.add(:samples(segment.priority, samples)) }
 }
 

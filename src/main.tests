@@ -116,3 +116,17 @@ test "a silent office is timed out, and the feeds are read meanwhile" {
     expect becomes_true(4s, () => Peers.values() == "1 2")
   })
 }
+
+test "on a slow link, a trickle of critical samples doesn't keep routine ones waiting" {
+  on_rig(() => {
+    set_peer("office", :slow(2s))
+    _ = start_forwarder()
+    emit("floor", line("depth", 0))
+    for n in 1..=20 {
+      emit("pumps", line("alarm", n))
+      wait(400ms)
+    }
+
+    expect Peers.samples().any(sample => sample.channel == "depth")
+  })
+}
