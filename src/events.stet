@@ -13,7 +13,15 @@ pub shared port Inbox = queue.Queue<Event> { handle }
 
 fn inbox(take request: queue.Request<Event>) -> queue.Response<Event> { Inbox.handle(request) }
 
-pub fn send(take event: Event) { _ = queue.put(inbox, event) }
+// Waits for room even in a canceled task, so that stopping loses no sample that has been read.
+pub fn send(take event: Event) {
+  is_sent = tasks.uncanceled(forever, () => queue.put(inbox, event))
+  if not is_sent {
+    panic("the inbox is closed only after its senders have ended")
+  }
+}
+
+pub fn close() { queue.close(inbox) }
 
 // Waits up to `limit` for some events, and returns none once there will be no more.
 pub fn receive(limit: Duration) -> List<Event>? {

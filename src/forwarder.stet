@@ -26,14 +26,21 @@ fn handover(take request: queue.Request<Batch>) -> queue.Response<Batch> {
   Handover.handle(request)
 }
 
+// Runs until the task is canceled. That stops the feeds and the sender, and the keeper then saves
+// what they had passed on. A batch that was on its way stays in the outbox for the next run.
 pub fn run(take buffer: Store, sources: [settings.Peer], destination: Office) {
   stream = copy buffer.ledger.stream
   var keeper = Keeper { store: buffer }
   with Inbox = queue.Queue<Event>.new(events.max_waiting), Handover = queue.Queue<Batch>.new(1) {
     _ = tasks.all(
-      () => keeper.run(),
-      () => send_batches(destination, stream),
-      () => tasks.each_index(sources.size, i => feeds.follow(sources[i])),
+      () => tasks.uncanceled(forever, () => keeper.run()),
+      () => {
+        _ = tasks.all(
+          () => send_batches(destination, stream),
+          () => tasks.each_index(sources.size, i => feeds.follow(sources[i])),
+        )
+        events.close()
+      },
     )
   }
 }
@@ -77,6 +84,8 @@ fn Keeper.run(edit self) {
     if @time_until_save() <= 0s or @unsaved_count() >= max_unsaved { @save() }
     @offer_batch()
   }
+
+  @save()
 }
 
 fn Keeper.time_until_save(self) -> Duration {

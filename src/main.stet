@@ -2,12 +2,16 @@
 import cli
 import io
 import settings
+import sockets
 import ./forwarder
 import ./office { Office }
 import ./samples { Channel, Marks }
 import ./store { Store }
 
 const program = "rig-forwarder"
+
+// If the disk still hasn't taken the last samples after this long, the signal ends the program.
+const stop_grace = 30s
 
 // Buffers a rig's samples on disk, and posts them to the office in numbered batches.
 data Options {
@@ -48,10 +52,17 @@ fn main() -> u8 {
   destination = Office.new(url, options.timeout) catch e { return refuse("{e}") }
 
   marks = Marks { critical: Set.of(options.critical), routine: Set.of(options.routine) }
-  buffer = Store.open(options.buffer.path(), allowed_bytes, marks) catch e { return refuse("{e}") }
-  forwarder.run(buffer, options.feeds, destination) catch e {
-    return io.report(1, "{program}: {e}")
-  }
+  (exit_code, _) = sockets.until_signal([:term, :int, :hup], stop_grace, () => {
+    buffer = Store.open(options.buffer.path(), allowed_bytes, marks) catch e {
+      return refuse("{e}")
+    }
 
-  0
+    forwarder.run(buffer, options.feeds, destination) catch e {
+      return io.report(1, "{program}: {e}")
+    }
+
+    0
+  })
+
+  exit_code
 }

@@ -1,7 +1,8 @@
 // These tests run the real main against fake feeds and a fake office, on a simulated machine.
+import unix
 import server/scenarios {
   HostProcess, Peers, becomes_true, checkpoint, close, listen_at, peer_address, read_file_bytes,
-  run_command, set_peer, start_command, wait, write,
+  run_command, set_disk_fault, set_peer, start_command, wait, write,
 }
 import ./fake_office { FakeOffice }
 import ./fixtures { second }
@@ -128,5 +129,43 @@ test "on a slow link, a trickle of critical samples doesn't keep routine ones wa
     }
 
     expect Peers.samples().any(sample => sample.channel == "depth")
+  })
+}
+
+// ## Stopping
+
+test "a signal stops it at once, even in mid-call, and the next run sends all that was read" {
+  signal = each(unix.SignalKind.term, unix.SignalKind.int, unix.SignalKind.hup)
+  on_rig(() => {
+    set_peer("office", :stall)
+    first = start_forwarder()
+    emit("floor", line("depth", 1))
+    wait(2s)
+    emit("floor", line("depth", 2))
+    first.signal(signal)
+    expect first.wait_for_exit(500ms) == 0
+
+    set_peer("office", :ok)
+    _ = start_forwarder()
+    expect becomes_true(3s, () => Peers.values() == "1 2")
+    expect incident_count("restarted") == 1
+  })
+}
+
+test "stopping also saves the lines that a slow disk had kept waiting" {
+  on_rig(() => {
+    first = start_command(arguments("10M"))
+    wait(1s)
+    set_disk_fault(:slow(3s))
+    emit("floor", line("depth", 0))
+    wait(2s)
+    emit("floor", List.filled_by(4000, n => line("depth", n)).join(""))
+    emit("floor", List.filled_by(200, n => line("depth", n)).join(""))  // The inbox fills up.
+    first.signal(:term)
+    set_disk_fault(:ok)
+    expect first.wait_for_exit(10s) == 0
+
+    _ = start_command(arguments("10M"))
+    expect becomes_true(10s, () => Peers.samples().size == 4201)
   })
 }
