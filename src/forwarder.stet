@@ -16,6 +16,9 @@ import ./store { Store }
 const save_interval = 1s
 const max_unsaved = 4096
 
+// A feed that isn't read for this long may have thrown samples away, so the office is told.
+const stall_threshold = 5s
+
 const first_pause = 1s
 const longest_pause = 1m
 
@@ -78,14 +81,25 @@ type Keeper {
 }
 
 fn Keeper.run(edit self) {
-  @offer_batch()
-  while events.receive(@time_until_save()) is some(received) {
-    for event in received { @handle(event) }
-    if @time_until_save() <= 0s or @unsaved_count() >= max_unsaved { @save() }
-    @offer_batch()
-  }
-
+  @take_turn([])
+  while events.receive(@time_until_save()) is some(received) { @take_turn(received) }
   @save()
+}
+
+fn Keeper.take_turn(edit self, received: [Event]) {
+  started = Clock.monotonic()
+  for event in received { @handle(event) }
+  if @time_until_save() <= 0s or @unsaved_count() >= max_unsaved { @save() }
+  @offer_batch()
+
+  time_taken = Clock.monotonic() - started
+  if time_taken >= stall_threshold { @note(:disk_stalled, time_taken) }
+  if @save_due is none and @unsaved_count() > 0 { @save_due = started + save_interval }
+}
+
+fn Keeper.note(edit self, incident: Incident, lasted: Duration = 0s) {
+  now = Clock.now()
+  @unsaved_incidents.push((incident, now - lasted, now))
 }
 
 fn Keeper.time_until_save(self) -> Duration {
@@ -100,18 +114,13 @@ fn Keeper.handle(edit self, event: Event) {
       @warn_if_unmarked(sample.channel)
       @unsaved_samples.push(sample)
     }
-    :incident(incident) => {
-      now = Clock.now()
-      @unsaved_incidents.push((incident, now, now))
-    }
+    :incident(incident) => @note(incident)
     :confirmed(number) => {
       @store.confirm(number)
       @is_sender_busy = false
     }
     :ready_to_retry => @is_sender_busy = false
   }
-
-  if @save_due is none and @unsaved_count() > 0 { @save_due = Clock.monotonic() + save_interval }
 }
 
 fn Keeper.warn_if_unmarked(edit self, channel: Str) {

@@ -1,8 +1,8 @@
 // These tests run the real main against fake feeds and a fake office, on a simulated machine.
 import unix
 import server/scenarios {
-  HostProcess, Peers, becomes_true, checkpoint, close, listen_at, peer_address, read_file_bytes,
-  run_command, set_disk_fault, set_peer, start_command, wait, write,
+  DiskFault, HostProcess, Peers, becomes_true, checkpoint, close, listen_at, peer_address,
+  read_file_bytes, run_command, set_disk_fault, set_peer, start_command, wait, write,
 }
 import ./fake_office { FakeOffice }
 import ./fixtures { second }
@@ -167,5 +167,25 @@ test "stopping also saves the lines that a slow disk had kept waiting" {
 
     _ = start_command(arguments("10M"))
     expect becomes_true(10s, () => Peers.samples().size == 4201)
+  })
+}
+
+// ## Failures
+
+test "a failing disk is waited out, and the office is told for how long" {
+  fault = each(DiskFault.full, DiskFault.error)
+  on_rig(() => {
+    _ = start_forwarder()
+    wait(1s)
+    set_disk_fault(fault)
+    for n in 1..=3 {
+      emit("floor", line("alarm", n))
+      wait(1m)
+    }
+
+    set_disk_fault(:ok)
+    wait(40s)
+    expect Peers.values() == "1 2 3"
+    expect Peers.incidents("disk_stalled") is [stall] and 179s <= stall.to - stall.from <= 210s
   })
 }
