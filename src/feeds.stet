@@ -10,15 +10,19 @@ import ./samples { Sample }
 // This is ample for the longest sample, and stops a feed with no line ends from filling the memory.
 const max_line_bytes = 4096
 
-// Follows the feed until the task is canceled, and connects again whenever it's lost.
-pub fn follow(feed: settings.Peer) {
+const first_pause = 250ms
+const longest_pause = 5s
+
+// Follows the feed until the task is canceled, and connects again whenever it's lost. A feed that
+// hangs may never close its connection, so one that sends no line for `timeout` counts as lost.
+pub fn follow(feed: settings.Peer, timeout: Duration) {
   name = "{feed.host}:{feed.port}"
-  var pauses = backoff.Backoff.new(max_attempts: Int.max_value(), first_delay: 250ms, max_delay: 5s)
+  var pauses = backoff.Backoff.new(Int.max_value(), first_pause, longest_pause)
   var is_known_down = false
   loop {
+    started = Clock.monotonic()
     var has_warned = false
-    reason = read_until_lost(feed, parsed => {
-      pauses.reset()
+    reason = read_until_lost(feed, timeout, parsed => {
       if replace(edit is_known_down, false) { Log.line("feed {name} is back") }
       if parsed is some(sample) { return events.send(:sample(sample)) }
 
@@ -31,16 +35,22 @@ pub fn follow(feed: settings.Peer) {
     // Each failed try is an incident, so that together they tell the office how long it lasted.
     if not replace(edit is_known_down, true) { Log.line("feed {name} is down: {reason}") }
     events.send(:incident(:feed_lost))
-    if not pauses.wait() { return }
+
+    // A feed that was only quiet may speak at any moment, so there's no pause after a long try.
+    if Clock.monotonic() - started >= min(timeout, longest_pause) {
+      pauses.reset()
+    } else if not pauses.wait() {
+      return
+    }
   }
 }
 
 // Passes on each line's sample, or none for a line that isn't one. Returns why it had to stop.
-fn read_until_lost(feed: settings.Peer, handle: fn(Sample?)) -> LogLine {
+fn read_until_lost(feed: settings.Peer, timeout: Duration, handle: fn(Sample?)) -> LogLine {
   connection = net.connect(feed.host, feed.port) catch e { return "{e}" }
   var lines = streams.LineReader.new(max_line_bytes)
   loop {
-    has_line = connection.next_line(edit lines) catch e {
+    has_line = tasks.limit_waits(timeout, () => connection.next_line(edit lines)) catch e {
       if e.cause is not :long_line(..) { return "{e}" }
       handle(none)
       continue

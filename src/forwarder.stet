@@ -31,7 +31,12 @@ fn handover(take request: queue.Request<Batch>) -> queue.Response<Batch> {
 
 // Runs until the task is canceled. That stops the feeds and the sender, and the keeper then saves
 // what they had passed on. A batch that was on its way stays in the outbox for the next run.
-pub fn run(take buffer: Store, sources: [settings.Peer], destination: Office) {
+pub fn run(
+  take buffer: Store,
+  sources: [settings.Peer],
+  feed_timeout: Duration,
+  destination: Office,
+) {
   stream = copy buffer.ledger.stream
   var keeper = Keeper { store: buffer }
   with Inbox = queue.Queue<Event>.new(events.max_waiting), Handover = queue.Queue<Batch>.new(1) {
@@ -40,7 +45,7 @@ pub fn run(take buffer: Store, sources: [settings.Peer], destination: Office) {
       () => {
         _ = tasks.all(
           () => send_batches(destination, stream),
-          () => tasks.each_index(sources.size, i => feeds.follow(sources[i])),
+          () => tasks.each_index(sources.size, i => feeds.follow(sources[i], feed_timeout)),
         )
         events.close()
       },

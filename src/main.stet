@@ -22,6 +22,7 @@ data Options {
   critical: List<Channel>,     // a channel to drop last. Repeat it for each one
   routine: List<Channel>,      // a channel to drop first. Repeat it for each one
   timeout: Timeout = 1m,       // how long the office has to take a batch and answer
+  feed_timeout: Timeout = 5m,  // how long a feed may be silent before it counts as lost
 }
 
 Options is cli.Cli {
@@ -32,6 +33,7 @@ Options is cli.Cli {
   critical as "--critical CHANNEL"
   routine as "--routine CHANNEL"
   timeout as "--timeout DURATION"
+  feed_timeout as "--feed-timeout DURATION"
 }
 
 type Timeout = Duration where it > 0s, "must be more than 0s"
@@ -57,7 +59,7 @@ fn main() -> u8 {
       return refuse("{e}")
     }
 
-    forwarder.run(buffer, options.feeds, destination) catch e {
+    forwarder.run(buffer, options.feeds, options.feed_timeout, destination) catch e {
       return io.report(1, "{program}: {e}")
     }
 

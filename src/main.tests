@@ -28,6 +28,10 @@ fn arguments(allowance: Str = "170K") -> Text {
 
 fn start_forwarder() -> HostProcess { start_command(arguments()) }
 
+// For a long scene about the link, whose feeds should stay connected while they have nothing to
+// say.
+fn start_with_quiet_feeds() { _ = start_command(arguments() + " --feed-timeout 100h") }
+
 fn emit(feed: Str, text: Str) { _ = write(feed, text, 100ms) }
 
 fn line(channel: Str, n: Int) -> Text { "{second(n)} {channel} {n}\n" }
@@ -62,6 +66,16 @@ test "unreadable lines and a lost feed are reported, and reading goes on" {
   })
 }
 
+test "a feed that falls silent is reported, and connected again at once" {
+  on_rig(() => {
+    _ = start_command(arguments() + " --feed-timeout 20s")
+    emit("floor", line("depth", 1))
+    expect write("floor", "", 21s)[0].is_closed()
+    emit("floor", line("depth", 2))
+    expect becomes_true(3s, () => Peers.values() == "1 2" and incident_count("feed_lost") == 2)
+  })
+}
+
 fn expect_refused(given: Str, complaint: Str) {
   run = run_command(given)
   expect run.exit_code == 2 and run.stderr.contains(complaint)
@@ -86,7 +100,7 @@ test "mistakes in the options are refused, and so is a second copy" {
 
 test "pauses grow to a minute, and start again from a second once a batch gets through" {
   on_rig(() => {
-    _ = start_forwarder()
+    start_with_quiet_feeds()
     for n in 1..=2 {
       set_peer("office", :status(if n == 1 { 503 } else { 400 }))
       since = checkpoint()
