@@ -1,8 +1,9 @@
 // These tests run the real main against fake feeds and a fake office, on a simulated machine.
+import tasks
 import unix
 import server/scenarios {
-  DiskFault, HostProcess, Peers, becomes_true, checkpoint, close, listen_at, peer_address,
-  read_file_bytes, run_command, set_disk_fault, set_peer, start_command, wait, write,
+  DiskFault, HostProcess, Peers, becomes_true, checkpoint, close, kill, listen_at, peer_address,
+  power_loss, read_file_bytes, run_command, set_disk_fault, set_peer, start_command, wait, write,
 }
 import ./fake_office { FakeOffice }
 import ./fixtures { second }
@@ -23,7 +24,7 @@ fn on_rig(scene: fn()) {
 fn arguments(allowance: Str = "170K") -> Text {
   "--office {peer_address("office")} --buffer buffer --allowance {allowance} --timeout 10s "
     + "--feed 127.0.0.1:7001 --feed 127.0.0.1:7002 "
-    + "--critical alarm --routine depth --routine pressure"
+    + "--critical alarm --critical gas --routine depth"
 }
 
 fn start_forwarder() -> HostProcess { start_command(arguments()) }
@@ -201,5 +202,141 @@ test "a failing disk is waited out, and the office is told for how long" {
     wait(40s)
     expect Peers.values() == "1 2 3"
     expect Peers.incidents("disk_stalled") is [stall] and 179s <= stall.to - stall.from <= 210s
+  })
+}
+
+// Fifteen of these fill a segment.
+fn bulky_lines(channel: Str, from: Int, to: Int) -> Text {
+  List.filled_by(to - from, i => "{second(from + i)} {channel} {"v".repeat(1024)}\n").join("")
+}
+
+fn times_received(channel: Str) -> List<Moment> {
+  Peers.samples().filter(sample => sample.channel == channel).map(sample => sample.time)
+}
+
+fn seconds(from: Int, to: Int) -> List<Moment> { List.filled_by(to - from, i => second(from + i)) }
+
+// The office has each of these samples exactly once, either as itself or inside a gap.
+fn expect_accounted_for(channel: Str, emitted: [Moment]) {
+  var known = times_received(channel)
+  for gap in Peers.gaps().filter(each_gap => each_gap.channel == channel) {
+    inside = emitted.filter(time => gap.from <= time <= gap.to)
+    expect inside.size == gap.count
+    known.extend(inside)
+  }
+
+  expect known.sorted() == emitted
+}
+
+test "after days without a link, the office gets the newest alarms and a gap for all the rest" {
+  on_rig(() => {
+    set_peer("office", :down)
+    start_with_quiet_feeds()
+    for start in 0..90 by 30 {
+      emit("floor", bulky_lines("depth", start, start + 30))
+      wait(2s)
+      emit("pumps", bulky_lines("alarm", start, start + 30))
+      wait(24h)
+    }
+
+    set_peer("office", :ok)
+    wait(70s)
+
+    // The first fifteen alarms were already a numbered batch when it came to dropping alarms.
+    expect times_received("alarm") == seconds(0, 15) + seconds(45, 90)
+    expect times_received("depth").is_empty()
+    expect Peers.gaps()[0].withdrawn_batch == 1
+    expect_accounted_for("alarm", seconds(0, 90))
+    expect_accounted_for("depth", seconds(0, 90))
+  })
+}
+
+test "a batch that's withdrawn on its way to the office isn't counted twice" {
+  on_rig(() => {
+    set_peer("office", :slow(8s))
+    _ = start_forwarder()
+    emit("floor", line("depth", 0))
+    wait(2s)
+    emit("pumps", bulky_lines("alarm", 0, 60))
+    wait(1m)
+
+    expect Peers.stored[1].gaps is [gap] and gap.withdrawn_batch == 1
+    expect times_received("depth") == seconds(0, 1) and times_received("alarm") == seconds(0, 60)
+    expect Peers.gaps().is_empty()
+  })
+}
+
+test "over a flaky link, busy feeds' samples are all accounted for" {
+  on_rig(() => {
+    set_peer("office", :flaky(40))
+    _ = start_forwarder()
+    wait(1s)  // A feed can send nothing until the forwarder has connected.
+    sources = [("floor", "depth"), ("pumps", "alarm")]
+    simulate(
+      only: [],
+      () => tasks.each_index(
+        2,
+        i => for start in 0..80 by 10 {
+          emit(sources[i].0, bulky_lines(sources[i].1, start, start + 10))
+          wait(1s)
+        },
+      ),
+    )
+
+    set_peer("office", :ok, optional: true)
+    wait(70s)
+    for (_, channel) in sources { expect_accounted_for(channel, seconds(0, 80)) }
+  })
+}
+
+// Leaves the link down and every slot full, with depths 0 to 29 and alarms 0 to 29. The first
+// fifteen depths are batch 1.
+fn fill_buffer() {
+  set_peer("office", :down)
+  _ = start_forwarder()
+  emit("floor", bulky_lines("depth", 0, 30))
+  wait(2s)
+  emit("pumps", bulky_lines("alarm", 0, 30))
+  wait(2s)
+}
+
+fn recover_and_catch_up() {
+  power_loss()
+  set_peer("office", :ok)
+  _ = start_forwarder()
+  wait(5s)
+}
+
+test "whatever fails while catching up, nothing is lost and no number changes its meaning" {
+  on_rig(() => {
+    fill_buffer()
+    kill()
+    set_peer("office", :ok, optional: true)
+    simulate(() => {
+      _ = start_forwarder()
+      wait(900ms)
+    })
+
+    recover_and_catch_up()
+    expect times_received("depth") == seconds(0, 30) and times_received("alarm") == seconds(0, 30)
+    expect Peers.gaps().is_empty() and incident_count("damaged_file") == 0
+  })
+}
+
+test "whatever fails while dropping, each buffered sample is delivered or reported" {
+  on_rig(() => {
+    fill_buffer()
+
+    // This drops a routine segment, then batch 1, and then a critical segment.
+    simulate(() => {
+      emit("pumps", bulky_lines("gas", 0, 45))
+      wait(1500ms)
+    })
+
+    recover_and_catch_up()
+    expect_accounted_for("depth", seconds(0, 30))
+    expect_accounted_for("alarm", seconds(0, 30))
+    expect times_received("alarm").size == 30 or times_received("depth").is_empty()
+    expect incident_count("damaged_file") == 0
   })
 }
