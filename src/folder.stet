@@ -70,7 +70,7 @@ fn keep_trying<T>(attempt: fn() -> T fails io.Error) -> T {
   var pauses = backoff.Backoff.new(max_attempts: Int.max_value(), max_delay: 30s)
   loop {
     return attempt() catch e {
-      Log.line("the buffer's disk is failing: {e}")
+      if e.reason is not :canceled { Log.line("the buffer's disk is failing: {e}") }
       if pauses.wait() { continue }
       fail e
     }

@@ -3,6 +3,7 @@ import cli
 import io
 import settings
 import sockets
+import tasks
 import ./forwarder
 import ./office { Office }
 import ./samples { Channel, Marks }
@@ -56,7 +57,7 @@ fn main() -> u8 {
   marks = Marks { critical: Set.of(options.critical), routine: Set.of(options.routine) }
   (exit_code, _) = sockets.until_signal([:term, :int, :hup], stop_grace, () => {
     buffer = Store.open(options.buffer.path(), allowed_bytes, marks) catch e {
-      return refuse("{e}")
+      return if tasks.is_canceled() { 0 } else { refuse("{e}") }
     }
 
     forwarder.run(buffer, options.feeds, options.feed_timeout, destination) catch e {

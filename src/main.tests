@@ -185,6 +185,16 @@ test "stopping also saves the lines that a slow disk had kept waiting" {
   })
 }
 
+test "a signal while the buffer is being opened is a clean stop too" {
+  on_rig(() => {
+    set_disk_fault(:slow(1s))
+    starting = start_forwarder()
+    wait(1500ms)
+    starting.signal(:term)
+    expect starting.wait_for_exit(10s) == 0 and starting.stderr() == ""
+  })
+}
+
 // ## Failures
 
 test "a failing disk is waited out, and the office is told for how long" {
