@@ -1,5 +1,5 @@
 // Divides the disk allowance. The largest possible ledger is paid for first, so that a full buffer
-// can still record a gap. What's left becomes slots for segments.
+// can still record a gap, and then some spare room. What's left becomes slots for segments.
 import ./samples
 import ./segments
 
@@ -21,7 +21,11 @@ pub fn max_ledger_bytes(max_gaps: Int) -> Int {
   (ledger_overhead + segments.max_bytes + 4 * max_gaps * gap_bytes).round_up(block_bytes)
 }
 
-pub type Allowance { pub readonly slots: Int, reserved_bytes: Int }
+pub type Allowance {
+  pub readonly slots: Int,
+  // All that the smallest buffer needs, and so how much is held in case the disk fills.
+  pub readonly spare_bytes: Size,
+}
 
 pub data TooSmall { needed_bytes: Int }
 
@@ -33,15 +37,17 @@ TooSmall is Shown {
 
 pub fn Allowance.new(total_bytes: Int, max_gaps: Int) -> Allowance {
   // While a file is saved, its old copy is on the disk too. The folder itself takes a block.
-  reserved_bytes = 2 * max_ledger_bytes(max_gaps) + block_bytes
+  ledger_bytes = 2 * max_ledger_bytes(max_gaps) + block_bytes
+  spare_bytes = (ledger_bytes + min_slots * slot_bytes).round_up(block_bytes)
+  reserved_bytes = ledger_bytes + spare_bytes
   needed_bytes = reserved_bytes + min_slots * slot_bytes
   if total_bytes < needed_bytes { fail TooSmall { needed_bytes } }
-  Allowance { slots: (total_bytes - reserved_bytes) / slot_bytes, reserved_bytes }
+  Allowance { slots: (total_bytes - reserved_bytes) / slot_bytes, spare_bytes }
 }
 
 // The disk may run short before the allowance does. Then the buffer stops growing while there's
 // still room to record what it drops.
 pub fn Allowance.has_free_slot(self, slots_used: Int, free_bytes: Int?) -> Bool {
-  is_disk_short = free_bytes is some(free) and free < @reserved_bytes + min_slots * slot_bytes
+  is_disk_short = free_bytes is some(free) and free < @spare_bytes
   slots_used < if is_disk_short { min_slots } else { @slots }
 }

@@ -3,9 +3,9 @@ import ./ledger { Ledger, Segment }
 import ./reports { Incident }
 
 test "the smallest allowance has four slots" {
-  expect Allowance.new(0, 68) fails TooSmall { needed_bytes: 168_192 }
-  expect Allowance.new(168_191, 68) fails TooSmall { .. }
-  expect Allowance.new(168_192, 68).slots == 4
+  expect Allowance.new(0, 68) fails TooSmall { needed_bytes: 340_224 }
+  expect Allowance.new(340_223, 68) fails TooSmall { .. }
+  expect Allowance.new(340_224, 68).slots == 4
 }
 
 test "the fullest ledger fits in the room that's kept for it" {

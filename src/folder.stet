@@ -8,6 +8,7 @@ import file_changes
 import io
 
 const checksum_bytes = 4
+const spare_file = "spare"
 
 // A bad sector never gets better, and mustn't hold up the samples behind it.
 const max_bad_reads = 5
@@ -26,6 +27,7 @@ pub fn Folder.open(path: Path) -> Folder {
   files = io.Folder.open_to_edit(path)
   lock = files.lock(0s) catch io.Error { reason: :busy, .. } { fail InUse {} }
   _ = file_changes.remove_temps(path)
+  files.remove(spare_file)  // This run may want another size.
 
   // A run that was killed may have left files whose names wouldn't yet survive a power cut.
   files.sync()
@@ -36,7 +38,20 @@ pub fn Folder.names(self) -> List<Text> { keep_trying(() => @files.list_names())
 
 pub fn Folder.save(self, name: Str, take contents: List<u8>) {
   contents.put_be32(crc.crc32c(0, contents))
-  keep_trying(() => @files.save(name, contents))
+  keep_trying(() => @files.save(name, contents) catch e {
+    if e.reason is :full { @files.remove(spare_file) }
+    fail e
+  })
+}
+
+// Holds this much of the disk, if it can be spared, until a save finds the disk full. Freeing a
+// segment takes a save, so without this a disk that something else had filled would stop all work.
+pub fn Folder.hold_spare_room(self, size: Size) {
+  keep_trying(() => {
+    if not @files.exists(spare_file) and @free_bytes() is some(free) and free >= 2 * size {
+      @files.save(spare_file, List.filled(size, u8(0)))
+    }
+  })
 }
 
 pub type Loaded = intact(List<u8>) | missing | damaged

@@ -20,8 +20,8 @@ fn on_rig(scene: fn()) {
   })
 }
 
-// 170K is room for four segments.
-fn arguments(allowance: Str = "170K") -> Text {
+// 340K is room for four segments.
+fn arguments(allowance: Str = "340K") -> Text {
   "--office {peer_address("office")} --buffer buffer --allowance {allowance} --timeout 10s "
     + "--feed 127.0.0.1:7001 --feed 127.0.0.1:7002 "
     + "--critical alarm --critical gas --routine depth"
@@ -84,7 +84,7 @@ fn expect_refused(given: Str, complaint: Str) {
 
 test "mistakes in the options are refused, and so is a second copy" {
   on_rig(() => {
-    expect_refused(arguments("100K"), "at least 165K")
+    expect_refused(arguments("100K"), "at least 333K")
     expect_refused(arguments("lots"), "must be a size")
     expect_refused(arguments() + " --routine alarm", "both critical and routine")
     expect_refused(arguments() + " --critical gas,h2s", "ASCII letters")

@@ -69,6 +69,8 @@ fn Store.commit(self, touched: [Segment] = []) {
       @folder.remove(segments.name(segment))
     }
   }
+
+  @folder.hold_spare_room(@allowance.spare_bytes)
 }
 
 pub fn Store.note(edit self, incidents: [(Incident, Moment, Moment)]) {

@@ -8,7 +8,7 @@ with Fs, Disk, FileInfo, FileControl = FakeDisk.new(),
   Log = FakeLog.new(),
   Random = FakeRandom.new()
 
-const four_slots = 170_000
+const four_slots = 341_000
 
 fn open(allowed_bytes: Int = 10_000_000) -> Store { Store.open("buffer", allowed_bytes, rig_marks) }
 
@@ -49,7 +49,7 @@ test "samples outlast a power cut, and leave in order with the critical ones fir
 
   var after = open()
   expect samples_in(after.deliver_all()) == readings("alarm", 0, 20) + readings("depth", 0, 2000)
-  expect Fs.files.keys() == ["buffer/ledger"]
+  expect Fs.files.keys().sorted() == ["buffer/ledger", "buffer/spare"]
 }
 
 test "an unconfirmed batch is the same after a restart, whatever has arrived since" {
@@ -73,7 +73,9 @@ test "a full segment is no larger than its limit" {
 
   var store = open()
   store.add(List.filled(1000, sample))
-  expect Fs.files.all((_, contents) => contents.size <= segments.max_bytes)
+  expect Fs.files.all(
+    (path, contents) => path == "buffer/spare" or contents.size <= segments.max_bytes
+  )
 }
 
 test "a segment that's damaged or missing is reported, and the rest are still sent" {
@@ -211,5 +213,17 @@ test "a disk that's smaller than the allowance sheds in the same way" {
 
   delivered = store.deliver_all()
   expect gaps_in(delivered).map(gap => copy gap.0) == ["depth"]
+  expect_accounted_for(added, delivered)
+}
+
+test "when something else takes the last of the disk, alarms are still kept and sent" {
+  added = bulky("depth", 0, 150) + bulky("alarm", 150, 200)
+  var store = open()
+  store.add(added[..150])
+  Fs.free_bytes = 0
+  store.add(added[150..])
+
+  delivered = store.deliver_all()
+  expect gaps_in(delivered).all(gap => gap.0 == "depth")
   expect_accounted_for(added, delivered)
 }
