@@ -13,3 +13,19 @@
 4. The buffer never takes more disk than its allowance, and nothing is dropped while there's room.
 5. When the link returns, the office catches up without anybody's help.
 6. Asking the forwarder to stop loses no sample that it has read.
+
+## Other rules
+- A sample is buffered about a second after it's read, if the disk is working. A kill or a power cut loses what wasn't, and nothing is read while the forwarder is off. The office learns of both as a `restarted` incident, with no channel.
+- Room is counted, and samples are dropped, in segments of up to 16 KB and one priority. The oldest goes first, except that a numbered routine batch goes after the other routine samples, and a numbered critical one stays.
+- Routine samples that arrive when the buffer is full of critical ones go straight into a gap.
+- Critical samples are sent first. Routine ones get a turn whenever the critical ones have caught up.
+- A sample keeps the priority that its channel had when it was buffered, even if a later run marks it differently.
+- Once a report has 64 gaps, any further unmarked channels share one whose channel is `*`.
+- In an allowance, K is 1,024 bytes. With three channels, 268K of it is set aside for gaps and for a full disk, and the least allowance is 333K. Each further channel adds about 2K.
+- The allowance supposes blocks of 4 KB. It leaves out other people's files in the folder, and the size that the folder's own index keeps from a larger allowance.
+- Lowering the allowance drops the excess at the next start, by the usual rules.
+- If the disk runs short before the allowance does, the buffer stops growing and drops by the usual rules. If the disk fails, or something else takes even the spare room, reading and sending wait until it works again. A stop that can't save within 30 s ends by its signal.
+- No reply makes the forwarder give up on a batch, not even a 4xx, and later batches wait behind it. Redirects and Retry-After aren't followed.
+- `--timeout` covers a whole try. A batch is usually under 70 KB of JSON, so a link slower than about 10 kbit/s needs more than the default.
+- A damaged segment is reported and skipped. A damaged ledger stops the forwarder from starting. Removing it starts a new stream, and loses the unconfirmed batches and unreported gaps.
+- A buffer folder mustn't be copied to another rig or restored from a backup with its ledger, since its batch numbers would be used again.
