@@ -141,8 +141,16 @@ pub fn Ledger.drop_next(edit self, arriving: Priority, samples: [Sample], marks:
       and @report.withdrawn.last() is some(withdrawal)
       and withdrawal.batch == (old @outbox.batches)[at].number
       and every sample in held { withdrawal.gaps.explains(sample, marks) }
+      and withdrawal.gaps.total() == held.size
   } else {
-    every sample in samples { @report.gaps.explains(sample, marks) }
+    @report.gaps.total() == (old @report).gaps.total() + samples.size
+      and every sample in samples { @report.gaps.explains(sample, marks) }
+  }
+
+  // Whatever was in the report stays there.
+  claim every earlier in old @report.withdrawn { @report.withdrawn.has(earlier) }
+  claim every channel: Text, time: Moment {
+    if (old @report).gaps.covers(channel, time) { @report.gaps.covers(channel, time) }
   }
 
   match @next_to_drop(arriving) {

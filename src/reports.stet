@@ -29,8 +29,8 @@ pub spec fn Gaps.covers(self, channel: Text, time: Moment) -> Bool {
 }
 
 pub spec fn Gaps.explains(self, sample: Sample, marks: Marks) -> Bool {
-  @covers(sample.channel, sample.time)
-    or (not marks.has(sample.channel) and @covers(other_channels, sample.time))
+  is_marked = marks.critical.has(sample.channel) or marks.routine.has(sample.channel)
+  @covers(sample.channel, sample.time) or (not is_marked and @covers(other_channels, sample.time))
 }
 
 pub fn Gaps.record(edit self, dropped: [Sample], marks: Marks) {
@@ -72,6 +72,8 @@ pub data Report {
 }
 
 pub fn Report.is_empty(self) -> Bool {
+  claim result == (self == Report {})
+
   @gaps.by_channel.is_empty() and @withdrawn.is_empty() and @incidents.is_empty()
 }
 
