@@ -26,6 +26,15 @@ pub type Allowance {
   // All that the smallest buffer needs, and so how much is held in case the disk fills.
   pub readonly spare_bytes: Size,
 }
+  claim @slots >= min_slots
+
+// The most that a buffer's folder takes: its full segments with their entries, its own first block,
+// and two ledgers, for the moment when one replaces the other.
+spec fn peak_bytes(slots: Int, max_gaps: Int) -> Int {
+  slots * (segments.max_bytes.round_up(4096) + 64) + 4096 + 2 * max_ledger_bytes(max_gaps)
+}
+
+spec fn spare_for(max_gaps: Int) -> Int { peak_bytes(4, max_gaps).round_up(4096) }
 
 pub data TooSmall { needed_bytes: Int }
 
@@ -36,6 +45,16 @@ TooSmall is Shown {
 }
 
 pub fn Allowance.new(total_bytes: Int, max_gaps: Int) -> Allowance {
+  require max_gaps >= 0
+  claim fails == (peak_bytes(4, max_gaps) + spare_for(max_gaps) > total_bytes)
+  claim if succeeds { result.spare_bytes == spare_for(max_gaps) }
+
+  // A full buffer fits in the allowance, and one more slot wouldn't.
+  claim if succeeds {
+    peak_bytes(result.slots, max_gaps) + result.spare_bytes <= total_bytes
+      and peak_bytes(result.slots + 1, max_gaps) + result.spare_bytes > total_bytes
+  }
+
   // While a file is saved, its old copy is on the disk too. The folder itself takes a block.
   ledger_bytes = 2 * max_ledger_bytes(max_gaps) + block_bytes
   spare_bytes = (ledger_bytes + min_slots * slot_bytes).round_up(block_bytes)
@@ -48,6 +67,12 @@ pub fn Allowance.new(total_bytes: Int, max_gaps: Int) -> Allowance {
 // The disk may run short before the allowance does. Then the buffer stops growing while there's
 // still room to record what it drops.
 pub fn Allowance.has_free_slot(self, slots_used: Int, free_bytes: Int?) -> Bool {
+  claim if result { slots_used < @slots }
+  claim if not result {
+    slots_used >= @slots
+      or (slots_used >= min_slots and free_bytes is some(free) and free < @spare_bytes)
+  }
+
   is_disk_short = free_bytes is some(free) and free < @spare_bytes
   slots_used < if is_disk_short { min_slots } else { @slots }
 }

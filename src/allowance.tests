@@ -8,6 +8,12 @@ test "the smallest allowance has four slots" {
   expect Allowance.new(340_224, 68).slots == 4
 }
 
+test "at a real rig's sizes, the segments take nearly all of the allowance and no more" {
+  total = each(500 << 20, 2 << 30, 1 << 40)
+  in_segments = Allowance.new(total, 68).slots * 16_384
+  expect total / 100 * 99 <= in_segments <= total - 268 * 1024
+}
+
 test "the fullest ledger fits in the room that's kept for it" {
   latest = Moment.from_seconds(253_402_300_799)
   names = List.filled_by(each(70, 600), i => i.zero_pad(64))

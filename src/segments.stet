@@ -9,8 +9,18 @@ pub const max_bytes = 16 * 1024
 const file_overhead = 64
 const sample_overhead = 16
 
+// Whether a file of these samples is sure to be within `max_bytes`.
+pub spec fn fit(samples: [Sample]) -> Bool { size_bound(samples) <= max_bytes }
+
+spec fn size_bound(samples: [Sample]) -> Int {
+  file_overhead + samples.sum(sample => sample_overhead + sample.channel.size + sample.value.size)
+}
+
 // How many of the first samples fit in one segment.
 pub fn count_that_fit(samples: [Sample]) -> Int {
+  claim min(1, samples.size) <= result <= samples.size and fit(samples[..result])
+  claim result == samples.size or not fit(samples[..result + 1])
+
   var size = file_overhead
   for at, sample in samples {
     size += sample_overhead + sample.channel.size + sample.value.size
