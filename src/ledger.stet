@@ -135,23 +135,23 @@ pub fn Ledger.drop_next(edit self, arriving: Priority, samples: [Sample], marks:
     batch.contents is :samples(:routine, _) or @outbox.batches.has(batch)
   }
 
-  // Whatever is dropped is in the report.
+  // The report gains whatever is dropped, and nothing else.
   claim if (old self).next_to_drop(arriving) is :batch(at) {
     (old @outbox.batches)[at].contents is :samples(_, held)
       and @report.withdrawn.last() is some(withdrawal)
       and withdrawal.batch == (old @outbox.batches)[at].number
-      and every sample in held { withdrawal.gaps.explains(sample, marks) }
-      and withdrawal.gaps.total() == held.size
+      and withdrawal.gaps.is_record_of(Gaps {}, held, marks)
+      and @report.withdrawn.size == old @report.withdrawn.size + 1
+      and identical(@report.gaps, old @report.gaps)
   } else {
-    @report.gaps.total() == (old @report).gaps.total() + samples.size
-      and every sample in samples { @report.gaps.explains(sample, marks) }
+    @report.gaps.is_record_of(old @report.gaps, samples, marks)
+      and identical(@report.withdrawn, old @report.withdrawn)
   }
 
   // Whatever was in the report stays there.
   claim every earlier in old @report.withdrawn { @report.withdrawn.has(earlier) }
-  claim every channel: Text, time: Moment {
-    if (old @report).gaps.covers(channel, time) { @report.gaps.covers(channel, time) }
-  }
+  claim @report.gaps.is_no_narrower(old @report.gaps)
+  claim identical(@report.incidents, old @report.incidents)
 
   match @next_to_drop(arriving) {
     :segment(segment) => {

@@ -231,7 +231,7 @@ fn expect_accounted_for(channel: Str, emitted: [Moment]) {
   var known = times_received(channel)
   for gap in Peers.gaps().filter(each_gap => each_gap.channel == channel) {
     inside = emitted.filter(time => gap.from <= time <= gap.to)
-    expect inside.size == gap.count
+    expect inside.size == gap.count and inside.first() == gap.from and inside.last() == gap.to
     known.extend(inside)
   }
 

@@ -22,28 +22,75 @@ fn widen(earlier: Span?, added: Span) -> Span {
 // Samples that were dropped.
 pub data Gaps { by_channel: Map<Text, Span> = Map() }
 
-pub spec fn Gaps.total(self) -> Int { @by_channel.values().sum(span => span.count) }
+// These gaps are the `earlier` ones with the `dropped` samples added, and with nothing else.
+pub spec fn Gaps.is_record_of(self, earlier: Gaps, dropped: [Sample], marks: Marks) -> Bool {
+  every sample in dropped { @explains(sample, marks) }
+    and @total() == earlier.total() + dropped.size
+    and @counts_exactly(earlier, dropped)
+    and @is_no_narrower(earlier)
+    and @is_no_wider(earlier, dropped)
+}
 
-pub spec fn Gaps.covers(self, channel: Text, time: Moment) -> Bool {
+spec fn Gaps.total(self) -> Int { @by_channel.values().sum(span => span.count) }
+
+spec fn Gaps.covers(self, channel: Text, time: Moment) -> Bool {
   @by_channel.get(channel) is some(span) and span.from <= time <= span.to
 }
 
-pub spec fn Gaps.explains(self, sample: Sample, marks: Marks) -> Bool {
+spec fn Gaps.explains(self, sample: Sample, marks: Marks) -> Bool {
   is_marked = marks.critical.has(sample.channel) or marks.routine.has(sample.channel)
-  @covers(sample.channel, sample.time) or (not is_marked and @covers(other_channels, sample.time))
+  may_share = not is_marked and @by_channel.size >= max_unmarked_gaps
+  @covers(sample.channel, sample.time) or (may_share and @covers(other_channels, sample.time))
+}
+
+// The gap that a sample belongs in: its channel's, or the shared one if its channel has none.
+spec fn Gaps.home_of(self, sample: Sample) -> Text {
+  if @by_channel.has(sample.channel) { sample.channel } else { other_channels }
+}
+
+spec fn Gaps.count_in(self, name: Text) -> Int { @by_channel.get(name)?.count else 0 }
+
+// Each gap's count has risen by just the number of its own dropped samples.
+spec fn Gaps.counts_exactly(self, earlier: Gaps, dropped: [Sample]) -> Bool {
+  every name: Text {
+    @count_in(name) == earlier.count_in(name) + dropped.count(sample => @home_of(sample) == name)
+  }
+}
+
+pub spec fn Gaps.is_no_narrower(self, earlier: Gaps) -> Bool {
+  every channel: Text, time: Moment {
+    if earlier.covers(channel, time) { @covers(channel, time) }
+  }
+}
+
+// Each end of each gap is where it was, or at one of that gap's own dropped samples.
+spec fn Gaps.is_no_wider(self, earlier: Gaps, dropped: [Sample]) -> Bool {
+  every name, span in @by_channel {
+    (earlier.by_channel.get(name)?.from == span.from or @has_at(dropped, name, span.from))
+      and (earlier.by_channel.get(name)?.to == span.to or @has_at(dropped, name, span.to))
+  }
+}
+
+spec fn Gaps.has_at(self, dropped: [Sample], name: Text, time: Moment) -> Bool {
+  any sample in dropped { @home_of(sample) == name and sample.time == time }
 }
 
 pub fn Gaps.record(edit self, dropped: [Sample], marks: Marks) {
-  claim every sample in dropped { @explains(sample, marks) }
-  claim @total() == (old self).total() + dropped.size
-  claim every channel: Text, time: Moment {
-    if (old self).covers(channel, time) { @covers(channel, time) }
-  }
+  claim @is_record_of(old self, dropped, marks)
 
-  for sample in dropped {
+  for at, sample in dropped {
+    invariant every done in dropped[..at] { @explains(done, marks) }
+    invariant @total() == (old self).total() + at
+    invariant @counts_exactly(old self, dropped[..at])
+    invariant @is_no_narrower(old self)
+    invariant @is_no_wider(old self, dropped[..at])
+
+    spec before = self
     name = @name_for(sample.channel, marks)
     added = Span { from: sample.time, to: sample.time, count: 1 }
     @by_channel[name] = widen(@by_channel.get(name), added)
+    prove @home_of(sample) == name
+    prove every done in dropped[..at] { @home_of(done) == before.home_of(done) }
   }
 }
 

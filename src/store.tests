@@ -125,13 +125,15 @@ fn gaps_in(batches: [Batch]) -> List<(Text, Span)> {
   all
 }
 
-// Each sample was either delivered once or lies in one gap, and each gap's count is exact.
+// Each sample was either delivered once or lies in one gap, and each gap's count and ends are
+// exact.
 fn expect_accounted_for(added: [Sample], delivered: [Batch]) {
   var times = samples_in(delivered).map(sample => sample.time)
   for (channel, span) in gaps_in(delivered) {
     inside =
       added.filter(sample => sample.channel == channel and span.from <= sample.time <= span.to)
     expect inside.size == span.count
+    expect inside.first()?.time == span.from and inside.last()?.time == span.to
     times.extend(inside.map(sample => sample.time))
   }
 
