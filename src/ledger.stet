@@ -25,6 +25,12 @@ pub type Ledger {
   // Whether the last batch of samples took all the critical ones that were waiting.
   has_critical_caught_up: Bool = false,
 }
+  claim every method { @continues(old self) }
+
+// The stream is the same, and so is the meaning of each of its batch numbers.
+pub spec fn Ledger.continues(self, earlier: Ledger) -> Bool {
+  @stream == earlier.stream and @outbox.continues(earlier.outbox)
+}
 
 pub Ledger is Bytes { is_saved = true }
 

@@ -16,12 +16,14 @@ pub fn Batch.holds(self, priority: Priority) -> Bool {
 pub type Outbox { pub readonly batches: List<Batch> = [], pub readonly next_number: Int = 1 }
   claim every batch in @batches { batch.number < @next_number }
   claim every i in 1..@batches.size { @batches[i - 1].number < @batches[i].number }
-  // A batch is either exactly as it was, or has a number that has never been used.
-  claim every method {
-    @next_number >= old @next_number and every batch in @batches {
-      batch.number >= old @next_number or any earlier in old @batches { identical(earlier, batch) }
-    }
+  claim every method { @continues(old self) }
+
+// A batch is either exactly as it was, or has a number that has never been used.
+pub spec fn Outbox.continues(self, earlier: Outbox) -> Bool {
+  @next_number >= earlier.next_number and every batch in @batches {
+    batch.number >= earlier.next_number or any was in earlier.batches { identical(was, batch) }
   }
+}
 
 pub Outbox is Bytes
 

@@ -20,6 +20,13 @@ pub type Store {
   pub readonly marks: Marks,
   pub readonly ledger: Ledger,
 }
+  claim every method { @ledger.continues(old @ledger) }
+  // No batch can be sent before it's saved.
+  claim every pub method {
+    if succeeds and @ledger.outbox.next_number != old @ledger.outbox.next_number {
+      last Store.commit(saved, _) returned _ and identical(saved.ledger, @ledger)
+    }
+  }
 
 pub data DamagedLedger {}
 
@@ -30,6 +37,10 @@ DamagedLedger is Shown {
 }
 
 pub fn Store.open(path: Path, allowed_bytes: Int, marks: Marks) -> Store {
+  claim if succeeds {
+    any load_ledger(_) returned saved { result.ledger.continues(saved) }
+  }
+
   files = Folder.open(path)
   saved = load_ledger(files)
   found = files.names().filter_map(name => segments.from_name(name))
@@ -49,6 +60,15 @@ pub fn Store.open(path: Path, allowed_bytes: Int, marks: Marks) -> Store {
 }
 
 fn load_ledger(files: Folder) -> Ledger {
+  // The numbers start again only if there's no ledger, and never because it couldn't be read.
+  claim if succeeds {
+    last Folder.load(_, name) returned found and name == ledger_file and match found {
+      :intact(saved) => bytes.try_decode<Ledger>(saved) is some(was) and result.continues(was)
+      :missing => true
+      :damaged => false
+    }
+  }
+
   contents = match files.load(ledger_file) {
     :intact(saved) => saved
     :missing => return Ledger.new("{uuid.v4(Random.bytes(16))}")
@@ -63,6 +83,12 @@ fn load_ledger(files: Folder) -> Ledger {
 
 // Saves the ledger, and then removes the files of any of these segments that it has let go.
 fn Store.commit(self, touched: [Segment] = []) {
+  claim if succeeds {
+    Folder.save(name: ledger_file, contents: bytes.encode(@ledger)) returned _
+  }
+
+  claim before Folder.remove(_, _) { Folder.save(name: ledger_file) returned _ }
+
   @folder.save(ledger_file, bytes.encode(@ledger))
   for segment in touched {
     if segment.number < @ledger.backlog(segment.priority).first {
