@@ -26,6 +26,28 @@ pub type Ledger {
   has_critical_caught_up: Bool = false,
 }
   claim every method { @continues(old self) }
+  // Samples and news leave only by the three methods that account for them.
+  claim every pub method except [seal, drop_next] {
+    every segment: Segment {
+      if (old self).is_waiting(segment) { @is_waiting(segment) }
+    }
+      and identical(@report.gaps, old @report.gaps)
+      and identical(@report.withdrawn, old @report.withdrawn)
+  }
+  claim every pub method except [seal, drop_next, confirm] { identical(@outbox, old @outbox) }
+
+pub spec fn Ledger.is_waiting(self, segment: Segment) -> Bool {
+  backlog = if segment.priority is :routine { @routine } else { @critical }
+  backlog.first <= segment.number < backlog.end
+}
+
+// The same segments wait as in `earlier`, apart from `gone`, which was one of them.
+spec fn Ledger.has_let_go_of(self, earlier: Ledger, gone: Segment?) -> Bool {
+  (if gone is some(segment) { earlier.is_waiting(segment) } else { true })
+    and every segment: Segment {
+      @is_waiting(segment) == (earlier.is_waiting(segment) and segment != gone)
+    }
+}
 
 // The stream is the same, and so is the meaning of each of its batch numbers.
 pub spec fn Ledger.continues(self, earlier: Ledger) -> Bool {
@@ -53,6 +75,7 @@ fn Ledger.set_backlog(edit self, priority: Priority, backlog: Backlog) {
 // Records that this segment has been written. An empty backlog starts from it.
 pub fn Ledger.add_segment(edit self, segment: Segment) {
   require segment.number >= @backlog(segment.priority).end
+  claim @is_waiting(segment)
 
   backlog = @backlog(segment.priority)
   first = if backlog.size() == 0 { segment.number } else { backlog.first }
@@ -78,6 +101,8 @@ pub fn Ledger.note(edit self, incident: Incident, from: Moment, to: Moment) {
 // Critical samples go first, but routine ones get a turn whenever those have caught up. Otherwise
 // one critical sample in each round trip would keep the link to itself, and leave it nearly idle.
 pub fn Ledger.next_to_send(self) -> Segment? {
+  claim (result is none) == (@routine.size() == 0 and @critical.size() == 0)
+
   (routine, critical) = (@oldest(:routine), @oldest(:critical))
   if @has_critical_caught_up { routine else critical } else { critical else routine }
 }
@@ -90,6 +115,20 @@ pub fn Ledger.seal(edit self, take samples: List<Sample>) {
   require @outbox.batches.is_empty()
   claim (old @report).is_empty()
     or (@outbox.batches.first()?.contents is some(:report(sent)) and identical(sent, old @report))
+  claim @report.is_empty()
+
+  // One segment is let go, and its samples are the last batch. A damaged segment has none.
+  claim @has_let_go_of(old self, (old self).next_to_send())
+  claim if (old self).next_to_send() is some(segment) and not samples.is_empty() {
+    @outbox.batches.last()?.contents is some(:samples(priority, held))
+      and priority == segment.priority
+      and held == samples
+  }
+
+  // Nothing else is sent.
+  claim @outbox.batches.size
+    == Int(not (old @report).is_empty())
+      + Int((old self).next_to_send() is not none and not samples.is_empty())
 
   if not @report.is_empty() { @outbox.add(:report(replace(edit @report, Report {}))) }
 
@@ -102,6 +141,7 @@ pub fn Ledger.seal(edit self, take samples: List<Sample>) {
 // Forgets a batch that the office has stored, unless it has been withdrawn meanwhile.
 pub fn Ledger.confirm(edit self, number: Int) {
   claim every batch in old @outbox.batches { batch.number == number or @outbox.batches.has(batch) }
+  claim every batch in @outbox.batches { batch.number != number }
 
   at = @outbox.batches.find_where(batch => batch.number == number) else return
   _ = @outbox.remove(at)
@@ -126,6 +166,7 @@ pub type Victim = segment(Segment) | batch(at: Int) | arrivals
 
 pub fn Ledger.next_to_drop(self, arriving: Priority) -> Victim {
   claim if @has_routine() { result is not :arrivals }
+  claim if arriving is :critical and @critical.size() > 0 { result is not :arrivals }
 
   if @oldest(:routine) is some(segment) { return :segment(segment) }
   if @outbox.batches.find_where(batch => batch.holds(:routine)) is some(at) { return :batch(at) }
@@ -139,6 +180,14 @@ pub fn Ledger.drop_next(edit self, arriving: Priority, samples: [Sample], marks:
   claim if (old self).has_routine() or arriving is :routine { @critical == old @critical }
   claim every batch in old @outbox.batches {
     batch.contents is :samples(:routine, _) or @outbox.batches.has(batch)
+  }
+
+  // Nothing goes but the victim.
+  claim match (old self).next_to_drop(arriving) {
+    :segment(segment) => @has_let_go_of(old self, segment) and identical(@outbox, old @outbox)
+    :batch(at) => @has_let_go_of(old self, none)
+      and identical(@outbox.batches, (old @outbox.batches).without(at))
+    :arrivals => @has_let_go_of(old self, none) and identical(@outbox, old @outbox)
   }
 
   // The report gains whatever is dropped, and nothing else.

@@ -87,7 +87,11 @@ fn Store.commit(self, touched: [Segment] = []) {
     Folder.save(name: ledger_file, contents: bytes.encode(@ledger)) returned _
   }
 
-  claim before Folder.remove(_, _) { Folder.save(name: ledger_file) returned _ }
+  claim before Folder.remove(_, name) {
+    Folder.save(name: ledger_file) returned _ and any segment in touched {
+      name == segments.name(segment) and not @ledger.is_waiting(segment)
+    }
+  }
 
   @folder.save(ledger_file, bytes.encode(@ledger))
   for segment in touched {
@@ -107,6 +111,16 @@ pub fn Store.note(edit self, incidents: [(Incident, Moment, Moment)]) {
 
 // A segment that can't be read is reported, and has no samples.
 fn Store.read(edit self, segment: Segment) -> List<Sample> {
+  claim if succeeds {
+    last Folder.load(_, name) returned found
+      and name == segments.name(segment)
+      and if found is :intact(saved) and bytes.try_decode<List<Sample>>(saved) is some(held) {
+        result == held
+      } else {
+        result.is_empty() and @ledger.report.incidents.has(:damaged_file)
+      }
+  }
+
   if @folder.load(segments.name(segment)) is :intact(saved)
       and bytes.try_decode<List<Sample>>(saved) is some(held) {
     return held
@@ -171,6 +185,16 @@ fn Store.start_segment(edit self, priority: Priority, arrivals: [Sample]) {
 
 // Drops one slot's worth of samples from the ledger, for the caller to commit.
 fn Store.drop_next(edit self, arriving: Priority, arrivals: [Sample]) -> Victim {
+  // The gap is made from the samples that are really going.
+  claim before Ledger.drop_next(ledger, priority, lost, marks) {
+    priority == arriving and identical(marks, old @marks) and match ledger.next_to_drop(priority) {
+      :segment(victim) =>
+        last Store.read(_, segment) returned held and segment == victim and held == lost
+      :batch(_) => true
+      :arrivals => lost == arrivals
+    }
+  }
+
   if @ledger.report.gaps.by_channel.is_empty() {
     Log.line("the buffer is full, so samples are being dropped")
   }
@@ -190,6 +214,13 @@ fn Store.drop_next(edit self, arriving: Priority, arrivals: [Sample]) -> Victim 
 
 // Numbers the next batches, unless the office has yet to confirm the last ones.
 pub fn Store.fill_outbox(edit self) {
+  // A batch is made from the segment that it replaces.
+  claim before Ledger.seal(ledger, sealed) {
+    if ledger.next_to_send() is some(next) {
+      last Store.read(_, segment) returned held and segment == next and held == sealed
+    }
+  }
+
   if not @ledger.outbox.batches.is_empty() { return }
 
   if @ledger.next_to_send() is some(segment) {
