@@ -25,6 +25,8 @@ pub type Allowance {
   pub readonly slots: Int,
   // All that the smallest buffer needs, and so how much is held in case the disk fills.
   pub readonly spare_bytes: Size,
+  // How many gaps there's room for in each of the ledger's lists.
+  pub readonly max_gaps: ProofOnly<Int>,
 }
   claim @slots >= min_slots
 
@@ -47,7 +49,9 @@ TooSmall is Shown {
 pub fn Allowance.new(total_bytes: Int, max_gaps: Int) -> Allowance {
   require max_gaps >= 0
   claim fails == (peak_bytes(4, max_gaps) + spare_for(max_gaps) > total_bytes)
-  claim if succeeds { result.spare_bytes == spare_for(max_gaps) }
+  claim if succeeds {
+    result.spare_bytes == spare_for(max_gaps) and result.max_gaps == max_gaps
+  }
 
   // A full buffer fits in the allowance, and one more slot wouldn't.
   claim if succeeds {
@@ -61,7 +65,11 @@ pub fn Allowance.new(total_bytes: Int, max_gaps: Int) -> Allowance {
   reserved_bytes = ledger_bytes + spare_bytes
   needed_bytes = reserved_bytes + min_slots * slot_bytes
   if total_bytes < needed_bytes { fail TooSmall { needed_bytes } }
-  Allowance { slots: (total_bytes - reserved_bytes) / slot_bytes, spare_bytes }
+  Allowance {
+    slots: (total_bytes - reserved_bytes) / slot_bytes,
+    spare_bytes,
+    max_gaps: proof_only(max_gaps),
+  }
 }
 
 // The disk may run short before the allowance does. Then the buffer stops growing while there's

@@ -26,6 +26,9 @@ pub type Ledger {
   has_critical_caught_up: Bool = false,
 }
   claim every method { @continues(old self) }
+  claim every method {
+    if (old self).is_compact() { @is_compact() }
+  }
   // Samples and news leave only by the three methods that account for them.
   claim every pub method except [seal, drop_next] {
     every segment: Segment {
@@ -35,6 +38,17 @@ pub type Ledger {
       and identical(@report.withdrawn, old @report.withdrawn)
   }
   claim every pub method except [seal, drop_next, confirm] { identical(@outbox, old @outbox) }
+
+// The allowance relies on this to keep room for the ledger. It holds one batch of samples or their
+// withdrawal, and the outbox has one report at most, with one withdrawal at most.
+pub spec fn Ledger.is_compact(self) -> Bool {
+  batches = @outbox.batches
+  batches.count(batch => batch.contents is :samples(_, _)) + @report.withdrawn.size <= 1
+    and batches.count(batch => batch.contents is :report(_)) <= 1
+    and every batch in batches {
+      if batch.contents is :report(sent) { sent.withdrawn.size <= 1 }
+    }
+}
 
 pub spec fn Ledger.is_waiting(self, segment: Segment) -> Bool {
   backlog = if segment.priority is :routine { @routine } else { @critical }
@@ -56,7 +70,11 @@ pub spec fn Ledger.continues(self, earlier: Ledger) -> Bool {
 
 pub Ledger is Bytes { is_saved = true }
 
-pub fn Ledger.new(stream: Str) -> Ledger { Ledger { stream, outbox: Outbox.new() } }
+pub fn Ledger.new(stream: Str) -> Ledger {
+  claim result.is_compact()
+
+  Ledger { stream, outbox: Outbox.new() }
+}
 
 pub fn Ledger.backlog(self, priority: Priority) -> Backlog {
   match priority {
@@ -150,7 +168,15 @@ pub fn Ledger.confirm(edit self, number: Int) {
 // ## Dropping
 
 // Each segment takes a slot, and keeps it as a batch until that's confirmed or withdrawn.
+pub spec fn Ledger.slots_held(self) -> Int {
+  (@routine.end - @routine.first)
+    + (@critical.end - @critical.first)
+    + @outbox.batches.count(batch => batch.contents is :samples(_, _))
+}
+
 pub fn Ledger.slots_used(self) -> Int {
+  claim result == @slots_held()
+
   @routine.size()
     + @critical.size()
     + @outbox.batches.count(batch => batch.contents is :samples(_, _))
@@ -226,8 +252,16 @@ fn Ledger.withdraw(edit self, at: Int, marks: Marks) {
   @report.withdrawn.push(Withdrawal { batch: batch.number, gaps })
 }
 
+pub spec fn Ledger.keeps_to(self, max_gaps: Int, marks: Marks) -> Bool {
+  @report.keeps_to(max_gaps, marks) and every batch in @outbox.batches {
+    if batch.contents is :report(sent) { sent.keeps_to(max_gaps, marks) }
+  }
+}
+
 // The most gaps that any one list can come to have, in this ledger or the ones that follow it.
 pub fn Ledger.max_gaps(self, marks: Marks) -> Int {
+  claim @keeps_to(result, marks)
+
   var most = @report.max_gaps(marks)
   for batch in @outbox.batches {
     if batch.contents is :report(report) { most = max(most, report.max_gaps(marks)) }

@@ -77,6 +77,7 @@ spec fn Gaps.has_at(self, dropped: [Sample], name: Text, time: Moment) -> Bool {
 
 pub fn Gaps.record(edit self, dropped: [Sample], marks: Marks) {
   claim @is_record_of(old self, dropped, marks)
+  claim @size_limit(marks) == (old self).size_limit(marks)
 
   for at, sample in dropped {
     invariant every done in dropped[..at] { @explains(done, marks) }
@@ -102,8 +103,30 @@ fn Gaps.name_for(self, channel: Str, marks: Marks) -> Text {
 // The most gaps that this list can come to have. It may hold channels that an earlier run marked
 // and this one doesn't.
 pub fn Gaps.max_size(self, marks: Marks) -> Int {
+  claim result == @size_limit(marks)
+
   unmarked = @by_channel.count((name, _) => name != other_channels and not marks.has(name))
   marks.critical.size + marks.routine.size + max(unmarked, max_unmarked_gaps) + 1
+}
+
+spec fn Gaps.size_limit(self, marks: Marks) -> Int {
+  unmarked = @by_channel.entry_list().count(gap => not is_assured(gap.key, marks))
+  marks.critical.size + marks.routine.size + max(unmarked, max_unmarked_gaps) + 1
+}
+
+spec fn is_assured(name: Text, marks: Marks) -> Bool {
+  name == other_channels or marks.critical.has(name) or marks.routine.has(name)
+}
+
+pub proof fn is_within_size_limit(gaps: Gaps, marks: Marks) {
+  claim gaps.by_channel.size <= gaps.size_limit(marks)
+
+  assured = gaps.by_channel.entry_list().filter(gap => is_assured(gap.key, marks))
+  pigeonhole(
+    assured,
+    gap => gap.key,
+    marks.critical.keys() + marks.routine.keys() + [other_channels],
+  )
 }
 
 // Something that may have cost samples whose channels and times the forwarder can't know.
@@ -128,8 +151,16 @@ pub fn Report.note(edit self, incident: Incident, from: Moment, to: Moment) {
   @incidents[incident] = widen(@incidents.get(incident), Span { from, to, count: 1 })
 }
 
+// None of this report's lists can come to have more than `limit` gaps.
+pub spec fn Report.keeps_to(self, limit: Int, marks: Marks) -> Bool {
+  @gaps.size_limit(marks) <= limit
+    and every withdrawal in @withdrawn { withdrawal.gaps.size_limit(marks) <= limit }
+}
+
 // The most gaps that any one of this report's lists can come to have.
 pub fn Report.max_gaps(self, marks: Marks) -> Int {
+  claim @keeps_to(result, marks)
+
   var most = @gaps.max_size(marks)
   for withdrawal in @withdrawn { most = max(most, withdrawal.gaps.max_size(marks)) }
   most

@@ -20,7 +20,13 @@ pub type Store {
   pub readonly marks: Marks,
   pub readonly ledger: Ledger,
 }
+  claim @ledger.keeps_to(@allowance.max_gaps, @marks)
   claim every method { @ledger.continues(old @ledger) }
+  // The buffer keeps within its slots. Only `open` has one that's over them, and only shrinks it.
+  claim every method {
+    identical(@allowance, old @allowance)
+      and @ledger.slots_held() <= max((old @ledger).slots_held(), @allowance.slots)
+  }
   // No batch can be sent before it's saved.
   claim every pub method {
     if succeeds and @ledger.outbox.next_number != old @ledger.outbox.next_number {
@@ -39,6 +45,13 @@ DamagedLedger is Shown {
 pub fn Store.open(path: Path, allowed_bytes: Int, marks: Marks) -> Store {
   claim if succeeds {
     any load_ledger(_) returned saved { result.ledger.continues(saved) }
+  }
+
+  claim if succeeds { result.ledger.slots_held() <= result.allowance.slots }
+  claim if succeeds {
+    any Allowance.new(total, _) returned room {
+      total == allowed_bytes and identical(room, result.allowance)
+    }
   }
 
   files = Folder.open(path)
@@ -133,6 +146,8 @@ fn Store.read(edit self, segment: Segment) -> List<Sample> {
 }
 
 fn Store.write(self, segment: Segment, held: [Sample]) {
+  proved require segments.fit(held)
+
   @folder.save(segments.name(segment), bytes.encode(held))
 }
 
@@ -170,6 +185,10 @@ fn Store.top_up(edit self, priority: Priority, arrivals: [Sample]) -> Int {
 }
 
 fn Store.start_segment(edit self, priority: Priority, arrivals: [Sample]) {
+  proved require segments.fit(arrivals)
+  claim before Store.drop_next(_, _, _) { last Allowance.has_free_slot returned false }
+  claim Store.drop_next.calls.size <= 1
+
   if not @allowance.has_free_slot(@ledger.slots_used(), @folder.free_bytes()) {
     match @drop_next(priority, arrivals) {
       :segment(dropped) => @commit([dropped])
