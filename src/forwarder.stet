@@ -55,6 +55,12 @@ pub fn run(
 
 // No answer makes this give up on a batch, since even a refusal may be mended at the office.
 fn send_batches(destination: Office, stream: Str) {
+  claim before events.send(event) {
+    if event is :confirmed(number) {
+      last Office.post(_, _, posted) returned _ and posted.number == number
+    }
+  }
+
   var pauses = backoff.Backoff.new(Int.max_value(), first_pause, longest_pause)
   var trouble: Text? = none
   while queue.pop(handover) is :ok(batch) {

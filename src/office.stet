@@ -21,6 +21,17 @@ pub data Unconfirmed { reason: Text }
 
 // Makes one try. A 2xx alone confirms nothing, since a satellite modem's own page may have one.
 pub fn Office.post(self, stream: Str, batch: Batch) {
+  claim before web.Client.send(_, _, request) {
+    request.body is :json(text) and text == wire.encode(stream, batch)
+  }
+
+  claim if succeeds {
+    any web.Client.send(_, _, _) returned :response(reply) {
+      200 <= reply.status <= 299
+        and json.try_decode<Receipt>(reply.lossy_text())?.stored == batch.number
+    }
+  }
+
   key = "{stream}-{batch.number}"
   body = wire.encode(stream, batch)
   call = web.Request {

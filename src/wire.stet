@@ -1,7 +1,7 @@
 // A batch as the office sees it. The body depends on nothing but what's saved in the ledger, so
 // it's the same at every try. Don't add the time of sending, or anything from the options.
 import json { Json }
-import ./outbox { Batch }
+import ./outbox { Batch, Contents }
 import ./reports { Gaps, Incident }
 import ./samples { Sample }
 
@@ -16,7 +16,33 @@ data Body is Json {
 data GapEntry { channel: Text, from: Moment, to: Moment, count: Int, withdrawn_batch: Int? }
 data IncidentEntry { kind: Incident, from: Moment, to: Moment, count: Int }
 
+// The body has all of the contents, and no other samples or gaps.
+spec fn Body.tells(self, contents: Contents) -> Bool {
+  match contents {
+    :samples(_, held) => @samples == held and @gaps.is_empty() and @incidents.is_empty()
+    :report(report) => @samples.is_empty()
+      and @gaps
+        == report.withdrawn.flat_map(gone => listed(gone.gaps, gone.batch))
+          + listed(report.gaps, none)
+      and every kind, span in report.incidents {
+        @incidents.has(IncidentEntry { kind, from: span.from, to: span.to, count: span.count })
+      }
+  }
+}
+
+spec fn listed(gaps: Gaps, withdrawn_batch: Int?) -> [GapEntry] {
+  gaps.by_channel.entry_list().map(gap => {
+    span = gap.value
+    GapEntry { channel: gap.key, from: span.from, to: span.to, count: span.count, withdrawn_batch }
+  })
+}
+
 pub fn encode(stream: Str, batch: Batch) -> Text {
+  claim json.try_decode<Body>(result) is some(read)
+    and read.stream == stream
+    and read.batch == batch.number
+    and read.tells(batch.contents)
+
   var body = Body { stream, batch: batch.number }
   match batch.contents {
     :samples(_, held) => body.samples = held
