@@ -153,7 +153,17 @@ fn Store.write(self, segment: Segment, held: [Sample]) {
 
 // ## Adding samples
 
+spec fn all_have(priority: Priority, held: [Sample], marks: Marks) -> Bool {
+  every sample in held {
+    marks.critical.has(sample.channel) == (priority is :critical)
+  }
+}
+
 pub fn Store.add(edit self, arrivals: [Sample]) {
+  // A critical sample is never filed as routine, where it would be dropped first, or the reverse.
+  claim before Store.top_up(_, priority, added) { all_have(priority, added, old @marks) }
+  claim before Store.start_segment(_, priority, added) { all_have(priority, added, old @marks) }
+
   // Routine arrivals go in first, so that they're there to be dropped before any critical sample.
   for priority in [Priority.routine, Priority.critical] {
     group = arrivals.filter(sample => @marks.priority(sample.channel) == priority)
