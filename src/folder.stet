@@ -23,11 +23,15 @@ InUse is Shown {
 
 // Unlike the other calls, this gives up at once, since the technician is there to see why.
 pub fn Folder.open(path: Path) -> Folder {
+  claim if succeeds {
+    file_changes.remove_temps returned _ and io.Folder.sync returned _
+  }
+
   io.make_folders(path)
   files = io.Folder.open_to_edit(path)
   lock = files.lock(0s) catch io.Error { reason: :busy, .. } { fail InUse {} }
-  _ = file_changes.remove_temps(path)
-  files.remove(spare_file)  // This run may want another size.
+  _ = file_changes.remove_temps(path)  // The allowance has no room for a killed save's leftovers.
+  files.remove(spare_file, durable: false)  // This run may want another size.
 
   // A run that was killed may have left files whose names wouldn't yet survive a power cut.
   files.sync()

@@ -229,3 +229,63 @@ test "when something else takes the last of the disk, alarms are still kept and 
   expect gaps_in(delivered).all(gap => gap.0 == "depth")
   expect_accounted_for(added, delivered)
 }
+
+// ## Kills and power cuts
+
+const max_changes = 20
+
+// Returns the disk as a kill would leave it, after that many of the changes that `work` makes, or
+// else at its end.
+fn killed_after(changes: Int, work: fn()) -> FakeDisk {
+  before = Fs.changes_tried
+  Fs.snapshot_at = changes
+  work()
+  expect Fs.changes_tried - before <= max_changes  // Otherwise some kills wouldn't be tried.
+  Fs.at_snapshot()
+}
+
+// With 55 samples buffered and every slot in use, this tops up a segment, drops the oldest one that
+// isn't a batch, and starts another.
+fn killed_while_adding(changes: Int) -> FakeDisk {
+  var store = open(four_slots)
+  store.add(bulky("depth", 0, 55))
+  store.fill_outbox()
+  killed_after(changes, () => store.add(bulky("depth", 55, 61)))
+}
+
+test "a save keeps within the allowance, and what a kill leaves of it is cleared at the next start" {
+  with Fs, Disk, FileInfo, FileControl = killed_while_adding(each(0..=max_changes)) {
+    expect bytes_on_disk() <= four_slots
+    var store = open(four_slots)
+    _ = store.deliver_all()
+    expect Fs.files.keys().sorted() == ["buffer/ledger", "buffer/spare"]
+  }
+}
+
+// The save that was killed may or may not have taken its samples.
+fn expect_first_55_kept() {
+  var store = open(four_slots)
+  delivered = store.deliver_all()
+  for batch in delivered {
+    if batch.contents is :report(report) { expect not report.incidents.has(:damaged_file) }
+  }
+
+  newest = samples_in(delivered).last()?.time else panic("the buffer wasn't empty")
+  expect newest >= second(54)
+  expect_accounted_for(bulky("depth", 0, 61).filter(sample => sample.time <= newest), delivered)
+}
+
+test "a kill, and then a power cut during the next start, lose nothing that was buffered" {
+  set_time_limit(120s)
+  with Fs, Disk, FileInfo, FileControl = killed_while_adding(each(0..=max_changes)) {
+    starting = killed_after(each(0..=max_changes), () => { _ = open(four_slots) })
+    var tried = List<Map<Text, List<u8>>>()
+    for seed in 0..24 {
+      var cut = starting.at_snapshot()
+      cut.restart(seed)
+      if tried.has(cut.files) { continue }  // Most seeds lose the same changes as another.
+      tried.push(copy cut.files)
+      with Fs, Disk, FileInfo, FileControl = take cut { expect_first_55_kept() }
+    }
+  }
+}
