@@ -1,9 +1,11 @@
 // These tests run the real main against fake feeds and a fake office, on a simulated machine.
 import tasks
+import tls { CertificateError }
 import unix
 import server/scenarios {
   DiskFault, HostProcess, Peers, becomes_true, checkpoint, close, kill, listen_at, peer_address,
-  power_loss, read_file_bytes, run_command, set_disk_fault, set_peer, start_command, wait, write,
+  power_loss, count_files_containing, set_certificate_problem, read_file_bytes, run_command,
+  set_disk_fault, set_peer, start_command, wait, write,
 }
 import ./fake_office { FakeOffice }
 import ./fixtures { second }
@@ -11,8 +13,8 @@ import ./fixtures { second }
 with scenarios
 with Peers = FakeOffice {}
 
-fn on_rig(scene: fn()) {
-  scenarios.run(main, autostart: false, () => {
+fn on_rig(settings: [Str] = [], scene: fn()) {
+  scenarios.run(main, autostart: false, settings: settings, () => {
     _ = peer_address("office")
     listen_at("floor", 7001)
     listen_at("pumps", 7002)
@@ -144,6 +146,34 @@ test "on a slow link, a trickle of critical samples doesn't keep routine ones wa
     }
 
     expect Peers.samples().any(sample => sample.channel == "depth")
+  })
+}
+
+// ## https
+
+const token = "made-up-token"
+
+test "over https, nothing is sent until the office's certificate is good, and then all of it is" {
+  problem = each(CertificateError.all)
+  on_rig(["OFFICE_TOKEN={token}"], () => {
+    set_certificate_problem("office", problem)
+    since = checkpoint()
+    forwarding = start_command(arguments().replace("http:", "https:"))
+    emit("floor", line("alarm", 1))
+    wait(1m)
+    expect since.outgoing_calls("POST").is_empty() and forwarding.stderr().contains("certificate")
+
+    set_certificate_problem("office", none)
+    expect becomes_true(61s, () => Peers.values() == "1")
+    expect since.outgoing_calls("POST") is [call]
+      and call.header("authorization") == "Bearer {token}"
+    expect not forwarding.stderr().contains(token) and count_files_containing(token) == 0
+  })
+}
+
+test "a token is never sent over plain http to another machine" {
+  on_rig(["OFFICE_TOKEN={token}"], () => {
+    expect_refused(arguments().replace(peer_address("office"), "http://office.example"), "https")
   })
 }
 
