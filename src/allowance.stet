@@ -8,8 +8,9 @@ const min_slots = 4
 
 const block_bytes = 4096
 
-// A segment, and its entry in the folder.
-const slot_bytes = segments.max_bytes + 64
+// A segment, and its entry in the folder. An entry takes 32 bytes on ext4, but the folder's blocks
+// split and never merge, so after many segments have come and gone they're less than half full.
+const slot_bytes = segments.max_bytes + 128
 
 // Upper bounds on one encoded gap, and on all that a ledger has besides gaps and samples.
 const gap_bytes = samples.max_channel_bytes + 40
@@ -33,7 +34,7 @@ pub type Allowance {
 // The most that a buffer's folder takes: its full segments with their entries, its own first block,
 // and two ledgers, for the moment when one replaces the other.
 spec fn peak_bytes(slots: Int, max_gaps: Int) -> Int {
-  slots * (segments.max_bytes.round_up(4096) + 64) + 4096 + 2 * max_ledger_bytes(max_gaps)
+  slots * (segments.max_bytes.round_up(4096) + 128) + 4096 + 2 * max_ledger_bytes(max_gaps)
 }
 
 spec fn spare_for(max_gaps: Int) -> Int { peak_bytes(4, max_gaps).round_up(4096) }

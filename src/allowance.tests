@@ -3,9 +3,9 @@ import ./ledger { Ledger, Segment }
 import ./reports { Incident }
 
 test "the smallest allowance has four slots" {
-  expect Allowance.new(0, 68) fails TooSmall { needed_bytes: 340_224 }
-  expect Allowance.new(340_223, 68) fails TooSmall { .. }
-  expect Allowance.new(340_224, 68).slots == 4
+  expect Allowance.new(0, 68) fails TooSmall { needed_bytes: 340_480 }
+  expect Allowance.new(340_479, 68) fails TooSmall { .. }
+  expect Allowance.new(340_480, 68).slots == 4
 }
 
 test "at a real rig's sizes, the segments take nearly all of the allowance and no more" {
