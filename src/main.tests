@@ -5,7 +5,7 @@ import unix
 import server/scenarios {
   DiskFault, HostProcess, Peers, becomes_true, checkpoint, close, kill, listen_at, peer_address,
   power_loss, count_files_containing, set_certificate_problem, read_file_bytes, run_command,
-  set_disk_fault, set_peer, start_command, wait, write,
+  set_disk_fault, set_peer, start_command, wait, write, write_file,
 }
 import ./fake_office { FakeOffice }
 import ./fixtures { second }
@@ -242,6 +242,14 @@ test "a failing disk is waited out, and the office is told for how long" {
     wait(40s)
     expect Peers.values() == "1 2 3"
     expect Peers.incidents("disk_stalled") is [stall] and 179s <= stall.to - stall.from <= 210s
+  })
+}
+
+test "a damaged ledger stops the start, and is left as it is" {
+  on_rig(() => {
+    write_file("buffer/ledger", "not a ledger")
+    expect_refused(arguments(), "is damaged")
+    expect read_file_bytes("buffer/ledger") == "not a ledger".bytes
   })
 }
 
