@@ -29,7 +29,7 @@ pub type Ledger {
   claim every method {
     if (old self).is_compact() { @is_compact() }
   }
-  // Samples and news leave only by the three methods that account for them.
+  // Samples and gaps leave only by the three methods that account for them.
   claim every pub method except [seal, drop_next] {
     every segment: Segment {
       if (old self).is_waiting(segment) { @is_waiting(segment) }

@@ -196,7 +196,12 @@ fn Store.top_up(edit self, priority: Priority, arrivals: [Sample]) -> Int {
 
 fn Store.start_segment(edit self, priority: Priority, arrivals: [Sample]) {
   proved require segments.fit(arrivals)
-  claim before Store.drop_next(_, _, _) { last Allowance.has_free_slot returned false }
+
+  // Nothing is dropped while there's room, and then no more than one slot's worth.
+  claim before Store.drop_next(store, _, _) {
+    last Allowance.has_free_slot(_, used, _) returned false and used == store.ledger.slots_held()
+  }
+
   claim Store.drop_next.calls.size <= 1
 
   if not @allowance.has_free_slot(@ledger.slots_used(), @folder.free_bytes()) {
