@@ -8,7 +8,7 @@ Reads a drilling rig's samples from several local feeds, buffers them on disk, a
       --feed 127.0.0.1:7001 --feed 127.0.0.1:7002 \
       --critical alarm --routine depth --routine pressure
 
-`--help` also lists the two timeouts. If the office wants a bearer token, put it in OFFICE_TOKEN and use an https address. Ctrl-C, SIGTERM or SIGHUP saves what has been read, and exits with 0. If the forwarder can't start, it says why and exits with 2.
+`--help` also lists the two timeouts. If the office wants a bearer token, put it in OFFICE_TOKEN and use an https address. If its certificate is from a private authority, put the path of that authority's PEM file in SSL_CERT_FILE. Ctrl-C, SIGTERM or SIGHUP saves what has been read, and exits with 0. If the forwarder can't start, it says why and exits with 2.
 
 A feed is a TCP address that sends one sample on each line: an RFC 3339 time, a channel and a value.
 
@@ -33,11 +33,36 @@ It takes `POST /batches` below the `--office` address, so give each rig a path o
 - An **incident** may have cost samples that the forwarder can't name: `restarted`, `feed_lost`, `unreadable_line`, `damaged_file` or `disk_stalled`. Its times are by the rig's clock.
 
 ## What's proved
-These are about the bookkeeping, in src/ledger.stet, src/outbox.stet and src/reports.stet.
+The proofs are about one run's bookkeeping, and the order of its calls. They don't say what a disk holds after a kill or a power cut, or that a call ends or doesn't panic.
+
+**What's dropped**
 - Making room drops no critical sample while the buffer holds a routine one, or for the sake of a routine one. It never drops a numbered batch of critical samples or of gaps.
-- Each sample that the ledger is given to drop lies within a recorded gap, and adds one to the gaps' total count. The gap has its channel's name if the channel is marked. Recording more never narrows a gap. Reading the right samples from the disk is only tested.
-- The waiting report goes into its batch whole, and confirming one batch forgets no other.
-- The outbox never changes a numbered batch, or gives out a number twice. That this lasts through restarts and into the JSON is only tested.
+- Each sample is filed under its channel's priority. That routine arrivals go in before the critical ones that came with them is only tested.
+- A new segment causes one drop at most, and only if every slot is in use or the disk is short.
+
+**Gaps**
+- A drop lets go of one segment, one batch or the arriving samples, and records just those samples. A segment that can't be read is recorded as a `damaged_file` incident instead.
+- Each gap's count rises by exactly the number of its own channel's dropped samples. Its range includes them all, never narrows, and begins and ends at one of them. Only an unmarked channel goes under `*`, and only in a list of 64 gaps or more.
+- The waiting report goes into its batch whole.
+
+**Batches**
+- A batch of samples has exactly what was read from the one segment that it replaces. That every sample from a feed gets into a segment's file is only tested.
+- No method of the outbox, the ledger or the store changes the stream or a numbered batch, or gives out a number twice. A run carries on from the ledger that it reads, and starts a new stream only if there's none.
+- The store saves the ledger before it hands out a new batch, and before it removes a segment's file. That those saves outlast a power cut is only tested.
+- The JSON that's posted has the batch's number, samples, gaps and incidents. The sender takes a batch as confirmed only after a 2xx with that batch's receipt, and confirming one batch forgets no other.
+
+**The allowance**
+- For an allowance of any size, the slots, the spare room and two ledgers add up to no more than it, and one more slot wouldn't fit. Once it has started, the store never uses more slots than that.
+- No segment is given more samples than its size estimate allows, and no list of gaps outgrows the number that room was kept for. A ledger that starts empty never has more than one batch of samples, two reports and two withdrawals.
+- The sizes in those sums are estimates. That a sample, a gap and a folder's entry take no more than theirs is only tested, and so is the removal of files that are no longer needed.
+
+## What's checked as it runs
+Each file's checksum is checked whenever it's read, and so is the order of a saved ledger's batch numbers.
 
 ## What's only tested
-Everything else: the allowance, the feeds, timeouts and pauses, catching up, and stopping. src/main.tests runs the whole program against a fake office, with kills, power cuts, disk faults and lost replies. src/store.tests accounts for every sample in generated histories. test/outage.py runs the built program and measures its real disk use. A larger run of it, with 31 million samples and a 500M allowance, took 75 s to buffer, 92 s to catch up, and 9 MB of memory. Each file's checksum is checked whenever it's read. No test uses https.
+Everything else, including the feeds, the options, timeouts and pauses, catching up, stopping and https.
+- src/main.tests runs the whole program against a fake office, with kills, power cuts, disk faults, lost replies and bad certificates.
+- src/store.tests accounts for every sample in generated histories. It also tries a kill at each step of adding to a full buffer, followed by a power cut at each step of the next start.
+- test/outage.py runs the built program through an outage and a catch-up. A larger run of it, with 31 million samples and a 500M allowance, took 75 s to buffer, 92 s to catch up, and 9 MB of memory.
+- test/https.py runs it with a token and real TLS. It's skipped if `openssl` is missing.
+- test/allowance.py overfills a 32M buffer and measures its real disk use. slow/allowance_500m.sh does the same at 500M, and has to be run by hand.
