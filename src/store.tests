@@ -230,6 +230,16 @@ test "when something else takes the last of the disk, alarms are still kept and 
   expect_accounted_for(added, delivered)
 }
 
+// ## A disk that fails, and then works again
+
+test "a disk that fails for a while costs none of the samples that were already on it" {
+  var store = open()
+  store.add(readings("alarm", 0, 100))
+  Fs.failing_calls = List.filled(20, 0)
+  store.add([reading("alarm", 100)])
+  expect samples_in(store.deliver_all()).size == 101
+}
+
 // ## Kills and power cuts
 
 const max_changes = 20
