@@ -1,4 +1,5 @@
 import clock { FakeRandom }
+import io
 import system { FakeDisk, FakeLog }
 import ./fixtures { reading, rig_marks, second }
 import ./outbox { Batch }
@@ -239,6 +240,60 @@ test "a disk that fails for a while costs none of the samples that were already 
   store.add([reading("alarm", 100)])
   expect samples_in(store.deliver_all()).size == 101
 }
+
+// After `working` more calls, the disk fails `failing` calls in a row.
+data Spell { working: Calls, failing: Calls }
+
+const max_calls = 300
+
+type Calls = Int where 0 <= it <= max_calls
+
+// Five spells could each hit one file's read and nothing else, which is what a bad sector does.
+type Spells = List<Spell> where it.size <= 4
+
+// A start gives up on a disk that fails, so this starts again.
+fn open_at_last() -> Store {
+  loop {
+    return open(four_slots) catch io.Error(_) { continue }
+  }
+}
+
+// This reads the ledger, and reads segments to top one up, to drop one and to send them.
+fn delivered_despite(spells: [Spell]) -> List<Batch> {
+  var before = open(four_slots)
+  before.add(bulky("alarm", 0, 20) + bulky("depth", 20, 50))
+  _ = take before
+
+  for spell in spells {
+    Fs.failing_calls.extend(List.filled_by(spell.failing, i => if i == 0 {
+      spell.working
+    } else {
+      0
+    }))
+  }
+
+  var store = open_at_last()
+  store.add(bulky("alarm", 50, 65))
+  store.deliver_all()
+}
+
+fn expect_no_harm_from(spells: [Spell]) {
+  delivered = delivered_despite(spells)
+  expect samples_in(delivered)
+    == bulky("alarm", 0, 20) + bulky("alarm", 50, 65) + bulky("depth", 35, 50)
+  expect gaps_in(delivered) == [("depth", Span { from: second(20), to: second(34), count: 15 })]
+  for batch in delivered {
+    if batch.contents is :report(report) { expect not report.incidents.has(:damaged_file) }
+  }
+}
+
+test "a long spell of failure changes nothing that's sent, at whichever call it begins" {
+  working = each(0..=max_calls)
+  expect_no_harm_from([Spell { working, failing: 40 }])
+  if working == max_calls { expect Fs.failing_calls.size == 40 }  // No call was left untried.
+}
+
+test "nor does a disk that comes and goes" (spells: Spells) { expect_no_harm_from(spells) }
 
 // ## Kills and power cuts
 
