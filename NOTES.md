@@ -28,5 +28,5 @@
 - A token is refused with an http address, unless that's on the rig's own machine. While the office's certificate is bad, nothing is sent, and the batch is tried again as in an outage.
 - No reply makes the forwarder give up on a batch, not even a 4xx, and later batches wait behind it. Redirects and Retry-After aren't followed.
 - `--timeout` covers a whole try. A batch is usually under 70 KB of JSON, so a link slower than about 10 kbit/s needs more than the default.
-- A damaged segment is reported and skipped. A damaged ledger stops the forwarder from starting. Removing it starts a new stream, and loses the unconfirmed batches and unreported gaps.
+- A file is damaged if its checksum is wrong, or if five reads of it fail while the disk still takes writes. A damaged segment is reported and skipped. A damaged ledger stops the forwarder from starting. Removing it starts a new stream, and loses the unconfirmed batches and unreported gaps.
 - A buffer folder mustn't be copied to another rig or restored from a backup with its ledger, since its batch numbers would be used again.

@@ -9,6 +9,7 @@ import io
 
 const checksum_bytes = 4
 const spare_file = "spare"
+const probe_file = "probe"
 
 // A bad sector never gets better, and mustn't hold up the samples behind it.
 const max_bad_reads = 5
@@ -42,10 +43,14 @@ pub fn Folder.names(self) -> List<Text> { keep_trying(() => @files.list_names())
 
 pub fn Folder.save(self, name: Str, take contents: List<u8>) {
   contents.put_be32(crc.crc32c(0, contents))
-  keep_trying(() => @files.save(name, contents) catch e {
+  keep_trying(() => @try_save(name, contents))
+}
+
+fn Folder.try_save(self, name: Str, contents: [u8]) {
+  @files.save(name, contents) catch e {
     if e.reason is :full { @files.remove(spare_file) }
     fail e
-  })
+  }
 }
 
 // Holds this much of the disk, if it can be spared, until a save finds the disk full. Freeing a
@@ -64,10 +69,23 @@ pub fn Folder.load(self, name: Str) -> Loaded {
   var bad_reads = 0
   keep_trying(() => verify(@files.read(name)) catch e {
     if e.reason is :missing { return Loaded.missing }
-    if e.reason is :other { bad_reads += 1 }
+    if e.reason is :other and @is_disk_working() { bad_reads += 1 }
     if bad_reads < max_bad_reads { fail e }
     Loaded.damaged
   })
+}
+
+// Tells a bad sector from a disk that's failing altogether, whose files may be fine when it's back.
+// This writes, since a read may be answered from memory. An empty file takes none of the allowance.
+fn Folder.is_disk_working(self) -> Bool {
+  {
+    @try_save(probe_file, [])
+    @files.remove(probe_file, durable: false)
+  } catch _ {
+    return false
+  }
+
+  true
 }
 
 fn verify(take saved: List<u8>) -> Loaded {

@@ -25,13 +25,18 @@ test "a file that has been changed or cut short is damaged" {
   expect folder.load("a") is :damaged
 }
 
-test "a file that the disk can't read is damaged only after several tries" {
+test "a file that can't be read is damaged only after several tries on a disk that works" {
   folder = Folder.open("buffer")
   folder.save("a", [1])
   Fs.failing_calls = [0, 0]
   expect folder.load("a") == :intact([1])
   Fs.failing_calls = List.filled(100, 0)
-  expect folder.load("a") is :damaged
+  expect folder.load("a") == :intact([1])
+
+  for _ in 0..4 { Fs.read.answer_next(:failed(:other)) }
+  expect folder.load("a") == :intact([1])
+  for _ in 0..5 { Fs.read.answer_next(:failed(:other)) }
+  expect folder.load("a") is :damaged and folder.names() == ["a"]
 }
 
 test "only one run can have the folder" {
