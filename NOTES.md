@@ -27,6 +27,6 @@
 - If the disk runs short before the allowance does, the buffer stops growing and drops by the usual rules. If the disk fails, or something else takes even the spare room, reading and sending wait until it works again. A stop that can't save within 30 s ends by its signal.
 - A token is refused with an http address, unless that's on the rig's own machine. While the office's certificate is bad, nothing is sent, and the batch is tried again as in an outage.
 - No reply makes the forwarder give up on a batch, not even a 4xx, and later batches wait behind it. Redirects and Retry-After aren't followed.
-- `--timeout` covers a whole try. A batch is usually under 70 KB of JSON, so a link slower than about 10 kbit/s needs more than the default.
+- `--timeout` covers silence, so a try goes on while the link is taking the batch, for up to an hour. A proxy or a modem that takes a whole batch at once, usually under 70 KB of JSON, seems silent while it passes it on.
 - A file is damaged if its checksum is wrong, or if five reads of it fail while the disk still takes writes. A damaged segment is reported and skipped. A damaged ledger stops the forwarder from starting. Removing it starts a new stream, and loses the unconfirmed batches and unreported gaps.
 - A buffer folder mustn't be copied to another rig or restored from a backup with its ledger, since its batch numbers would be used again.

@@ -64,5 +64,6 @@ Everything else, including the feeds, the options, timeouts and pauses, catching
 - src/main.tests runs the whole program against a fake office, with kills, power cuts, disk faults, lost replies and bad certificates.
 - src/store.tests accounts for every sample in generated histories. It also tries a kill at each step of adding to a full buffer, followed by a power cut at each step of the next start.
 - test/outage.py runs the built program through an outage and a catch-up. A larger run of it, with 31 million samples and a 500M allowance, took 75 s to buffer, 92 s to catch up, and 9 MB of memory.
+- test/slow_link.py runs it over a link that needs longer than `--timeout` for one batch.
 - test/https.py runs it with a token and real TLS. It's skipped if `openssl` is missing.
 - test/allowance.py overfills a 32M buffer and measures its real disk use. slow/allowance_500m.sh does the same at 500M, and has to be run by hand.

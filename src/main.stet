@@ -22,7 +22,7 @@ data Options {
   feeds: List<settings.Peer>,  // a feed to read. Repeat it for each one
   critical: List<Channel>,     // a channel to drop last. Repeat it for each one
   routine: List<Channel>,      // a channel to drop first. Repeat it for each one
-  timeout: Timeout = 1m,       // how long the office has to take a batch and answer
+  timeout: Timeout = 1m,       // how long the office may be silent before a try is given up
   feed_timeout: Timeout = 5m,  // how long a feed may be silent before it counts as lost
 }
 

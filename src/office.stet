@@ -7,6 +7,9 @@ import ./wire
 
 const max_reply_bytes = 64 * 1024
 
+// This is enough for a batch at 300 bit/s, and ends a reply that trickles in for ever.
+const longest_try = 1h
+
 pub type Office { api: web.Client }
 
 pub fn Office.new(url: Url, timeout: Duration) -> Office {
@@ -21,15 +24,15 @@ pub data Unconfirmed { reason: Text }
 
 // Makes one try. A 2xx alone confirms nothing, since a satellite modem's own page may have one.
 pub fn Office.post(self, stream: Str, batch: Batch) {
-  claim before web.Client.send(_, _, request) {
+  claim before web.Client.open(_, _, request, _) {
     request.body is :json(text) and text == wire.encode(stream, batch)
   }
 
   claim if succeeds {
-    any web.Client.send(_, _, _) returned :response(reply) {
-      200 <= reply.status <= 299
-        and json.try_decode<Receipt>(reply.lossy_text())?.stored == batch.number
-    }
+    any web.Client.open(_, _, _, _) returned answer { 200 <= answer.response.status <= 299 }
+      and any read_reply(_) returned reply {
+        json.try_decode<Receipt>(reply)?.stored == batch.number
+      }
   }
 
   key = "{stream}-{batch.number}"
@@ -41,13 +44,23 @@ pub fn Office.post(self, stream: Str, batch: Batch) {
     max_body: max_reply_bytes,
   }
 
-  sent = @api.send("/batches", call)
-  :response(response) = sent else fail Unconfirmed { reason: sent.describe() }
-  if not response.ok() {
-    fail Unconfirmed { reason: "the office answered {response.status}" }
-  }
-
-  if json.try_decode<Receipt>(response.lossy_text()) != Receipt { stored: batch.number } {
+  // Unlike `send`, this times out only on silence, so a slow link may take as long as it needs.
+  var answer = @api.open("/batches", call, longest_try) catch sent { fail unconfirmed(sent) }
+  if json.try_decode<Receipt>(read_reply(edit answer)) != Receipt { stored: batch.number } {
     fail Unconfirmed { reason: "the reply isn't a receipt for this batch" }
   }
+}
+
+fn read_reply(edit answer: web.Call) -> Text {
+  var reply = List<u8>(), piece = List<u8>()
+  while (answer.next(edit piece) catch sent { fail unconfirmed(sent) }) { reply.extend(piece) }
+  reply.utf8_lossy()
+}
+
+fn unconfirmed(sent: web.SendResult) -> Unconfirmed {
+  if sent is :response(response) {
+    return Unconfirmed { reason: "the office answered {response.status}" }
+  }
+
+  Unconfirmed { reason: sent.describe() }
 }
