@@ -1,6 +1,8 @@
 import clock { FakeRandom }
 import io
 import system { FakeDisk, FakeLog }
+import tasks
+import ./blind_disk { BlindDisk }
 import ./fixtures { reading, rig_marks, second }
 import ./outbox { Batch }
 import ./reports { Span }
@@ -229,6 +231,50 @@ test "when something else takes the last of the disk, alarms are still kept and 
   delivered = store.deliver_all()
   expect gaps_in(delivered).all(gap => gap.0 == "depth")
   expect_accounted_for(added, delivered)
+}
+
+// A store that's waiting for room fails when the time is up.
+fn without_stalling(work: fn() fails io.Error) { tasks.limit_waits(1m, work) }
+
+fn expect_only_depth_dropped(added: [Sample], take store: Store) {
+  delivered = store.deliver_all()
+  expect gaps_in(delivered).all(gap => gap.0 == "depth")
+  expect_accounted_for(added, delivered)
+}
+
+test "that's still so after a restart on a disk that was already short" {
+  Fs.free_bytes = 1_000_000
+  added = bulky("depth", 0, 900) + bulky("alarm", 900, 950)
+  var before = open()
+  before.add(added[..900])
+  _ = take before
+
+  var after = open()
+  Fs.free_bytes = 0
+  without_stalling(() => after.add(added[900..]))
+  expect_only_depth_dropped(added, after)
+}
+
+test "and when something else goes on taking whatever is free" {
+  added = bulky("depth", 0, 900) + bulky("alarm", 900, 903)
+  var store = open()
+  store.add(added[..900])
+  for alarm in added[900..] {
+    Fs.free_bytes = 0
+    without_stalling(() => store.add([alarm]))
+  }
+
+  expect_only_depth_dropped(added, store)
+}
+
+test "a quota that's smaller than the allowance sheds in the same way" {
+  Fs.free_bytes = 1_000_000
+  added = bulky("depth", 0, 1200) + bulky("alarm", 1200, 1250)
+  with Disk = BlindDisk { answer: :ok(1 << 40) } {
+    var store = open()
+    without_stalling(() => for group in added.chunks(50) { store.add(group) })
+    expect_only_depth_dropped(added, store)
+  }
 }
 
 // ## A disk that fails, and then works again
