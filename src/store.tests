@@ -277,6 +277,68 @@ test "a quota that's smaller than the allowance sheds in the same way" {
   }
 }
 
+type Squeeze =
+  | arrive(depth: Burst, alarm: Burst)
+  | note
+  | number
+  | deliver
+  | restart
+  | take_the_rest
+
+type Squeezes = List<Squeeze> where it.size <= 6
+
+// The buffer starts with enough routine samples to give way each time that the rest is taken.
+fn expect_to_outlast(squeezes: [Squeeze]) {
+  Fs.free_bytes = 2_000_000
+  var store = open(), added = bulky("depth", 0, 1800), delivered = List<Batch>()
+  without_stalling(() => store.add(added))
+  for squeeze in squeezes {
+    dropped_before = copy store.ledger.report.gaps
+    match squeeze {
+      :arrive(depth, alarm) => {
+        start = added.size
+        added.append(bulky("depth", start, start + depth))
+        added.append(bulky("alarm", start + depth, start + depth + alarm))
+        without_stalling(() => store.add(added[start..]))
+      }
+      :note => without_stalling(() => store.note([(:feed_lost, second(0), second(0))]))
+      :number => without_stalling(() => store.fill_outbox())
+      :deliver =>
+        without_stalling(() => if store.deliver_one() is some(batch) { delivered.push(batch) })
+      :restart => {
+        _ = take store
+        store = tasks.limit_waits(1m, () => open())
+      }
+      :take_the_rest => Fs.free_bytes = 0
+    }
+
+    // It gives up no more than it has to.
+    if store.ledger.report.gaps != dropped_before and not store.ledger.report.is_empty() {
+      expect Fs.free_bytes < store.allowance.spare_bytes + 3 * segments.max_bytes
+    }
+  }
+
+  without_stalling(() => delivered.append(store.deliver_all()))
+  expect gaps_in(delivered).all(gap => gap.0 == "depth")
+  expect_accounted_for(added, delivered)
+}
+
+type FreeSpace = told | overstated | untold
+
+test "however a disk runs short, routine samples give way and work goes on" (
+  free_space: FreeSpace,
+  squeezes: Squeezes,
+) {
+  set_time_limit(120s)
+  match free_space {
+    :told => expect_to_outlast(squeezes)
+    :overstated => with Disk = BlindDisk { answer: :ok(1 << 40) } { expect_to_outlast(squeezes) }
+    :untold => with Disk = BlindDisk { answer: :failed(:unsupported) } {
+      expect_to_outlast(squeezes)
+    }
+  }
+}
+
 // ## A disk that fails, and then works again
 
 test "a disk that fails for a while costs none of the samples that were already on it" {
