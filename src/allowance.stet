@@ -4,7 +4,7 @@ import ./samples
 import ./segments
 
 // With this many, a full buffer always holds something older than the samples that are arriving.
-const min_slots = 4
+pub const min_slots = 4
 
 const block_bytes = 4096
 

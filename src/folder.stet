@@ -32,7 +32,6 @@ pub fn Folder.open(path: Path) -> Folder {
   files = io.Folder.open_to_edit(path)
   lock = files.lock(0s) catch io.Error { reason: :busy, .. } { fail InUse {} }
   _ = file_changes.remove_temps(path)  // The allowance has no room for a killed save's leftovers.
-  files.remove(spare_file, durable: false)  // This run may want another size.
 
   // A run that was killed may have left files whose names wouldn't yet survive a power cut.
   files.sync()
@@ -47,19 +46,29 @@ pub fn Folder.save(self, name: Str, take contents: List<u8>) {
 }
 
 fn Folder.try_save(self, name: Str, contents: [u8]) {
-  @files.save(name, contents) catch e {
-    if e.reason is :full { @files.remove(spare_file) }
-    fail e
+  @files.save(name, contents) catch io.Error { reason: :full, .. } {
+    @files.remove(spare_file)
+    @files.save(name, contents)
   }
 }
 
-// Holds this much of the disk, if it can be spared, until a save finds the disk full. Freeing a
-// segment takes a save, so without this a disk that something else had filled would stop all work.
-pub fn Folder.hold_spare_room(self, size: Size) {
+// Holds this much of the disk until a save finds the disk full, and returns false if it can't be
+// spared. Freeing a segment takes a save, so without this a full disk would stop all work.
+pub fn Folder.hold_spare_room(self, size: Size) -> Bool {
   keep_trying(() => {
-    if not @files.exists(spare_file) and @free_bytes() is some(free) and free >= 2 * size {
-      @files.save(spare_file, List.filled(size, u8(0)))
+    if @files.stat(spare_file) is some(held) {
+      if held.size == size { return true }
+      @files.remove(spare_file)  // An earlier run wanted another size.
     }
+
+    if @free_bytes() is some(free) and free < 2 * size { return false }
+
+    // A disk with a quota says that it has room, and only a save shows that it hasn't.
+    @files.save(spare_file, List.filled(size, u8(0))) catch io.Error { reason: :full, .. } {
+      return false
+    }
+
+    true
   })
 }
 

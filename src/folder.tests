@@ -39,6 +39,18 @@ test "a file that can't be read is damaged only after several tries on a disk th
   expect folder.load("a") is :damaged and folder.names() == ["a"]
 }
 
+test "the spare room outlasts a restart, and changes its size when that's asked for" {
+  before = Folder.open("buffer")
+  expect before.hold_spare_room(8192)
+  _ = take before
+
+  Fs.free_bytes = 4096
+  after = Folder.open("buffer")
+  expect after.hold_spare_room(8192)
+  expect after.hold_spare_room(4096) and Fs.files["buffer/spare"].size == 4096
+  expect not after.hold_spare_room(8192) and after.names().is_empty()
+}
+
 test "only one run can have the folder" {
   _first = Folder.open("buffer")
   expect Folder.open("buffer") fails InUse(_)

@@ -5,7 +5,7 @@
 // new segment needs no such save, since the next run finds it by its name.
 import bytes
 import uuid
-import ./allowance { Allowance }
+import ./allowance { Allowance, min_slots }
 import ./folder { Folder }
 import ./ledger { Ledger, Segment, Victim }
 import ./reports { Incident }
@@ -33,6 +33,18 @@ pub type Store {
       last Store.commit(saved, _) returned _ and identical(saved.ledger, @ledger)
     }
   }
+  // Any save may spend the spare room. It isn't left spent while routine samples can give way.
+  claim every pub method {
+    if succeeds {
+      after Folder.save(_, _, _) returned _ {
+        last Folder.hold_spare_room returned true or not @can_give_way()
+      }
+    }
+  }
+
+spec fn Store.can_give_way(self) -> Bool {
+  @ledger.routine.first < @ledger.routine.end and @ledger.slots_held() > min_slots
+}
 
 pub data DamagedLedger {}
 
@@ -69,6 +81,7 @@ pub fn Store.open(path: Path, allowed_bytes: Int, marks: Marks) -> Store {
   while store.ledger.slots_used() > room.slots { _ = store.drop_next(:critical, []) }
 
   store.commit(found)
+  store.win_back_spare_room()
   store
 }
 
@@ -112,14 +125,41 @@ fn Store.commit(self, touched: [Segment] = []) {
       @folder.remove(segments.name(segment))
     }
   }
+}
 
-  @folder.hold_spare_room(@allowance.spare_bytes)
+// A save that finds the disk full spends the spare room, and the next one would find none. So
+// routine samples give way until it's held again, or the buffer is as small as it gets.
+fn Store.win_back_spare_room(edit self) {
+  claim @ledger.critical == old @ledger.critical and identical(@ledger.outbox, old @ledger.outbox)
+  claim @ledger.keeps_to(@allowance.max_gaps, @marks)
+  claim before Store.drop_next(_, _, _) { last Folder.hold_spare_room returned false }
+  claim if succeeds {
+    last Folder.hold_spare_room returned true or not @can_give_way()
+  }
+
+  claim if succeeds {
+    (Store.commit never called and identical(@ledger, old @ledger))
+      or (last Store.commit(saved, _) returned _ and identical(saved.ledger, @ledger))
+  }
+
+  while not @folder.hold_spare_room(@allowance.spare_bytes)
+      and @ledger.routine.size() > 0
+      and @ledger.slots_used() > min_slots {
+    :segment(dropped) = @drop_next(:routine, []) else panic("a routine segment goes first")
+    @commit([dropped])
+  }
+}
+
+// What the disk has for new segments, if it will say. They never get the spare room's share.
+fn Store.free_bytes(self) -> Int? {
+  if @folder.hold_spare_room(@allowance.spare_bytes) { @folder.free_bytes() } else { 0 }
 }
 
 pub fn Store.note(edit self, incidents: [(Incident, Moment, Moment)]) {
   if incidents.is_empty() { return }
   for (incident, from, to) in incidents { @ledger.note(incident, from, to) }
   @commit()
+  @win_back_spare_room()
 }
 
 // A segment that can't be read is reported, and has no samples.
@@ -141,7 +181,8 @@ fn Store.read(edit self, segment: Segment) -> List<Sample> {
 
   Log.line("{segments.name(segment)} is damaged or missing, so its samples are lost")
   now = Clock.now()
-  @note([(:damaged_file, now, now)])
+  @ledger.note(:damaged_file, now, now)
+  @commit()
   []
 }
 
@@ -176,6 +217,8 @@ pub fn Store.add(edit self, arrivals: [Sample]) {
       done += count
     }
   }
+
+  @win_back_spare_room()
 }
 
 // Adds as many as fit to the newest segment, and returns how many that was.
@@ -204,7 +247,7 @@ fn Store.start_segment(edit self, priority: Priority, arrivals: [Sample]) {
 
   claim Store.drop_next.calls.size <= 1
 
-  if not @allowance.has_free_slot(@ledger.slots_used(), @folder.free_bytes()) {
+  if not @allowance.has_free_slot(@ledger.slots_used(), @free_bytes()) {
     match @drop_next(priority, arrivals) {
       :segment(dropped) => @commit([dropped])
       :batch(_) => @commit()
@@ -261,13 +304,17 @@ pub fn Store.fill_outbox(edit self) {
     held = @read(segment)
     @ledger.seal(held)
     @commit([segment])
-  } else if not @ledger.report.is_empty() {
+  } else {
+    if @ledger.report.is_empty() { return }
     @ledger.seal([])
     @commit()
   }
+
+  @win_back_spare_room()
 }
 
 pub fn Store.confirm(edit self, number: Int) {
   @ledger.confirm(number)
   @commit()
+  @win_back_spare_room()
 }
