@@ -277,6 +277,23 @@ test "a quota that's smaller than the allowance sheds in the same way" {
   }
 }
 
+test "so does a disk that runs out of files before bytes" {
+  added = bulky("depth", 0, 300) + bulky("alarm", 300, 700)
+  groups = added.chunks(each(7, 15, 100))
+  with Disk = BlindDisk { answer: :ok(1 << 40), max_files: each(6..=16) } {
+    var store = open()
+    for group in groups {
+      without_stalling(() => store.add(group))
+      without_stalling(() => store.fill_outbox())
+    }
+
+    delivered = store.deliver_all()
+    expect samples_in(delivered).all(sample => sample.channel == "alarm")
+    expect samples_in(delivered).last() == added.last()
+    expect_accounted_for(added, delivered)
+  }
+}
+
 type Squeeze =
   | arrive(depth: Burst, alarm: Burst)
   | note
