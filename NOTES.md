@@ -24,7 +24,7 @@
 - In an allowance, K is 1,024 bytes. With three channels, 268K of it is set aside for gaps and for a full disk, and the least allowance is 333K. Each further channel adds about 2K.
 - The allowance supposes blocks of 4 KB, and 128 bytes of the folder's index for each segment. It leaves out other people's files in the folder, and the size that the folder's own index keeps from a larger allowance.
 - Lowering the allowance drops the excess at the next start, by the usual rules.
-- If the disk or a quota runs short before the allowance does, the buffer stops growing and drops by the usual rules. If something else fills the disk, routine segments are dropped until the spare room is back, or the buffer is down to four segments. Critical ones aren't dropped for that.
+- If the disk, its count of files or a quota runs short before the allowance does, the buffer stops growing and drops by the usual rules. If something else fills the disk, routine segments are dropped until the spare room is back, or the buffer is down to four segments. Critical ones aren't dropped for that.
 - If the disk fails, or is full with no spare room left, reading and sending wait until it works again. A stop that can't save within 30 s ends by its signal.
 - A token is refused with an http address, unless that's on the rig's own machine. While the office's certificate is bad, nothing is sent, and the batch is tried again as in an outage.
 - No reply makes the forwarder give up on a batch, not even a 4xx, and later batches wait behind it. Redirects and Retry-After aren't followed.

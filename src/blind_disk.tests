@@ -9,7 +9,13 @@ pub data BlindDisk { answer: Disk.free_space, max_files: Int = Int.max_value() }
 pub BlindDisk is Disk {
   fn free_space(self, _f: system.OpenFile) -> Disk.free_space { @answer }
 
-  fn draft(self, folder: system.OpenFile, name: [u8], overwrite: system.Overwrite, mode: Int?) -> Disk.draft {
+  fn draft(
+    self,
+    folder: system.OpenFile,
+    name: [u8],
+    overwrite: system.Overwrite,
+    mode: Int?,
+  ) -> Disk.draft {
     if Fs.files.size >= @max_files { return :failed(:full) }
     Disk.draft(folder, name, overwrite, mode)
   }

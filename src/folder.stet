@@ -11,6 +11,9 @@ const checksum_bytes = 4
 const spare_file = "spare"
 const probe_file = "probe"
 
+// A disk can run out of files as well as bytes, so these empty ones are part of the spare room.
+const spare_entries = ["spare-1", "spare-2", "spare-3", "spare-4"]
+
 // A bad sector never gets better, and mustn't hold up the samples behind it.
 const max_bad_reads = 5
 
@@ -48,6 +51,7 @@ pub fn Folder.save(self, name: Str, take contents: List<u8>) {
 fn Folder.try_save(self, name: Str, contents: [u8]) {
   @files.save(name, contents) catch io.Error { reason: :full, .. } {
     @files.remove(spare_file)
+    for entry in spare_entries { @files.remove(entry) }
     @files.save(name, contents)
   }
 }
@@ -57,14 +61,17 @@ fn Folder.try_save(self, name: Str, contents: [u8]) {
 pub fn Folder.hold_spare_room(self, size: Size) -> Bool {
   keep_trying(() => {
     if @files.stat(spare_file) is some(held) {
-      if held.size == size { return true }
-      @files.remove(spare_file)  // An earlier run wanted another size.
+      if held.size == size and spare_entries.all(entry => @files.exists(entry)) { return true }
+      @files.remove(spare_file)  // An earlier run wanted other spare room.
     }
 
     if @free_bytes() is some(free) and free < 2 * size { return false }
 
     // A disk with a quota says that it has room, and only a save shows that it hasn't.
-    @files.save(spare_file, List.filled(size, u8(0))) catch io.Error { reason: :full, .. } {
+    {
+      for entry in spare_entries { @files.save(entry, []) }
+      @files.save(spare_file, List.filled(size, u8(0)))
+    } catch io.Error { reason: :full, .. } {
       return false
     }
 

@@ -48,7 +48,15 @@ test "the spare room outlasts a restart, and changes its size when that's asked 
   after = Folder.open("buffer")
   expect after.hold_spare_room(8192)
   expect after.hold_spare_room(4096) and Fs.files["buffer/spare"].size == 4096
-  expect not after.hold_spare_room(8192) and after.names().is_empty()
+  expect not after.hold_spare_room(8192) and not after.names().has("spare")
+}
+
+test "spare room that has lost one of its files is made whole again" {
+  folder = Folder.open("buffer")
+  expect folder.hold_spare_room(8192)
+  whole = folder.names()
+  folder.remove(whole[each(0..whole.size)])
+  expect folder.hold_spare_room(8192) and folder.names() == whole
 }
 
 test "only one run can have the folder" {

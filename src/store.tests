@@ -13,6 +13,9 @@ with Fs, Disk, FileInfo, FileControl = FakeDisk.new(),
 
 const four_slots = 341_000
 
+const files_when_empty =
+  ["ledger", "spare", "spare-1", "spare-2", "spare-3", "spare-4"].map(name => "buffer/{name}")
+
 fn open(allowed_bytes: Int = 10_000_000) -> Store { Store.open("buffer", allowed_bytes, rig_marks) }
 
 fn readings(channel: Str, from: Int, to: Int) -> List<Sample> {
@@ -52,7 +55,7 @@ test "samples outlast a power cut, and leave in order with the critical ones fir
 
   var after = open()
   expect samples_in(after.deliver_all()) == readings("alarm", 0, 20) + readings("depth", 0, 2000)
-  expect Fs.files.keys().sorted() == ["buffer/ledger", "buffer/spare"]
+  expect Fs.files.keys().sorted() == files_when_empty
 }
 
 test "an unconfirmed batch is the same after a restart, whatever has arrived since" {
@@ -369,7 +372,7 @@ test "a disk that fails for a while costs none of the samples that were already 
 // After `working` more calls, the disk fails `failing` calls in a row.
 data Spell { working: Calls, failing: Calls }
 
-const max_calls = 300
+const max_calls = 400
 
 type Calls = Int where 0 <= it <= max_calls
 
@@ -448,7 +451,7 @@ test "a save keeps within the allowance, and what a kill leaves of it is cleared
     expect bytes_on_disk() <= four_slots
     var store = open(four_slots)
     _ = store.deliver_all()
-    expect Fs.files.keys().sorted() == ["buffer/ledger", "buffer/spare"]
+    expect Fs.files.keys().sorted() == files_when_empty
   }
 }
 
