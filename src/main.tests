@@ -79,6 +79,17 @@ test "a feed that falls silent is reported, and connected again at once" {
   })
 }
 
+test "the incident for a feed that hangs covers the time that it was silent" {
+  on_rig(() => {
+    _ = start_command(arguments().replace(" --feed 127.0.0.1:7002", ""))
+    wait(1m)
+    emit("floor", line("depth", 1))
+    hung = Clock.now()
+    wait(5m + 3s)
+    expect Peers.incidents("feed_lost") is [lost] and hung - 1s <= lost.from <= hung
+  })
+}
+
 fn expect_refused(given: Str, complaint: Str) {
   run = run_command(given)
   expect run.exit_code == 2 and run.stderr.contains(complaint)
