@@ -90,6 +90,29 @@ test "the incident for a feed that hangs covers the time that it was silent" {
   })
 }
 
+type Outage = hangs | closes | hangs_and_then_closes
+type Seconds = Int where 21 <= it <= 300
+
+test "however a feed is lost, its incidents run unbroken from its last line" (
+  outage: Outage,
+  seconds: Seconds,
+) {
+  on_rig(() => {
+    _ = start_command(arguments().replace(" --feed 127.0.0.1:7002", "") + " --feed-timeout 20s")
+    wait(10s)
+    emit("floor", line("depth", 1))
+    last_line = Clock.now()
+    if outage is :hangs_and_then_closes { wait(15s) }
+    if outage is not :hangs { close("floor") }
+    wait(Duration.from_seconds(seconds) + 2s)
+
+    lost = Peers.incidents("feed_lost")
+    expect last_line - 200ms <= lost[0].from <= last_line
+    for at in 1..lost.size { expect lost[at].from <= lost[at - 1].to + 1ms }
+    expect lost[lost.size - 1].to >= Clock.now() - if outage is :hangs { 22s } else { 7s }
+  })
+}
+
 fn expect_refused(given: Str, complaint: Str) {
   run = run_command(given)
   expect run.exit_code == 2 and run.stderr.contains(complaint)
