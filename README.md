@@ -30,7 +30,7 @@ It takes `POST /batches` below the `--office` address, so give each rig a path o
 - It stores each `stream` and `batch` once, and then answers 2xx with `{"stored": 7}`, also to a repeat. After anything else, the same batch is tried again, with pauses that grow from a second to a minute.
 - A **gap** says that `count` samples of a channel were dropped, with times from `from` to `to`, inclusive.
 - A gap with `"withdrawn_batch": 7` says that batch 7 was dropped before it was confirmed, and won't be sent again. If the office did get batch 7, it should ignore that gap.
-- An **incident** may have cost samples that the forwarder can't name: `restarted`, `feed_lost`, `unreadable_line`, `damaged_file` or `disk_stalled`. Its times are by the rig's clock.
+- An **incident** may have cost samples that the forwarder can't name: `restarted`, `feed_lost`, `unreadable_line`, `damaged_file` or `disk_stalled`. Its times are by the rig's clock. `feed_lost` runs from the feed's last line to the last time that it was given up on. `restarted` has only the time of the new start.
 
 ## What's proved
 The proofs are about one run's bookkeeping, and the order of its calls. They don't say what a disk holds after a kill or a power cut, or that a call ends or doesn't panic.

@@ -4,7 +4,11 @@ import tasks
 import ./reports { Incident }
 import ./samples { Sample }
 
-pub type Event = sample(Sample) | incident(Incident) | confirmed(batch: Int) | ready_to_retry
+pub type Event =
+  | sample(Sample)
+  | incident(Incident, from: Moment, to: Moment)
+  | confirmed(batch: Int)
+  | ready_to_retry
 
 // When this many are waiting, as they will be if the disk stalls, the feeds are no longer read.
 pub const max_waiting = 4096
@@ -19,6 +23,12 @@ pub fn send(take event: Event) {
   if not is_sent {
     panic("the inbox is closed only after its senders have ended")
   }
+}
+
+// An incident that ends now.
+pub fn incident(kind: Incident, lasted: Duration = 0s) -> Event {
+  now = Clock.now()
+  :incident(kind, now - lasted, now)
 }
 
 pub fn close() { queue.close(inbox) }

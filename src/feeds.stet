@@ -19,22 +19,25 @@ pub fn follow(feed: settings.Peer, timeout: Duration) {
   name = "{feed.host}:{feed.port}"
   var pauses = backoff.Backoff.new(Int.max_value(), first_pause, longest_pause)
   var is_known_down = false
+  var accounted_until = Clock.monotonic()  // The time of the last line, or of the last loss.
   loop {
     started = Clock.monotonic()
     var has_warned = false
     reason = read_until_lost(feed, timeout, parsed => {
+      accounted_until = Clock.monotonic()
       if replace(edit is_known_down, false) { Log.line("feed {name} is back") }
       if parsed is some(sample) { return events.send(:sample(sample)) }
 
       if not replace(edit has_warned, true) { Log.line("feed {name} sent an unreadable line") }
-      events.send(:incident(:unreadable_line))
+      events.send(events.incident(:unreadable_line))
     })
 
     if tasks.is_canceled() { return }
 
     // Each failed try is an incident, so that together they tell the office how long it lasted.
     if not replace(edit is_known_down, true) { Log.line("feed {name} is down: {reason}") }
-    events.send(:incident(:feed_lost))
+    now = Clock.monotonic()
+    events.send(events.incident(:feed_lost, now - replace(edit accounted_until, now)))
 
     // A feed that was only quiet may speak at any moment, so there's no pause after a long try.
     if Clock.monotonic() - started >= min(timeout, longest_pause) {

@@ -104,13 +104,8 @@ fn Keeper.take_turn(edit self, received: [Event]) {
   @offer_batch()
 
   time_taken = Clock.monotonic() - started
-  if time_taken >= stall_threshold { @note(:disk_stalled, time_taken) }
+  if time_taken >= stall_threshold { @handle(events.incident(:disk_stalled, time_taken)) }
   if @save_due is none and @unsaved_count() > 0 { @save_due = started + save_interval }
-}
-
-fn Keeper.note(edit self, incident: Incident, lasted: Duration = 0s) {
-  now = Clock.now()
-  @unsaved_incidents.push((incident, now - lasted, now))
 }
 
 fn Keeper.time_until_save(self) -> Duration {
@@ -125,7 +120,7 @@ fn Keeper.handle(edit self, event: Event) {
       @warn_if_unmarked(sample.channel)
       @unsaved_samples.push(sample)
     }
-    :incident(incident) => @note(incident)
+    :incident(kind, from, to) => @unsaved_incidents.push((kind, from, to))
     :confirmed(number) => {
       @store.confirm(number)
       @is_sender_busy = false
