@@ -6,6 +6,7 @@ import settings
 import tasks
 import ./events { Event, Inbox }
 import ./feeds
+import ./ledger { Ledger }
 import ./office { Office }
 import ./outbox { Batch }
 import ./reports { Incident }
@@ -37,6 +38,8 @@ pub fn run(
   feed_timeout: Duration,
   destination: Office,
 ) {
+  claim never uses Ledger.confirm except [Keeper.handle]
+
   stream = copy buffer.ledger.stream
   var keeper = Keeper { store: buffer }
   with Inbox = queue.Queue<Event>.new(events.max_waiting), Handover = queue.Queue<Batch>.new(1) {
@@ -115,6 +118,9 @@ fn Keeper.time_until_save(self) -> Duration {
 fn Keeper.unsaved_count(self) -> Int { @unsaved_samples.size + @unsaved_incidents.size }
 
 fn Keeper.handle(edit self, event: Event) {
+  // A batch is forgotten only at the sender's word that the office has stored it.
+  claim before Ledger.confirm(_, forgotten) { event is :confirmed(number) and number == forgotten }
+
   match event {
     :sample(sample) => {
       @warn_if_unmarked(sample.channel)

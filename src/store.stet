@@ -60,6 +60,12 @@ pub fn Store.open(path: Path, allowed_bytes: Int, marks: Marks) -> Store {
   }
 
   claim if succeeds { result.ledger.slots_held() <= result.allowance.slots }
+
+  // A start drops only what's over the allowance, or what a short disk needs.
+  claim before Store.drop_next(store, _, _) {
+    store.ledger.slots_held() > store.allowance.slots or last Folder.hold_spare_room returned false
+  }
+
   claim if succeeds {
     any Allowance.new(total, _) returned room {
       total == allowed_bytes and identical(room, result.allowance)
@@ -223,6 +229,14 @@ pub fn Store.add(edit self, arrivals: [Sample]) {
 
 // Adds as many as fit to the newest segment, and returns how many that was.
 fn Store.top_up(edit self, priority: Priority, arrivals: [Sample]) -> Int {
+  // The file keeps all that it held, and gains the first of the arrivals.
+  claim before Store.write(_, written, contents) {
+    last Store.read(_, segment) returned held
+      and segment == written
+      and held.size < contents.size <= held.size + arrivals.size
+      and contents == held + arrivals[..contents.size - held.size]
+  }
+
   backlog = @ledger.backlog(priority)
   if backlog.size() == 0 { return 0 }
 
@@ -246,6 +260,11 @@ fn Store.start_segment(edit self, priority: Priority, arrivals: [Sample]) {
   }
 
   claim Store.drop_next.calls.size <= 1
+
+  // Routine samples can't pass for critical ones, and any that are turned away are in the gap.
+  claim before Store.drop_next(_, arriving, waiting) {
+    arriving == priority and waiting == arrivals
+  }
 
   if not @allowance.has_free_slot(@ledger.slots_used(), @free_bytes()) {
     match @drop_next(priority, arrivals) {
