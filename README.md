@@ -38,7 +38,9 @@ The proofs are about one run's bookkeeping, and the order of its calls. They don
 **What's dropped**
 - Making room drops no critical sample while the buffer holds a routine one, or for the sake of a routine one. It never drops a numbered batch of critical samples or of gaps.
 - Each sample is filed under its channel's priority. That routine arrivals go in before the critical ones that came with them is only tested.
-- A new segment causes one drop at most, and only if every slot is in use or the disk is short.
+- A new segment causes one drop at most, and only if every slot is in use or the disk is short. A start drops only what's over the allowance, or what a short disk needs.
+- If a full disk has used up the spare room, routine segments go until it's back, none is left or the buffer is down to four slots. No critical sample or numbered batch goes for that.
+- Telling that a disk is short, or that a file is damaged, is only tested.
 
 **Gaps**
 - A drop lets go of one segment, one batch or the arriving samples, and records just those samples. A segment that can't be read is recorded as a `damaged_file` incident instead.
@@ -46,10 +48,10 @@ The proofs are about one run's bookkeeping, and the order of its calls. They don
 - The waiting report goes into its batch whole.
 
 **Batches**
-- A batch of samples has exactly what was read from the one segment that it replaces. That every sample from a feed gets into a segment's file is only tested.
+- A batch of samples has exactly what was read from the one segment that it replaces. Adding to a segment keeps what was read from it. That every sample from a feed gets into a segment's file is only tested.
 - No method of the outbox, the ledger or the store changes the stream or a numbered batch, or gives out a number twice. A run carries on from the ledger that it reads, and starts a new stream only if there's none.
 - The store saves the ledger before it hands out a new batch, and before it removes a segment's file. That those saves outlast a power cut is only tested.
-- The JSON that's posted has the batch's number, samples, gaps and incidents. The sender takes a batch as confirmed only after a 2xx with that batch's receipt, and confirming one batch forgets no other.
+- The JSON that's posted has the batch's number, samples, gaps and incidents. The sender takes a batch as confirmed only after a 2xx with that batch's receipt, and the store confirms only the batch that it's told to. Passing the batch and that news between them is only tested.
 
 **The allowance**
 - For an allowance of any size, the slots, the spare room and two ledgers add up to no more than it, and one more slot wouldn't fit. Once it has started, the store never uses more slots than that.
@@ -62,7 +64,7 @@ Each file's checksum is checked whenever it's read, and so is the order of a sav
 ## What's only tested
 Everything else, including the feeds, the options, timeouts and pauses, catching up, stopping and https.
 - src/main.tests runs the whole program against a fake office, with kills, power cuts, disk faults, lost replies and bad certificates.
-- src/store.tests accounts for every sample in generated histories. It also tries a kill at each step of adding to a full buffer, followed by a power cut at each step of the next start.
+- src/store.tests accounts for every sample in generated histories. It also tries a kill at each step of adding to a full buffer, followed by a power cut at each step of the next start. It has a disk fail from each of its calls on, and run short of bytes, of files and of quota. All of those disks are simulated.
 - test/outage.py runs the built program through an outage and a catch-up. A larger run of it, with 31 million samples and a 500M allowance, took 75 s to buffer, 92 s to catch up, and 9 MB of memory.
 - test/slow_link.py runs it over a link that needs longer than `--timeout` for one batch.
 - test/https.py runs it with a token and real TLS. It's skipped if `openssl` is missing.
