@@ -1,15 +1,10 @@
 # Notes
 
 ## Open questions
-- **What is a feed?** The spec doesn't say. Here it's a TCP address that the forwarder connects to, and that sends a sample on each line.
-- **What about a channel that nobody marked?** It's forwarded as routine, with a warning. Refusing it would lose data over a typo, and taking it as critical would let line noise push out real alarms.
-- **Does a routine sample "remain" once it's in a numbered batch that the office hasn't confirmed?** Here it does. The batch can't change, so before any critical sample goes, the whole batch is withdrawn and its number is retired.
-- **Does "times out on silence" cover the feeds?** Here it covers them as well as the office, since a feed that hangs would otherwise leave a gap that nobody explains. A feed that's only quiet looks the same, so it's reconnected at once and reported as `feed_lost`. `--feed-timeout` sets how long that takes.
 - **Should a batch that the office keeps refusing hold up the rest?** Here it does, even if it's routine and alarms wait behind it. The alternative is to withdraw it after some number of refusals, and report its gap.
 - **What if a buffer folder is restored from a backup, or cloned to another rig?** Here nothing notices. Its numbers are used again for other samples, which the office takes for repeats and discards. The alternative is a new stream for each run's new batches.
 - **Should `restarted` say how long the forwarder was off?** Here it has only the time of the new start. The alternative is to save the time regularly.
 - **Should an unreadable line be a gap, if its time and channel can be read?** Here it's only an incident, even for an alarm whose value is empty, too long or not UTF-8.
-- **Should critical samples give way when something else fills the disk?** Here only routine ones do. After that, the forwarder stalls until somebody frees some room.
 
 ## Rules that always hold
 1. No gap goes unexplained: every buffered sample reaches the office, or is counted in a gap with its channel and a time range that includes it. That holds with the buffer full.
@@ -20,6 +15,10 @@
 6. Asking the forwarder to stop loses no sample that it has read.
 
 ## Other rules
+- A feed is a TCP address that the forwarder connects to, and that sends a sample on each line.
+- A channel that nobody marked is forwarded as routine, with a warning.
+- A routine sample still remains while it's in a numbered batch that the office hasn't confirmed. The batch can't change, so before any critical sample goes, the whole batch is withdrawn and its number is retired.
+- Silence is timed out on the feeds as well as the office. A feed that's only quiet looks like one that hangs, so after `--feed-timeout` it's reconnected at once and reported as `feed_lost`.
 - A sample is buffered about a second after it's read, if the disk is working. A kill or a power cut loses what wasn't, and nothing is read while the forwarder is off. The office learns of both as a `restarted` incident, with no channel.
 - Room is counted, and samples are dropped, in segments of up to 16 KB and one priority. The oldest goes first, except that a numbered routine batch goes after the other routine samples, and a numbered critical one stays.
 - Routine samples that arrive when the buffer is full of critical ones go straight into a gap.
@@ -29,7 +28,7 @@
 - In an allowance, K is 1,024 bytes. With three channels, 268K of it is set aside for gaps and for a full disk, and the least allowance is 333K. Each further channel adds about 2K.
 - The allowance supposes blocks of 4 KB, and 128 bytes of the folder's index for each segment. It leaves out other people's files in the folder, and the size that the folder's own index keeps from a larger allowance.
 - Lowering the allowance drops the excess at the next start, by the usual rules.
-- If the disk, its count of files or a quota runs short before the allowance does, the buffer stops growing and drops by the usual rules. If something else fills the disk, routine segments are dropped until the spare room is back, or the buffer is down to four slots. Critical ones aren't dropped for that.
+- If the disk, its count of files or a quota runs short before the allowance does, the buffer stops growing and drops by the usual rules. If something else fills the disk, routine segments are dropped until the spare room is back, or the buffer is down to four slots. Critical ones don't give way for that, so the forwarder may then stall until somebody frees some room.
 - If the disk fails, or is full with no spare room left, reading and sending wait until it works again. A stop that can't save within 30 s ends by its signal.
 - If nothing reads the forwarder's log, as in a paused terminal, all of its work waits.
 - A feed that's given twice is read twice.
