@@ -4,7 +4,16 @@ import json { Json }
 import server/scenarios { FakeResponse, PeerRequest, Peers }
 
 pub data Reading { time: Moment, channel: Text, value: Text }
-pub data Gap { channel: Text, from: Moment, to: Moment, count: Int, withdrawn_batch: Int? = none }
+
+pub data Gap {
+  channel: Text,
+  from: Moment,
+  to: Moment,
+  count: Int,
+  withdrawn_batch: Int? = none,
+  withdrawn_stream: Text? = none,
+}
+
 pub data Incident { kind: Text, from: Moment, to: Moment, count: Int }
 
 pub data Posted is Json {
@@ -15,19 +24,22 @@ pub data Posted is Json {
   incidents: List<Incident>,
 }
 
-pub shared type FakeOffice { pub bodies: Map<Int, Text> = Map(), pub stored: List<Posted> = [] }
+pub shared type FakeOffice {
+  pub bodies: Map<(Text, Int), Text> = Map(),
+  pub stored: List<Posted> = [],
+}
 
 pub FakeOffice is Peers {
   fn respond(edit self, request: PeerRequest) -> FakeResponse {
     expect request.route == ["POST", "batches"]
     posted = json.try_decode<Posted>(request.body) else panic("a batch is always readable")
-    expect @stored.all(earlier => earlier.stream == posted.stream)
-    if not @bodies.has(posted.batch) {
-      @bodies[posted.batch] = request.body
+    key = (copy posted.stream, posted.batch)
+    if not @bodies.has(key) {
+      @bodies[key] = request.body
       @stored.push(posted)
     }
 
-    expect @bodies[posted.batch] == request.body
+    expect @bodies[key] == request.body
     FakeResponse { body: json.object().put("stored", posted.batch).finish() }
   }
 }
@@ -38,9 +50,10 @@ pub fn FakeOffice.values(self) -> Text { @samples().map(sample => copy sample.va
 
 // A withdrawn batch that arrived after all leaves no gap.
 pub fn FakeOffice.gaps(self) -> List<Gap> {
-  @stored
-    .flat_map(posted => posted.gaps)
-    .filter(gap => not (gap.withdrawn_batch is some(number) and @bodies.has(number)))
+  @stored.flat_map(posted => posted.gaps.filter(gap => {
+    stream = copy (gap.withdrawn_stream else posted.stream)
+    not (gap.withdrawn_batch is some(number) and @bodies.has((stream, number)))
+  }))
 }
 
 pub fn FakeOffice.incidents(self, kind: Str) -> List<Incident> {

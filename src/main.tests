@@ -5,7 +5,7 @@ import unix
 import server/scenarios {
   DiskFault, HostProcess, Peers, becomes_true, checkpoint, close, kill, listen_at, peer_address,
   power_loss, count_files_containing, set_certificate_problem, read_file_bytes, run_command,
-  set_disk_fault, set_peer, start_command, wait, write, write_file,
+  main_host, set_disk_fault, set_peer, start_command, wait, write, write_file,
 }
 import ./fake_office { FakeOffice }
 import ./fixtures { second }
@@ -256,6 +256,35 @@ test "a signal while the buffer is being opened is a clean stop too" {
     wait(1500ms)
     starting.signal(:term)
     expect starting.wait_for_exit(10s) == 0 and starting.stderr() == ""
+  })
+}
+
+// ## Streams
+
+fn stop(forwarding: HostProcess) {
+  forwarding.signal(:term)
+  expect forwarding.wait_for_exit(1s) == 0
+}
+
+fn run_with_alarm(value: Str) {
+  forwarding = start_forwarder()
+  emit("pumps", "{second(0)} alarm {value}\n")
+  wait(3s)
+  stop(forwarding)
+}
+
+test "a folder that's put back from a copy loses no alarm" {
+  on_rig(() => {
+    run_with_alarm("one")
+    backup = main_host().edit_disk(disk => copy disk.files)
+    run_with_alarm("two")
+    main_host().edit_disk(disk => { disk.files = backup })
+    run_with_alarm("three")
+
+    with_alarms = Peers.stored.filter(posted => not posted.samples.is_empty())
+    expect Peers.values() == "one two three"
+    expect Set.of(with_alarms.map(posted => copy posted.stream)).size == 3
+    expect with_alarms.map(posted => posted.batch) == [1, 3, 3]
   })
 }
 
