@@ -59,6 +59,11 @@ pub fn Store.open(path: Path, allowed_bytes: Int, marks: Marks) -> Store {
     any load_ledger(_) returned saved { result.ledger.continues(saved) }
   }
 
+  // The stream is drawn in this run, so no copy of the folder can have used it.
+  claim if succeeds {
+    any new_stream() returned drawn { result.ledger.stream == drawn }
+  }
+
   claim if succeeds { result.ledger.slots_held() <= result.allowance.slots }
 
   // A start drops only what's over the allowance, or what a short disk needs.
@@ -91,6 +96,8 @@ pub fn Store.open(path: Path, allowed_bytes: Int, marks: Marks) -> Store {
   store
 }
 
+fn new_stream() -> Text { "{uuid.v4(Random.bytes(16))}" }
+
 fn load_ledger(files: Folder) -> Ledger {
   // The numbers start again only if there's no ledger, and never because it couldn't be read.
   claim if succeeds {
@@ -103,7 +110,7 @@ fn load_ledger(files: Folder) -> Ledger {
 
   contents = match files.load(ledger_file) {
     :intact(saved) => saved
-    :missing => return Ledger.new("{uuid.v4(Random.bytes(16))}")
+    :missing => return Ledger.new(new_stream())
     :damaged => fail DamagedLedger {}
   }
 

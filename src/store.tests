@@ -6,6 +6,7 @@ import ./blind_disk { BlindDisk }
 import ./fixtures { reading, rig_marks, second }
 import ./outbox { Batch }
 import ./reports { Span }
+import ./wire
 
 with Fs, Disk, FileInfo, FileControl = FakeDisk.new(),
   Log = FakeLog.new(),
@@ -357,6 +358,44 @@ test "however a disk runs short, routine samples give way and work goes on" (
       expect_to_outlast(squeezes)
     }
   }
+}
+
+// ## Copies of the folder
+
+// A copy may be taken while the forwarder runs. A clone is a copy that's restored on another rig.
+type Mishap = alarm | depth | lose_reply | deliver | restart | back_up | restore(back: u8)
+type Mishaps = List<Mishap> where it.size <= 30
+
+// Posts the next batch to an office that keeps the first body for each stream and number.
+fn Store.post_one(edit self, edit office: Map<(Text, Int), Text>) -> Batch? {
+  @fill_outbox()
+  batch = copy (try @ledger.outbox.batches.first())
+  body = wire.encode(@ledger.stream, batch)
+  expect office.get_or_insert((copy @ledger.stream, batch.number), body) == body
+  batch
+}
+
+test "however a folder is copied and restored, a stream and number have one body" (
+  mishaps: Mishaps,
+) {
+  var store = open(), office = Map<(Text, Int), Text>()
+  var backups: List<Map<Text, List<u8>>> = [copy Fs.files]
+  for at, mishap in mishaps {
+    match mishap {
+      :alarm => store.add([reading("alarm", at)])
+      :depth => store.add([reading("depth", at)])
+      :lose_reply => _ = store.post_one(edit office)
+      :deliver => if store.post_one(edit office) is some(batch) { store.confirm(batch.number) }
+      :back_up => backups.push(copy Fs.files)
+      :restart | :restore(_) => {
+        _ = take store
+        if mishap is :restore(back) { Fs.files = backups[Int(back) % backups.size] }
+        store = open()
+      }
+    }
+  }
+
+  while store.post_one(edit office) is some(batch) { store.confirm(batch.number) }
 }
 
 // ## A disk that fails, and then works again
