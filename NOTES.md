@@ -2,14 +2,13 @@
 
 ## Open questions
 - **Should a batch that the office keeps refusing hold up the rest?** Here it does, even if it's routine and alarms wait behind it. The alternative is to withdraw it after some number of refusals, and report its gap.
-- **What if a buffer folder is restored from a backup, or cloned to another rig?** Here nothing notices. Its numbers are used again for other samples, which the office takes for repeats and discards. The alternative is a new stream for each run's new batches.
 - **Should `restarted` say how long the forwarder was off?** Here it has only the time of the new start. The alternative is to save the time regularly.
 - **Should an unreadable line be a gap, if its time and channel can be read?** Here it's only an incident, even for an alarm whose value is empty, too long or not UTF-8.
 
 ## Rules that always hold
 1. No gap goes unexplained: every buffered sample reaches the office, or is counted in a gap with its channel and a time range that includes it. That holds with the buffer full.
 2. A critical sample is dropped only when no routine one remains.
-3. A batch number always means the same contents, across retries, restarts and power cuts.
+3. A stream and batch number always mean the same contents, across retries, restarts and power cuts, and even after a folder is restored or cloned.
 4. The buffer never takes more disk than its allowance, and nothing is dropped while there's room.
 5. When the link returns, the office catches up without anybody's help.
 6. Asking the forwarder to stop loses no sample that it has read.
@@ -35,5 +34,5 @@
 - A token is refused with an http address, unless that's on the rig's own machine. While the office's certificate is bad, nothing is sent, and the batch is tried again as in an outage.
 - No reply makes the forwarder give up on a batch, not even a 4xx, and later batches wait behind it. Redirects and Retry-After aren't followed.
 - `--timeout` covers silence, so a try goes on while the link is taking the batch, for up to an hour. A proxy or a modem that takes a whole batch at once, usually under 70 KB of JSON, seems silent while it passes it on.
-- A file is damaged if its checksum is wrong, or if five reads of it fail while the disk still takes writes. A damaged segment is reported and skipped. A damaged ledger stops the forwarder from starting. Removing it starts a new stream, and loses the unconfirmed batches and unreported gaps.
-- A buffer folder mustn't be copied to another rig or restored from a backup with its ledger, since its batch numbers would be used again.
+- A file is damaged if its checksum is wrong, or if five reads of it fail while the disk still takes writes. A damaged segment is reported and skipped. A damaged ledger stops the forwarder from starting. Removing it starts the numbers again, and loses the unconfirmed batches and unreported gaps.
+- A folder from before each run had its own stream still opens. After that, the earlier program takes its ledger for damaged.

@@ -28,8 +28,10 @@ It takes `POST /batches` below the `--office` address, so give each rig a path o
      "incidents":[{"kind":"restarted","from":"2027-03-01T11:00:00.000Z","to":"2027-03-01T11:00:00.000Z","count":1}]}
 
 - It stores each `stream` and `batch` once, and then answers 2xx with `{"stored": 7}`, also to a repeat. After anything else, the same batch is tried again, with pauses that grow from a second to a minute.
+- Each run of the forwarder numbers its batches in a new `stream`, carrying on from the folder's last number. A batch that already has a number keeps its stream, number and body.
+- If a buffer folder is restored or cloned, samples that the copy still holds may arrive twice, in different streams.
 - A **gap** says that `count` samples of a channel were dropped, with times from `from` to `to`, inclusive.
-- A gap with `"withdrawn_batch": 7` says that batch 7 was dropped before it was confirmed, and won't be sent again. If the office did get batch 7, it should ignore that gap.
+- A gap with `"withdrawn_batch": 7` says that batch 7 was dropped before it was confirmed, and won't be sent again. If that batch is of another stream than the report, the gap also has `withdrawn_stream`. If the office did get that batch, it should ignore the gap.
 - An **incident** may have cost samples that the forwarder can't name: `restarted`, `feed_lost`, `unreadable_line`, `damaged_file` or `disk_stalled`. Its times are by the rig's clock. `feed_lost` runs from the feed's last line to the last time that it was given up on. `restarted` has only the time of the new start.
 
 ## What's proved
@@ -49,9 +51,10 @@ The proofs are about one run's bookkeeping, and the order of its calls. They don
 
 **Batches**
 - A batch of samples has exactly what was read from the one segment that it replaces. Adding to a segment keeps what was read from it. That every sample from a feed gets into a segment's file is only tested.
-- No method of the outbox, the ledger or the store changes the stream or a numbered batch, or gives out a number twice. A run carries on from the ledger that it reads, and starts a new stream only if there's none.
+- No method of the outbox, the ledger or the store changes a numbered batch or its stream, or gives out a number twice. A run carries on from the ledger that it reads, and starts the numbers again only if there's none.
+- A run numbers batches only in the stream that it drew at its start, and a withdrawal names its own batch's stream. That two draws differ rests on their being random UUIDs. Converting an older folder's ledger is only tested.
 - The store saves the ledger before it hands out a new batch, and before it removes a segment's file. That those saves outlast a power cut is only tested.
-- The JSON that's posted has the batch's number, samples, gaps and incidents. The sender takes a batch as confirmed only after a 2xx with that batch's receipt, and the store confirms only the batch that it's told to. Passing the batch and that news between them is only tested.
+- The JSON that's posted has the batch's stream, number, samples, gaps and incidents. The sender takes a batch as confirmed only after a 2xx with that batch's receipt, and the store confirms only the batch that it's told to. Passing the batch and that news between them is only tested.
 
 **The allowance**
 - For an allowance of any size, the slots, the spare room and two ledgers add up to no more than it, and one more slot wouldn't fit. Once it has started, the store never uses more slots than that.
@@ -64,7 +67,7 @@ Each file's checksum is checked whenever it's read, and so is the order of a sav
 ## What's only tested
 Everything else, including the feeds, the options, timeouts and pauses, catching up, stopping and https.
 - src/main.tests runs the whole program against a fake office, with kills, power cuts, disk faults, lost replies and bad certificates.
-- src/store.tests accounts for every sample in generated histories. It also tries a kill at each step of adding to a full buffer, followed by a power cut at each step of the next start. It has a disk fail from each of its calls on, and run short of bytes, of files and of quota. All of those disks are simulated.
+- src/store.tests accounts for every sample in generated histories. It copies and restores the folder in others. It also tries a kill at each step of adding to a full buffer, followed by a power cut at each step of the next start. It has a disk fail from each of its calls on, and run short of bytes, of files and of quota. All of those disks are simulated.
 - test/outage.py runs the built program through an outage and a catch-up. A larger run of it, with 31 million samples and a 500M allowance, took 75 s to buffer, 92 s to catch up, and 9 MB of memory.
 - test/slow_link.py runs it over a link that needs longer than `--timeout` for one batch.
 - test/https.py runs it with a token and real TLS. It's skipped if `openssl` is missing.

@@ -20,11 +20,11 @@ test "the fullest ledger fits in the room that's kept for it" {
   marks = samples.Marks { routine: Set.of(names[65..]) }
   all = names.map(channel => samples.Sample { time: latest, channel, value: "1" })
 
-  var full = Ledger.new("s".repeat(36))
+  var full = Ledger.new()
   limit = max_ledger_bytes(full.max_gaps(marks))
   for number in 0..2 {
     full.add_segment(Segment { priority: :routine, number })
-    full.seal(all)
+    full.seal("s".repeat(36), all)
     for _ in 0..2 { full.drop_next(:routine, all, marks) }
     for incident in Incident.all { full.note(incident, latest, latest) }
   }

@@ -40,14 +40,13 @@ pub fn run(
 ) {
   claim never uses Ledger.confirm except [Keeper.handle]
 
-  stream = copy buffer.ledger.stream
   var keeper = Keeper { store: buffer }
   with Inbox = queue.Queue<Event>.new(events.max_waiting), Handover = queue.Queue<Batch>.new(1) {
     _ = tasks.all(
       () => tasks.uncanceled(forever, () => keeper.run()),
       () => {
         _ = tasks.all(
-          () => send_batches(destination, stream),
+          () => send_batches(destination),
           () => tasks.each_index(sources.size, i => feeds.follow(sources[i], feed_timeout)),
         )
         events.close()
@@ -57,17 +56,17 @@ pub fn run(
 }
 
 // No answer makes this give up on a batch, since even a refusal may be mended at the office.
-fn send_batches(destination: Office, stream: Str) {
+fn send_batches(destination: Office) {
   claim before events.send(event) {
     if event is :confirmed(number) {
-      last Office.post(_, _, posted) returned _ and posted.number == number
+      last Office.post(_, posted) returned _ and posted.number == number
     }
   }
 
   var pauses = backoff.Backoff.new(Int.max_value(), first_pause, longest_pause)
   var trouble: Text? = none
   while queue.pop(handover) is :ok(batch) {
-    destination.post(stream, batch) catch e {
+    destination.post(batch) catch e {
       if tasks.is_canceled() { return }
       if trouble != e.reason {
         Log.line("batch {batch.number} will be tried again: {e.reason}")

@@ -3,6 +3,7 @@
 // Samples wait in segments, which are files of one priority each. The ledger only numbers them, and
 // its caller reads one when the ledger needs its samples.
 import bytes { Bytes }
+import ./ledger_v1 { LedgerV1 }
 import ./outbox { Outbox }
 import ./reports { Gaps, Incident, Report, Withdrawal }
 import ./samples { Marks, Priority, Sample }
@@ -15,8 +16,6 @@ pub data Backlog { first: Int = 0, end: Int = 0 } where 0 <= first <= end
 pub fn Backlog.size(self) -> Int { @end - @first }
 
 pub type Ledger {
-  // Names this series of batch numbers, so that a buffer that's wiped can't repeat an earlier one.
-  pub readonly stream: Text,
   pub readonly outbox: Outbox,
   pub readonly routine: Backlog = Backlog {},
   pub readonly critical: Backlog = Backlog {},
@@ -25,7 +24,7 @@ pub type Ledger {
   // Whether the last batch of samples took all the critical ones that were waiting.
   has_critical_caught_up: Bool = false,
 }
-  claim every method { @continues(old self) }
+  claim every method { @outbox.continues(old @outbox) }
   claim every method {
     if (old self).is_compact() { @is_compact() }
   }
@@ -63,17 +62,25 @@ spec fn Ledger.has_let_go_of(self, earlier: Ledger, gone: Segment?) -> Bool {
     }
 }
 
-// The stream is the same, and so is the meaning of each of its batch numbers.
-pub spec fn Ledger.continues(self, earlier: Ledger) -> Bool {
-  @stream == earlier.stream and @outbox.continues(earlier.outbox)
+pub Ledger is Bytes {
+  is_saved = true
+  version = 2
+
+  fn upgrade(take old: LedgerV1) -> Ledger {
+    Ledger {
+      outbox: old.outbox.in_stream(old.stream),
+      routine: old.routine,
+      critical: old.critical,
+      report: old.report.in_stream(old.stream),
+      has_critical_caught_up: old.has_critical_caught_up,
+    }
+  }
 }
 
-pub Ledger is Bytes { is_saved = true }
-
-pub fn Ledger.new(stream: Str) -> Ledger {
+pub fn Ledger.new() -> Ledger {
   claim result.is_compact()
 
-  Ledger { stream, outbox: Outbox.new() }
+  Ledger { outbox: Outbox.new() }
 }
 
 pub fn Ledger.backlog(self, priority: Priority) -> Backlog {
@@ -129,7 +136,7 @@ pub fn Ledger.next_to_send(self) -> Segment? {
 //
 // Taking both at once means that neither can starve the other. It also closes every gap before a
 // sample is sent, so what one gap counts is an unbroken stretch of its channel.
-pub fn Ledger.seal(edit self, take samples: List<Sample>) {
+pub fn Ledger.seal(edit self, stream: Str, take samples: List<Sample>) {
   require @outbox.batches.is_empty()
   claim (old @report).is_empty()
     or (@outbox.batches.first()?.contents is some(:report(sent)) and identical(sent, old @report))
@@ -143,17 +150,21 @@ pub fn Ledger.seal(edit self, take samples: List<Sample>) {
       and held == samples
   }
 
+  claim every batch in @outbox.batches { batch.stream == stream }
+
   // Nothing else is sent.
   claim @outbox.batches.size
     == Int(not (old @report).is_empty())
       + Int((old self).next_to_send() is not none and not samples.is_empty())
 
-  if not @report.is_empty() { @outbox.add(:report(replace(edit @report, Report {}))) }
+  if not @report.is_empty() {
+    @outbox.add(stream, :report(replace(edit @report, Report {})))
+  }
 
   segment = @next_to_send() else return
   @remove_oldest(segment.priority)
   @has_critical_caught_up = segment.priority is :critical and @critical.size() == 0
-  if not samples.is_empty() { @outbox.add(:samples(segment.priority, samples)) }
+  if not samples.is_empty() { @outbox.add(stream, :samples(segment.priority, samples)) }
 }
 
 // Forgets a batch that the office has stored, unless it has been withdrawn meanwhile.
@@ -220,6 +231,7 @@ pub fn Ledger.drop_next(edit self, arriving: Priority, samples: [Sample], marks:
   claim if (old self).next_to_drop(arriving) is :batch(at) {
     (old @outbox.batches)[at].contents is :samples(_, held)
       and @report.withdrawn.last() is some(withdrawal)
+      and withdrawal.stream == (old @outbox.batches)[at].stream
       and withdrawal.batch == (old @outbox.batches)[at].number
       and withdrawal.gaps.is_record_of(Gaps {}, held, marks)
       and @report.withdrawn.size == old @report.withdrawn.size + 1
@@ -249,7 +261,7 @@ fn Ledger.withdraw(edit self, at: Int, marks: Marks) {
   :samples(_, held) = batch.contents else panic("a report is never withdrawn")
   var gaps = Gaps {}
   gaps.record(held, marks)
-  @report.withdrawn.push(Withdrawal { batch: batch.number, gaps })
+  @report.withdrawn.push(Withdrawal { stream: batch.stream, batch: batch.number, gaps })
 }
 
 pub spec fn Ledger.keeps_to(self, max_gaps: Int, marks: Marks) -> Bool {

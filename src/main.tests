@@ -1,4 +1,5 @@
 // These tests run the real main against fake feeds and a fake office, on a simulated machine.
+import json
 import tasks
 import tls { CertificateError }
 import unix
@@ -7,7 +8,7 @@ import server/scenarios {
   power_loss, count_files_containing, set_certificate_problem, read_file_bytes, run_command,
   main_host, set_disk_fault, set_peer, start_command, wait, write, write_file,
 }
-import ./fake_office { FakeOffice }
+import ./fake_office { FakeOffice, Gap, Posted }
 import ./fixtures { second }
 
 with scenarios
@@ -16,10 +17,15 @@ with Peers = FakeOffice {}
 fn on_rig(settings: [Str] = [], scene: fn()) {
   scenarios.run(main, autostart: false, settings: settings, () => {
     _ = peer_address("office")
-    listen_at("floor", 7001)
-    listen_at("pumps", 7002)
+    open_feeds()
     scene()
   })
+}
+
+// This also closes their connections to an earlier run, which would swallow the next line.
+fn open_feeds() {
+  listen_at("floor", 7001)
+  listen_at("pumps", 7002)
 }
 
 // 340K is room for four segments.
@@ -264,6 +270,7 @@ test "a signal while the buffer is being opened is a clean stop too" {
 fn stop(forwarding: HostProcess) {
   forwarding.signal(:term)
   expect forwarding.wait_for_exit(1s) == 0
+  open_feeds()
 }
 
 fn run_with_alarm(value: Str) {
@@ -285,6 +292,62 @@ test "a folder that's put back from a copy loses no alarm" {
     expect Peers.values() == "one two three"
     expect Set.of(with_alarms.map(posted => copy posted.stream)).size == 3
     expect with_alarms.map(posted => posted.batch) == [1, 3, 3]
+  })
+}
+
+test "a batch whose reply was lost keeps its stream, and the next run's batches have another" {
+  on_rig(() => {
+    set_peer("office", :late(10ms))
+    since = checkpoint()
+    first = start_forwarder()
+    emit("floor", line("depth", 1))
+    expect becomes_true(2s, () => Peers.values() == "1")
+    stop(first)
+    body = since.outgoing_calls("POST")[0].body
+
+    set_peer("office", :ok)
+    restarted = checkpoint()
+    _ = start_forwarder()
+    wait(3s)
+    expect restarted.outgoing_calls("POST").count(call => call.body == body) == 1
+    expect Peers.stored is [samples, report]
+      and report.stream != samples.stream
+      and report.batch == 2
+      and report.incidents[0].kind == "restarted"
+  })
+}
+
+test "a withdrawn batch's gap names its stream, unless that's the report's own" {
+  has_restart = each(true, false)
+  on_rig(() => {
+    set_peer("office", :status(503))
+    since = checkpoint()
+    first = start_forwarder()
+    emit("floor", line("depth", 0) + line("depth", 1))
+    wait(2s)
+    refused = json.decode<Posted>(since.outgoing_calls("POST")[0].body)
+    if has_restart {
+      stop(first)
+      _ = start_forwarder()
+    }
+
+    emit("pumps", bulky_lines("alarm", 0, 90))
+    wait(2s)
+    set_peer("office", :ok)
+    wait(70s)
+
+    expect Peers.stored.all(posted => posted.batch != 1)
+    expect Peers.stored.all(posted => (posted.stream != refused.stream) == has_restart)
+    expect Peers.gaps().filter(gap => gap.channel == "depth") == [
+      Gap {
+        channel: "depth",
+        from: second(0),
+        to: second(1),
+        count: 2,
+        withdrawn_batch: 1,
+        withdrawn_stream: if has_restart { refused.stream } else { none },
+      },
+    ]
   })
 }
 

@@ -23,9 +23,9 @@ data Receipt is Json { stored: Int }
 pub data Unconfirmed { reason: Text }
 
 // Makes one try. A 2xx alone confirms nothing, since a satellite modem's own page may have one.
-pub fn Office.post(self, stream: Str, batch: Batch) {
+pub fn Office.post(self, batch: Batch) {
   claim before web.Client.open(_, _, request, _) {
-    request.body is :json(text) and text == wire.encode(stream, batch)
+    request.body is :json(text) and text == wire.encode(batch)
   }
 
   claim if succeeds {
@@ -35,8 +35,8 @@ pub fn Office.post(self, stream: Str, batch: Batch) {
       }
   }
 
-  key = "{stream}-{batch.number}"
-  body = wire.encode(stream, batch)
+  key = "{batch.stream}-{batch.number}"
+  body = wire.encode(batch)
   call = web.Request {
     method: "POST",
     headers: [("idempotency-key", key)],

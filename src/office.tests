@@ -2,8 +2,8 @@ import ./fixtures { reading }
 
 fn post_seventh(edit http: web.FakeHttp) {
   office = Office { api: web.Client { site: web.site("https://office.example/rigs/12") } }
-  batch = Batch { number: 7, contents: :samples(:routine, [reading("depth", 1)]) }
-  with Http = edit http { office.post("s", batch) }
+  batch = Batch { stream: "s", number: 7, contents: :samples(:routine, [reading("depth", 1)]) }
+  with Http = edit http { office.post(batch) }
 }
 
 test "a receipt with the batch's number confirms it" {

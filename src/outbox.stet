@@ -7,7 +7,8 @@ import ./samples { Priority, Sample }
 // without taking anything else with them.
 pub type Contents = report(Report) | samples(Priority, List<Sample>)
 
-pub data Batch { number: Int, contents: Contents }
+// The stream is that of the run that numbered the batch.
+pub data Batch { stream: Text, number: Int, contents: Contents }
 
 pub fn Batch.holds(self, priority: Priority) -> Bool {
   @contents is :samples(held, _) and held == priority
@@ -29,8 +30,15 @@ pub Outbox is Bytes
 
 pub fn Outbox.new() -> Outbox { Outbox {} }
 
-pub fn Outbox.add(edit self, take contents: Contents) {
-  @batches.push(Batch { number: @next_number, contents })
+pub fn Outbox.of(take batches: List<Batch>, next_number: Int) -> Outbox {
+  proved require every batch in batches { batch.number < next_number }
+  proved require every i in 1..batches.size { batches[i - 1].number < batches[i].number }
+
+  Outbox { batches, next_number }
+}
+
+pub fn Outbox.add(edit self, stream: Str, take contents: Contents) {
+  @batches.push(Batch { stream, number: @next_number, contents })
   @next_number += 1
 }
 

@@ -2,11 +2,11 @@ import ./fixtures { reading }
 
 test "batches are numbered from 1, and a number isn't used again once its batch has gone" {
   var outbox = Outbox.new()
-  outbox.add(:report(Report {}))
-  outbox.add(:samples(:routine, [reading("depth", 1)]))
+  outbox.add("s", :report(Report {}))
+  outbox.add("s", :samples(:routine, [reading("depth", 1)]))
   expect outbox.remove(1).holds(:routine)
 
-  outbox.add(:samples(:critical, [reading("alarm", 2)]))
+  outbox.add("s", :samples(:critical, [reading("alarm", 2)]))
   expect outbox.batches.map(batch => batch.number) == [1, 3]
   expect outbox.batches.map(batch => batch.holds(:critical)) == [false, true]
 }

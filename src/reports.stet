@@ -133,7 +133,7 @@ pub proof fn is_within_size_limit(gaps: Gaps, marks: Marks) {
 pub type Incident = restarted | feed_lost | unreadable_line | damaged_file | disk_stalled
 
 // The samples of a numbered batch that was given up. The office may have received it all the same.
-pub data Withdrawal { batch: Int, gaps: Gaps }
+pub data Withdrawal { stream: Text, batch: Int, gaps: Gaps }
 
 pub data Report {
   gaps: Gaps = Gaps {},

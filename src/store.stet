@@ -17,11 +17,19 @@ const ledger_file = "ledger"
 pub type Store {
   folder: Folder,
   allowance: Allowance,
+  // The stream of the batches that this run numbers. The folder may have been restored or cloned,
+  // so its next numbers may have been used already in any stream that it knows of.
+  stream: Text,
   pub readonly marks: Marks,
   pub readonly ledger: Ledger,
 }
   claim @ledger.keeps_to(@allowance.max_gaps, @marks)
-  claim every method { @ledger.continues(old @ledger) }
+  claim every method { @ledger.outbox.continues(old @ledger.outbox) }
+  claim every method {
+    @stream == old @stream and every batch in @ledger.outbox.batches {
+      batch.number < old @ledger.outbox.next_number or batch.stream == @stream
+    }
+  }
   // The buffer keeps within its slots. Only `open` has one that's over them, and only shrinks it.
   claim every method {
     identical(@allowance, old @allowance)
@@ -56,12 +64,12 @@ DamagedLedger is Shown {
 
 pub fn Store.open(path: Path, allowed_bytes: Int, marks: Marks) -> Store {
   claim if succeeds {
-    any load_ledger(_) returned saved { result.ledger.continues(saved) }
+    any load_ledger(_) returned saved { result.ledger.outbox.continues(saved.outbox) }
   }
 
   // The stream is drawn in this run, so no copy of the folder can have used it.
   claim if succeeds {
-    any new_stream() returned drawn { result.ledger.stream == drawn }
+    any new_stream() returned drawn { result.stream == drawn }
   }
 
   claim if succeeds { result.ledger.slots_held() <= result.allowance.slots }
@@ -81,7 +89,7 @@ pub fn Store.open(path: Path, allowed_bytes: Int, marks: Marks) -> Store {
   saved = load_ledger(files)
   found = files.names().filter_map(name => segments.from_name(name))
   room = Allowance.new(allowed_bytes, saved.max_gaps(marks))
-  var store = Store { folder: files, allowance: room, marks, ledger: saved }
+  var store = Store { folder: files, allowance: room, stream: new_stream(), marks, ledger: saved }
   for segment in found {
     if segment.number >= store.ledger.backlog(segment.priority).end {
       store.ledger.add_segment(segment)
@@ -102,7 +110,8 @@ fn load_ledger(files: Folder) -> Ledger {
   // The numbers start again only if there's no ledger, and never because it couldn't be read.
   claim if succeeds {
     last Folder.load(_, name) returned found and name == ledger_file and match found {
-      :intact(saved) => bytes.try_decode<Ledger>(saved) is some(was) and result.continues(was)
+      :intact(saved) =>
+        bytes.try_decode<Ledger>(saved) is some(was) and result.outbox.continues(was.outbox)
       :missing => true
       :damaged => false
     }
@@ -110,7 +119,7 @@ fn load_ledger(files: Folder) -> Ledger {
 
   contents = match files.load(ledger_file) {
     :intact(saved) => saved
-    :missing => return Ledger.new(new_stream())
+    :missing => return Ledger.new()
     :damaged => fail DamagedLedger {}
   }
 
@@ -318,7 +327,7 @@ fn Store.drop_next(edit self, arriving: Priority, arrivals: [Sample]) -> Victim 
 // Numbers the next batches, unless the office has yet to confirm the last ones.
 pub fn Store.fill_outbox(edit self) {
   // A batch is made from the segment that it replaces.
-  claim before Ledger.seal(ledger, sealed) {
+  claim before Ledger.seal(ledger, _, sealed) {
     if ledger.next_to_send() is some(next) {
       last Store.read(_, segment) returned held and segment == next and held == sealed
     }
@@ -328,11 +337,11 @@ pub fn Store.fill_outbox(edit self) {
 
   if @ledger.next_to_send() is some(segment) {
     held = @read(segment)
-    @ledger.seal(held)
+    @ledger.seal(@stream, held)
     @commit([segment])
   } else {
     if @ledger.report.is_empty() { return }
-    @ledger.seal([])
+    @ledger.seal(@stream, [])
     @commit()
   }
 

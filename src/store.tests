@@ -68,7 +68,7 @@ test "an unconfirmed batch is the same after a restart, whatever has arrived sin
   _ = take before
 
   var after = open()
-  expect after.deliver_one() == saved.outbox.batches[0] and after.ledger.stream == saved.stream
+  expect after.deliver_one() == saved.outbox.batches[0]
 }
 
 test "a full segment is no larger than its limit" {
@@ -101,7 +101,7 @@ test "a damaged ledger is refused, and without it the samples are sent as a new 
   before.add([reading("depth", 1)])
   _ = before.deliver_all()
   before.add([reading("depth", 2)])
-  stream = copy before.ledger.stream
+  stream = copy before.stream
   _ = take before
 
   Fs.files["buffer/ledger"][5] ^= 1
@@ -109,7 +109,7 @@ test "a damaged ledger is refused, and without it the samples are sent as a new 
 
   _ = Fs.files.swap_remove("buffer/ledger")
   var after = open()
-  expect after.ledger.stream != stream
+  expect after.stream != stream
   expect samples_in(after.deliver_all()) == [reading("depth", 2)]
 }
 
@@ -370,8 +370,8 @@ type Mishaps = List<Mishap> where it.size <= 30
 fn Store.post_one(edit self, edit office: Map<(Text, Int), Text>) -> Batch? {
   @fill_outbox()
   batch = copy (try @ledger.outbox.batches.first())
-  body = wire.encode(@ledger.stream, batch)
-  expect office.get_or_insert((copy @ledger.stream, batch.number), body) == body
+  body = wire.encode(batch)
+  expect office.get_or_insert((copy batch.stream, batch.number), body) == body
   batch
 }
 

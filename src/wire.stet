@@ -13,7 +13,15 @@ data Body is Json {
   incidents: List<IncidentEntry> = [],
 }
 
-data GapEntry { channel: Text, from: Moment, to: Moment, count: Int, withdrawn_batch: Int? }
+data GapEntry {
+  channel: Text,
+  from: Moment,
+  to: Moment,
+  count: Int,
+  withdrawn_batch: Int?,
+  withdrawn_stream: Text?,  // Only if it isn't the report's own.
+}
+
 data IncidentEntry { kind: Incident, from: Moment, to: Moment, count: Int }
 
 // The body has all of the contents, and no other samples or gaps.
@@ -22,36 +30,45 @@ spec fn Body.tells(self, contents: Contents) -> Bool {
     :samples(_, held) => @samples == held and @gaps.is_empty() and @incidents.is_empty()
     :report(report) => @samples.is_empty()
       and @gaps
-        == report.withdrawn.flat_map(gone => listed(gone.gaps, gone.batch))
-          + listed(report.gaps, none)
+        == report.withdrawn.flat_map(gone => {
+          listed(gone.gaps, gone.batch, if gone.stream == @stream { none } else { gone.stream })
+        }) + listed(report.gaps, none, none)
       and every kind, span in report.incidents {
         @incidents.has(IncidentEntry { kind, from: span.from, to: span.to, count: span.count })
       }
   }
 }
 
-spec fn listed(gaps: Gaps, withdrawn_batch: Int?) -> [GapEntry] {
+spec fn listed(gaps: Gaps, withdrawn_batch: Int?, withdrawn_stream: Text?) -> [GapEntry] {
   gaps.by_channel.entry_list().map(gap => {
     span = gap.value
-    GapEntry { channel: gap.key, from: span.from, to: span.to, count: span.count, withdrawn_batch }
+    GapEntry {
+      channel: gap.key,
+      from: span.from,
+      to: span.to,
+      count: span.count,
+      withdrawn_batch,
+      withdrawn_stream,
+    }
   })
 }
 
-pub fn encode(stream: Str, batch: Batch) -> Text {
+pub fn encode(batch: Batch) -> Text {
   claim json.try_decode<Body>(result) is some(read)
-    and read.stream == stream
+    and read.stream == batch.stream
     and read.batch == batch.number
     and read.tells(batch.contents)
 
-  var body = Body { stream, batch: batch.number }
+  var body = Body { stream: batch.stream, batch: batch.number }
   match batch.contents {
     :samples(_, held) => body.samples = held
     :report(report) => {
-      for withdrawal in report.withdrawn {
-        body.gaps.append(gap_entries(withdrawal.gaps, withdrawal.batch))
-      }
+      withdrawn = report.withdrawn.flat_map(gone => {
+        other_stream: Text? = if gone.stream == batch.stream { none } else { gone.stream }
+        gap_entries(gone.gaps, gone.batch, other_stream)
+      })
 
-      body.gaps.append(gap_entries(report.gaps, none))
+      body.gaps = withdrawn + gap_entries(report.gaps, none, none)
       body.incidents = report.incidents.map((kind, span) => {
         IncidentEntry { kind, from: span.from, to: span.to, count: span.count }
       })
@@ -61,8 +78,15 @@ pub fn encode(stream: Str, batch: Batch) -> Text {
   json.encode(body)
 }
 
-fn gap_entries(gaps: Gaps, withdrawn_batch: Int?) -> List<GapEntry> {
+fn gap_entries(gaps: Gaps, withdrawn_batch: Int?, withdrawn_stream: Text?) -> List<GapEntry> {
   gaps.by_channel.map((channel, span) => {
-    GapEntry { channel, from: span.from, to: span.to, count: span.count, withdrawn_batch }
+    GapEntry {
+      channel,
+      from: span.from,
+      to: span.to,
+      count: span.count,
+      withdrawn_batch,
+      withdrawn_stream,
+    }
   })
 }

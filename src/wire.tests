@@ -2,7 +2,11 @@ import ./fixtures { reading, rig_marks, second }
 import ./reports { Report, Withdrawal }
 
 test "a batch of samples" {
-  expect encode("s", Batch { number: 7, contents: :samples(:routine, [reading("depth", 5)]) })
+  expect encode(Batch {
+    stream: "s",
+    number: 7,
+    contents: :samples(:routine, [reading("depth", 5)]),
+  })
     == `{"stream":"s","batch":7,"samples":[`
       + `{"time":"2027-03-01T09:00:05.000Z","channel":"depth","value":"5"}`
       + `],"gaps":[],"incidents":[]}`
@@ -11,11 +15,11 @@ test "a batch of samples" {
 test "a report" {
   var report = Report {}, withdrawn = Gaps {}
   withdrawn.record([reading("depth", 1)], rig_marks)
-  report.withdrawn.push(Withdrawal { batch: 7, gaps: withdrawn })
+  report.withdrawn.push(Withdrawal { stream: "s", batch: 7, gaps: withdrawn })
   report.gaps.record([reading("depth", 2), reading("depth", 3)], rig_marks)
   report.note(:disk_stalled, second(4), second(30))
 
-  expect encode("s", Batch { number: 8, contents: :report(report) })
+  expect encode(Batch { stream: "s", number: 8, contents: :report(report) })
     == `{"stream":"s","batch":8,"samples":[],"gaps":[`
       + `{"channel":"depth","from":"2027-03-01T09:00:01.000Z","to":"2027-03-01T09:00:01.000Z",`
       + `"count":1,"withdrawn_batch":7},`
@@ -23,4 +27,15 @@ test "a report" {
       + `"count":2}],"incidents":[`
       + `{"kind":"disk_stalled","from":"2027-03-01T09:00:04.000Z","to":"2027-03-01T09:00:30.000Z",`
       + `"count":1}]}`
+}
+
+test "a withdrawn batch of another stream is named with that stream" {
+  var gaps = Gaps {}
+  gaps.record([reading("depth", 1)], rig_marks)
+  report = Report { withdrawn: [Withdrawal { stream: "earlier", batch: 7, gaps }] }
+
+  expect encode(Batch { stream: "s", number: 8, contents: :report(report) })
+    == `{"stream":"s","batch":8,"samples":[],"gaps":[`
+      + `{"channel":"depth","from":"2027-03-01T09:00:01.000Z","to":"2027-03-01T09:00:01.000Z",`
+      + `"count":1,"withdrawn_batch":7,"withdrawn_stream":"earlier"}],"incidents":[]}`
 }

@@ -53,21 +53,22 @@ class Office(http.server.BaseHTTPRequestHandler):
         body = self.rfile.read(int(self.headers["content-length"]))
         batch = json.loads(body)
         number = batch["batch"]
-        if self.hashes.setdefault(number, hash(body)) != hash(body):
+        key = (batch["stream"], number)
+        if self.hashes.setdefault(key, hash(body)) != hash(body):
             self.complaints.append(f"batch {number} changed")
         if (self.path, self.headers["authorization"]) != ("/rigs/12/batches", "Bearer made-up"):
             self.complaints.append("a call had the wrong path or token")
-        if self.is_up and number not in self.stored:
+        if self.is_up and key not in self.stored:
             self.store(batch)
 
         reply = json.dumps({"stored": number}).encode()
-        self.send_response(200 if number in self.stored else 503)
+        self.send_response(200 if key in self.stored else 503)
         self.send_header("content-length", len(reply))
         self.end_headers()
         self.wfile.write(reply)
 
     def store(self, batch):
-        self.stored.add(batch["batch"])
+        self.stored.add((batch["stream"], batch["batch"]))
         for sample in batch["samples"]:
             self.seen[sample["channel"]][int(sample["value"])] += 1
         for gap in batch["gaps"]:
@@ -75,7 +76,8 @@ class Office(http.server.BaseHTTPRequestHandler):
             first = int((datetime.datetime.fromisoformat(gap["from"][:-1]) - START).total_seconds())
             if gap["to"] != stamp(first + gap["count"] - 1):
                 self.complaints.append(f"{gap} isn't one unbroken stretch")
-            if gap.get("withdrawn_batch") not in self.stored:
+            withdrawn = (gap.get("withdrawn_stream", batch["stream"]), gap.get("withdrawn_batch"))
+            if withdrawn not in self.stored:
                 for n in range(first, first + gap["count"]):
                     self.seen[gap["channel"]][n] += 1
 
