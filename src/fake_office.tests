@@ -27,21 +27,28 @@ pub data Posted is Json {
 pub shared type FakeOffice {
   pub bodies: Map<(Text, Int), Text> = Map(),
   pub stored: List<Posted> = [],
+  // If this is set, it's the answer to any batch with a NUL in a value.
+  pub refusal: FakeResponse? = none,
+  pub refused_at: List<Moment> = [],
 }
 
 pub FakeOffice is Peers {
   fn respond(edit self, request: PeerRequest) -> FakeResponse {
     expect request.route == ["POST", "batches"]
     posted = json.try_decode<Posted>(request.body) else panic("a batch is always readable")
-    key = (copy posted.stream, posted.batch)
-    if not @bodies.has(key) {
-      @bodies[key] = request.body
-      @stored.push(posted)
+    expect @bodies.get_or_insert((copy posted.stream, posted.batch), request.body) == request.body
+    if @refusal is some(refusal) and posted.samples.any(sample => sample.value.has(0)) {
+      @refused_at.push(request.at)
+      return refusal
     }
 
-    expect @bodies[key] == request.body
+    if not @has_stored(posted.stream, posted.batch) { @stored.push(posted) }
     FakeResponse { body: json.object().put("stored", posted.batch).finish() }
   }
+}
+
+fn FakeOffice.has_stored(self, stream: Str, number: Int) -> Bool {
+  @stored.any(posted => posted.stream == stream and posted.batch == number)
 }
 
 pub fn FakeOffice.samples(self) -> List<Reading> { @stored.flat_map(posted => posted.samples) }
@@ -51,8 +58,8 @@ pub fn FakeOffice.values(self) -> Text { @samples().map(sample => copy sample.va
 // A withdrawn batch that arrived after all leaves no gap.
 pub fn FakeOffice.gaps(self) -> List<Gap> {
   @stored.flat_map(posted => posted.gaps.filter(gap => {
-    stream = copy (gap.withdrawn_stream else posted.stream)
-    not (gap.withdrawn_batch is some(number) and @bodies.has((stream, number)))
+    stream = gap.withdrawn_stream else posted.stream
+    not (gap.withdrawn_batch is some(number) and @has_stored(stream, number))
   }))
 }
 

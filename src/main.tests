@@ -4,9 +4,9 @@ import tasks
 import tls { CertificateError }
 import unix
 import server/scenarios {
-  DiskFault, HostProcess, Peers, becomes_true, checkpoint, close, kill, listen_at, peer_address,
-  power_loss, count_files_containing, set_certificate_problem, read_file_bytes, run_command,
-  main_host, set_disk_fault, set_peer, start_command, wait, write, write_file,
+  DiskFault, FakeResponse, HostProcess, Peers, becomes_true, checkpoint, close, kill, listen_at,
+  peer_address, power_loss, count_files_containing, set_certificate_problem, read_file_bytes,
+  run_command, main_host, set_disk_fault, set_peer, start_command, wait, write, write_file,
 }
 import ./fake_office { FakeOffice, Gap, Posted }
 import ./fixtures { second }
@@ -186,6 +186,29 @@ test "on a slow link, a trickle of critical samples doesn't keep routine ones wa
     }
 
     expect Peers.samples().any(sample => sample.channel == "depth")
+  })
+}
+
+// ## A routine batch that the office won't take
+
+fn unusable_line(n: Int) -> Text { "{second(n)} depth 15\u{0}20\n" }
+
+test "an alarm goes past a refused batch, which is kept until the office is mended" {
+  on_rig(() => {
+    Peers.refusal = FakeResponse { status: 422 }
+    start_with_quiet_feeds()
+    emit("floor", unusable_line(0))
+    for n in 1..=100 {
+      wait(6s)
+      emit("floor", line("depth", n))
+    }
+
+    emit("pumps", "{second(101)} alarm H2S high\n")
+    expect becomes_true(3s, () => Peers.values() == "H2S high")
+
+    Peers.refusal = none
+    wait(61s)
+    expect times_received("depth") == seconds(0, 101) and Peers.gaps().is_empty()
   })
 }
 
