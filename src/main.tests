@@ -212,6 +212,65 @@ test "an alarm goes past a refused batch, which is kept until the office is mend
   })
 }
 
+// Each way for a try to fail, and how long it takes.
+table Refusal | status: Int | takes: Duration {
+  unusable    | 422         | 0s
+  busy        | 503         | 0s
+  hangs_up    | 0           | 0s
+  no_receipt  | 200         | 0s
+  silent      | 422         | 11s
+}
+
+type RigEvent = lull(seconds: u8) | depth | alarms(count: AlarmCount) | noise | restart
+type AlarmCount = Int where 1 <= it <= 40
+type RigEvents = List<RigEvent> where it.size <= 8
+
+test "however a routine batch fails, alarms and reports wait for one try of it at most" (
+  refusal: Refusal,
+  rig_events: RigEvents,
+) {
+  set_time_limit(120s)
+  on_rig(() => {
+    Peers.refusal = FakeResponse { status: refusal.status, delay_ms: refusal.takes.ms() }
+    command = arguments("10M") + " --feed-timeout 100h"
+    var forwarding = start_command(command), depths = 1, alarms = 0, reported = 0
+    emit("floor", unusable_line(0))
+    wait(2s)
+    for event in rig_events {
+      match event {
+        :lull(length) => wait(Duration.from_seconds(length))
+        :depth => {
+          emit("floor", line("depth", depths))
+          depths += 1
+        }
+        :alarms(count) => {
+          emit("pumps", bulky_lines("alarm", alarms, alarms + count))
+          alarms += count
+        }
+        :noise => {
+          emit("floor", "noise\n")
+          reported += 1
+        }
+        :restart => {
+          stop(forwarding)
+          forwarding = start_command(command)
+          reported += 1
+        }
+      }
+
+      expect becomes_true(2s + refusal.takes, () => {
+        times_received("alarm") == seconds(0, alarms)
+          and incident_count("unreadable_line") + incident_count("restarted") == reported
+      })
+    }
+
+    expect times_received("depth").is_empty()
+    Peers.refusal = none
+    wait(61s + refusal.takes)
+    expect times_received("depth") == seconds(0, depths) and Peers.gaps().is_empty()
+  })
+}
+
 // ## https
 
 const token = "made-up-token"
