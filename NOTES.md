@@ -1,7 +1,6 @@
 # Notes
 
 ## Open questions
-- **Should a batch that the office keeps refusing hold up the rest?** Here it does, even if it's routine and alarms wait behind it. The alternative is to withdraw it after some number of refusals, and report its gap.
 - **Should `restarted` say how long the forwarder was off?** Here it has only the time of the new start. The alternative is to save the time regularly.
 - **Should an unreadable line be a gap, if its time and channel can be read?** Here it's only an incident, even for an alarm whose value is empty, too long or not UTF-8.
 
@@ -12,6 +11,7 @@
 4. The buffer never takes more disk than its allowance, and nothing is dropped while there's room.
 5. When the link returns, the office catches up without anybody's help.
 6. Asking the forwarder to stop loses no sample that it has read.
+7. No alarm is held up by routine samples that the office won't take.
 
 ## Other rules
 - A feed is a TCP address that the forwarder connects to, and that sends a sample on each line.
@@ -32,7 +32,8 @@
 - If nothing reads the forwarder's log, as in a paused terminal, all of its work waits.
 - A feed that's given twice is read twice.
 - A token is refused with an http address, unless that's on the rig's own machine. While the office's certificate is bad, nothing is sent, and the batch is tried again as in an outage.
-- No reply makes the forwarder give up on a batch, not even a 4xx, and later batches wait behind it. Redirects and Retry-After aren't followed.
+- No reply makes the forwarder give up on a batch, not even a 4xx. A failing critical batch or report holds up all the rest. Redirects and Retry-After aren't followed.
+- A routine batch that has failed, or that an earlier run left, holds up only the later routine samples. It has pauses of its own, and is tried again once its pause is over and the critical samples and the report have caught up. An alarm that comes after that waits for the one try.
 - `--timeout` covers silence, so a try goes on while the link is taking the batch, for up to an hour. A proxy or a modem that takes a whole batch at once, usually under 70 KB of JSON, seems silent while it passes it on.
 - A file is damaged if its checksum is wrong, or if five reads of it fail while the disk still takes writes. A damaged segment is reported and skipped. A damaged ledger stops the forwarder from starting. Removing it starts the numbers again, and loses the unconfirmed batches and unreported gaps.
 - A folder from before each run had its own stream still opens. After that, the earlier program takes its ledger for damaged.

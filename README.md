@@ -28,6 +28,8 @@ It takes `POST /batches` below the `--office` address, so give each rig a path o
      "incidents":[{"kind":"restarted","from":"2027-03-01T11:00:00.000Z","to":"2027-03-01T11:00:00.000Z","count":1}]}
 
 - It stores each `stream` and `batch` once, and then answers 2xx with `{"stored": 7}`, also to a repeat. After anything else, the same batch is tried again, with pauses that grow from a second to a minute.
+- Batches can arrive out of order, since critical samples and reports go past a routine batch that has failed.
+- A refusal never gets rid of a batch, and other samples wait behind it. To be rid of one that it can't use, the office answers with the receipt.
 - Each run of the forwarder numbers its batches in a new `stream`, carrying on from the folder's last number. A batch that already has a number keeps its stream, number and body.
 - If a buffer folder is restored or cloned, samples that the copy still holds may arrive twice, in different streams.
 - A **gap** says that `count` samples of a channel were dropped, with times from `from` to `to`, inclusive.
@@ -53,13 +55,14 @@ The proofs are about one run's bookkeeping, and the order of its calls. They don
 - A batch of samples has exactly what was read from the one segment that it replaces. Adding to a segment keeps what was read from it. That every sample from a feed gets into a segment's file is only tested.
 - No method of the outbox, the ledger or the store changes a numbered batch or its stream, or gives out a number twice. A run carries on from the ledger that it reads, and starts the numbers again only if there's none.
 - A run numbers batches only in the stream that it drew at its start, and a withdrawal names its own batch's stream. That two draws differ rests on their being random UUIDs. Converting an older folder's ledger is only tested.
+- While a routine batch is unconfirmed, the next samples to be numbered are the waiting critical ones. The outbox never offers a routine batch ahead of a report or a critical batch. When its turn comes, and that no alarm waits for its pauses, is only tested.
 - The store saves the ledger before it hands out a new batch, and before it removes a segment's file. That those saves outlast a power cut is only tested.
 - The JSON that's posted has the batch's stream, number, samples, gaps and incidents. The sender takes a batch as confirmed only after a 2xx with that batch's receipt, and the store confirms only the batch that it's told to. Passing the batch and that news between them is only tested.
 
 **The allowance**
 - For an allowance of any size, the slots, the spare room and two ledgers add up to no more than it, and one more slot wouldn't fit. Once it has started, the store never uses more slots than that.
-- No segment is given more samples than its size estimate allows, and no list of gaps outgrows the number that room was kept for. A ledger that starts empty never has more than one batch of samples, two reports and two withdrawals.
-- The sizes in those sums are estimates. That a sample, a gap and a folder's entry take no more than theirs is only tested, and so is the removal of files that are no longer needed.
+- No segment is given more samples than its size estimate allows, and no list of gaps outgrows the number that room was kept for. A ledger that starts empty never has more than one batch of each priority, two reports and two withdrawals.
+- The sizes in those sums are estimates. That a sample, a gap and a folder's entry take no more than theirs is only tested. So is that a ledger's second batch of samples fits in the slots that the two keep, and so is the removal of files that are no longer needed.
 
 ## What's checked as it runs
 Each file's checksum is checked whenever it's read, and so is the order of a saved ledger's batch numbers.

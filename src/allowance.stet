@@ -16,8 +16,9 @@ const slot_bytes = segments.max_bytes + 128
 const gap_bytes = samples.max_channel_bytes + 40
 const ledger_overhead = 2048
 
-// A ledger has one batch of samples and two reports at most, of which one is in the outbox. Each
-// report has its own gaps, and those of one withdrawn batch.
+// A ledger has two reports at most, of which one is in the outbox. Each report has its own gaps,
+// and those of one withdrawn batch. This counts one batch of samples, and `peak_bytes` says where a
+// second one fits.
 pub fn max_ledger_bytes(max_gaps: Int) -> Int {
   (ledger_overhead + segments.max_bytes + 4 * max_gaps * gap_bytes).round_up(block_bytes)
 }
@@ -33,6 +34,10 @@ pub type Allowance {
 
 // The most that a buffer's folder takes: its full segments with their entries, its own first block,
 // and two ledgers, for the moment when one replaces the other.
+//
+// A batch keeps its slot but has no file. So when a critical batch goes past a routine one, their
+// two slots pay for the second batch in each of the ledgers. Neither report has a withdrawal then,
+// which leaves room for the batch's file too, should a kill keep that from being removed.
 spec fn peak_bytes(slots: Int, max_gaps: Int) -> Int {
   slots * (segments.max_bytes.round_up(4096) + 128) + 4096 + 2 * max_ledger_bytes(max_gaps)
 }

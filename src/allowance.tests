@@ -33,3 +33,25 @@ test "the fullest ledger fits in the room that's kept for it" {
   expect bytes.encode(full).size + segments.max_bytes <= limit
   expect max_ledger_bytes(full.max_gaps(marks)) == limit
 }
+
+test "the fullest ledger with two batches fits too, with the slots that they keep" {
+  latest = Moment.from_seconds(253_402_300_799)
+  names = List.filled_by(each(65, 70, 600), i => i.zero_pad(64))
+  marks = samples.Marks { routine: Set.of(names[65..]) }
+  all = names.map(channel => samples.Sample { time: latest, channel, value: "1" })
+
+  var full = Ledger.new()
+  limit = max_ledger_bytes(full.max_gaps(marks))
+  for priority in samples.Priority.all {
+    full.add_segment(Segment { priority, number: 0 })
+    full.seal("s".repeat(36), all[..1])
+    full.add_segment(Segment { priority: :routine, number: full.routine.end })
+    full.drop_next(:routine, all, marks)
+    for incident in Incident.all { full.note(incident, latest, latest) }
+  }
+
+  expect full.slots_used() == 2 and full.outbox.batches.size == 3
+  ledger_bytes = (bytes.encode(full).size + 2 * segments.max_bytes).round_up(block_bytes)
+  left_by_a_kill = segments.max_bytes
+  expect 2 * ledger_bytes + left_by_a_kill <= 2 * limit + 2 * segments.max_bytes
+}

@@ -8,7 +8,8 @@ pub type Event =
   | sample(Sample)
   | incident(Incident, from: Moment, to: Moment)
   | confirmed(batch: Int)
-  | ready_to_retry
+  | ready_to_retry                   // A report or a critical batch has failed, and had its pause.
+  | set_aside(until: MonotonicTime)  // A routine batch has failed, and its pause is just beginning.
 
 // When this many are waiting, as they will be if the disk stalls, the feeds are no longer read.
 pub const max_waiting = 4096

@@ -55,6 +55,13 @@ pub fn run(
   }
 }
 
+// How the tries of one batch have gone.
+type Tries { number: Int?, pauses: backoff.Backoff, trouble: Text? = none }
+
+fn Tries.new(number: Int?) -> Tries {
+  Tries { number, pauses: backoff.Backoff.new(Int.max_value(), first_pause, longest_pause) }
+}
+
 // No answer makes this give up on a batch, since even a refusal may be mended at the office.
 fn send_batches(destination: Office) {
   claim before events.send(event) {
@@ -63,23 +70,29 @@ fn send_batches(destination: Office) {
     }
   }
 
-  var pauses = backoff.Backoff.new(Int.max_value(), first_pause, longest_pause)
-  var trouble: Text? = none
+  var routine_tries = Tries.new(none), urgent_tries = Tries.new(none)
   while queue.pop(handover) is :ok(batch) {
+    edit tries = if batch.holds(:routine) { routine_tries } else { urgent_tries }
+    if tries.number != batch.number { tries = Tries.new(batch.number) }
+
     destination.post(batch) catch e {
       if tasks.is_canceled() { return }
-      if trouble != e.reason {
+      if tries.trouble != e.reason {
         Log.line("batch {batch.number} will be tried again: {e.reason}")
       }
 
-      trouble = e.reason
-      if not pauses.wait() { return }
-      events.send(:ready_to_retry)
+      tries.trouble = e.reason
+      if batch.holds(:routine) {
+        events.send(:set_aside(Clock.monotonic() + tries.pauses.next_delay()))
+      } else {
+        if not tries.pauses.wait() { return }
+        events.send(:ready_to_retry)
+      }
+
       continue
     }
 
-    if trouble.take() is not none { Log.line("the office is taking batches again") }
-    pauses.reset()
+    if tries.trouble is not none { Log.line("the office is taking batches again") }
     events.send(:confirmed(batch.number))
   }
 }
@@ -90,19 +103,21 @@ type Keeper {
   unsaved_incidents: List<(Incident, Moment, Moment)> = [],
   save_due: MonotonicTime? = none,
   is_sender_busy: Bool = false,
+  is_routine_turn: Bool = false,
+  routine_pause_end: MonotonicTime? = none,
   warned_channels: Set<Text> = Set(),
 }
 
 fn Keeper.run(edit self) {
   @take_turn([])
-  while events.receive(@time_until_save()) is some(received) { @take_turn(received) }
+  while events.receive(@time_until_turn()) is some(received) { @take_turn(received) }
   @save()
 }
 
 fn Keeper.take_turn(edit self, received: [Event]) {
   started = Clock.monotonic()
   for event in received { @handle(event) }
-  if @time_until_save() <= 0s or @unsaved_count() >= max_unsaved { @save() }
+  if time_until(@save_due) <= 0s or @unsaved_count() >= max_unsaved { @save() }
   @offer_batch()
 
   time_taken = Clock.monotonic() - started
@@ -110,8 +125,12 @@ fn Keeper.take_turn(edit self, received: [Event]) {
   if @save_due is none and @unsaved_count() > 0 { @save_due = started + save_interval }
 }
 
-fn Keeper.time_until_save(self) -> Duration {
-  if @save_due is some(due) { due - Clock.monotonic() } else { forever }
+fn Keeper.time_until_turn(self) -> Duration {
+  min(time_until(@save_due), if @is_sender_busy { forever } else { time_until(@routine_pause_end) })
+}
+
+fn time_until(due: MonotonicTime?) -> Duration {
+  if due is some(time) { time - Clock.monotonic() } else { forever }
 }
 
 fn Keeper.unsaved_count(self) -> Int { @unsaved_samples.size + @unsaved_incidents.size }
@@ -130,8 +149,18 @@ fn Keeper.handle(edit self, event: Event) {
       @store.confirm(number)
       @is_sender_busy = false
     }
-    :ready_to_retry => @is_sender_busy = false
+    :ready_to_retry => @end_failed_try()
+    :set_aside(until) => {
+      @routine_pause_end = until
+      @end_failed_try()
+    }
   }
+}
+
+// Alarms may have gathered meanwhile, so the routine batch has to wait for another turn.
+fn Keeper.end_failed_try(edit self) {
+  @is_sender_busy = false
+  @is_routine_turn = false
 }
 
 fn Keeper.warn_if_unmarked(edit self, channel: Str) {
@@ -148,8 +177,24 @@ fn Keeper.save(edit self) {
 // The sender asks again for each try, so it doesn't go on with a batch that has been withdrawn.
 fn Keeper.offer_batch(edit self) {
   if @is_sender_busy { return }
-  @store.fill_outbox()
-  batch = @store.ledger.outbox.batches.first() else return
+  if @next_to_try() is none { @start_round() }
+  batch = @next_to_try() else return
   if not queue.try_put(handover, batch) { panic("an idle sender has taken its last batch") }
   @is_sender_busy = true
+}
+
+fn Keeper.next_to_try(self) -> Batch? { @store.ledger.outbox.next_to_try(@is_routine_turn) }
+
+// A round is the report and one batch of samples. A routine batch that's left from an earlier round
+// or run is tried at the end of one, once its pause is over and the critical samples have caught
+// up. So it starts no try ahead of an alarm, but a trickle of alarms can't keep it waiting for
+// ever.
+fn Keeper.start_round(edit self) {
+  is_pause_over = not (@routine_pause_end is some(end) and Clock.monotonic() < end)
+  if is_pause_over and @store.ledger.outbox.has_routine() { @save() }
+
+  is_left_over = @store.ledger.outbox.has_routine()
+  @store.fill_outbox()
+  @is_routine_turn = not is_left_over or (is_pause_over and @store.ledger.critical.size() == 0)
+  if @is_routine_turn { @routine_pause_end = none }
 }

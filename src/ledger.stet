@@ -38,11 +38,12 @@ pub type Ledger {
   }
   claim every pub method except [seal, drop_next, confirm] { identical(@outbox, old @outbox) }
 
-// The allowance relies on this to keep room for the ledger. It holds one batch of samples or their
-// withdrawal, and the outbox has one report at most, with one withdrawal at most.
+// The allowance relies on this to keep room for the ledger. It holds one routine batch or its
+// withdrawal, one critical batch and one numbered report at most, and that has one withdrawal.
 pub spec fn Ledger.is_compact(self) -> Bool {
   batches = @outbox.batches
-  batches.count(batch => batch.contents is :samples(_, _)) + @report.withdrawn.size <= 1
+  batches.count(batch => batch.contents is :samples(:routine, _)) + @report.withdrawn.size <= 1
+    and batches.count(batch => batch.contents is :samples(:critical, _)) <= 1
     and batches.count(batch => batch.contents is :report(_)) <= 1
     and every batch in batches {
       if batch.contents is :report(sent) { sent.withdrawn.size <= 1 }
@@ -126,20 +127,28 @@ pub fn Ledger.note(edit self, incident: Incident, from: Moment, to: Moment) {
 // Critical samples go first, but routine ones get a turn whenever those have caught up. Otherwise
 // one critical sample in each round trip would keep the link to itself, and leave it nearly idle.
 pub fn Ledger.next_to_send(self) -> Segment? {
-  claim (result is none) == (@routine.size() == 0 and @critical.size() == 0)
+  claim (result is none)
+    == (@critical.size() == 0 and (@routine.size() == 0 or @has_routine_batch()))
+
+  // A routine batch holds up the later routine samples, and no critical ones.
+  claim if @has_routine_batch() and result is some(next) { next.priority is :critical }
 
   (routine, critical) = (@oldest(:routine), @oldest(:critical))
+  if @outbox.has_routine() { return critical }
   if @has_critical_caught_up { routine else critical } else { critical else routine }
 }
 
-// Fills the empty outbox with the report and with `samples`, which are those of `next_to_send`.
+// Adds the report to the outbox, and `samples`, which are those of `next_to_send`. A routine batch
+// may still be there from before.
 //
 // Taking both at once means that neither can starve the other. It also closes every gap before a
 // sample is sent, so what one gap counts is an unbroken stretch of its channel.
 pub fn Ledger.seal(edit self, stream: Str, take samples: List<Sample>) {
-  require @outbox.batches.is_empty()
+  require @outbox.batches.all(batch => batch.holds(:routine))
+  spec kept = (old @outbox).batches.size
+  claim identical(@outbox.batches[..kept], old @outbox.batches)
   claim (old @report).is_empty()
-    or (@outbox.batches.first()?.contents is some(:report(sent)) and identical(sent, old @report))
+    or (@outbox.batches.get(kept)?.contents is some(:report(sent)) and identical(sent, old @report))
   claim @report.is_empty()
 
   // One segment is let go, and its samples are the last batch. A damaged segment has none.
@@ -150,11 +159,12 @@ pub fn Ledger.seal(edit self, stream: Str, take samples: List<Sample>) {
       and held == samples
   }
 
-  claim every batch in @outbox.batches { batch.stream == stream }
+  claim every batch in @outbox.batches[kept..] { batch.stream == stream }
 
   // Nothing else is sent.
   claim @outbox.batches.size
-    == Int(not (old @report).is_empty())
+    == kept
+      + Int(not (old @report).is_empty())
       + Int((old self).next_to_send() is not none and not samples.is_empty())
 
   if not @report.is_empty() {
@@ -193,10 +203,11 @@ pub fn Ledger.slots_used(self) -> Int {
     + @outbox.batches.count(batch => batch.contents is :samples(_, _))
 }
 
-spec fn Ledger.has_routine(self) -> Bool {
-  @routine.first < @routine.end
-    or any batch in @outbox.batches { batch.contents is :samples(:routine, _) }
+spec fn Ledger.has_routine_batch(self) -> Bool {
+  any batch in @outbox.batches { batch.contents is :samples(:routine, _) }
 }
+
+spec fn Ledger.has_routine(self) -> Bool { @routine.first < @routine.end or @has_routine_batch() }
 
 // What has to go when samples arrive and there's no slot for them.
 pub type Victim = segment(Segment) | batch(at: Int) | arrivals
@@ -258,7 +269,7 @@ pub fn Ledger.drop_next(edit self, arriving: Priority, samples: [Sample], marks:
 
 fn Ledger.withdraw(edit self, at: Int, marks: Marks) {
   batch = @outbox.remove(at)
-  :samples(_, held) = batch.contents else panic("a report is never withdrawn")
+  :samples(:routine, held) = batch.contents else panic("only a routine batch is withdrawn")
   var gaps = Gaps {}
   gaps.record(held, marks)
   @report.withdrawn.push(Withdrawal { stream: batch.stream, batch: batch.number, gaps })

@@ -171,7 +171,7 @@ test "a silent office is timed out, and the feeds are read meanwhile" {
     set_peer("office", :ok)
     wait(7s)
     expect Peers.values() == "" and read_file_bytes("buffer/critical-000000000000") is not none
-    expect becomes_true(4s, () => Peers.values() == "1 2")
+    expect becomes_true(4s, () => Peers.values() == "2 1")
   })
 }
 
@@ -268,6 +268,60 @@ test "however a routine batch fails, alarms and reports wait for one try of it a
     Peers.refusal = none
     wait(61s + refusal.takes)
     expect times_received("depth") == seconds(0, depths) and Peers.gaps().is_empty()
+  })
+}
+
+test "a refused batch's pauses grow to a minute, though alarms get through between its tries" {
+  on_rig(() => {
+    Peers.refusal = FakeResponse { status: 422 }
+    start_with_quiet_feeds()
+    emit("floor", unusable_line(0))
+    for n in 0..100 {
+      emit("pumps", line("alarm", n))
+      wait(2s)
+    }
+
+    expect times_received("alarm") == seconds(0, 100)
+    for at, full in [1s, 2s, 4s, 8s, 16s, 32s, 60s, 60s] {
+      expect full / 2 <= Peers.refused_at[at + 1] - Peers.refused_at[at] <= full + 100ms
+    }
+  })
+}
+
+test "on a slow link, a trickle of alarms and reports doesn't keep it from being tried again" {
+  on_rig(() => {
+    set_peer("office", :slow(2s))
+    Peers.refusal = FakeResponse { status: 422 }
+    _ = start_forwarder()
+    emit("floor", unusable_line(0))
+    expect becomes_true(4s, () => Peers.refused_at.size == 1)
+    Peers.refusal = none
+    for n in 1..=30 {
+      emit("pumps", line("alarm", n) + "noise\n")
+      wait(400ms)
+    }
+
+    expect times_received("depth") == seconds(0, 1)
+  })
+}
+
+test "after an outage or a restart, all the waiting alarms go before its next try" {
+  has_restart = each(true, false)
+  on_rig(() => {
+    set_peer("office", :down)
+    Peers.refusal = FakeResponse { status: 422, delay_ms: 11_000 }
+    first = start_command(arguments("10M"))
+    emit("floor", unusable_line(0))
+    for start in 0..100 by 10 {
+      wait(10s)
+      emit("pumps", bulky_lines("alarm", start, start + 10))
+    }
+
+    if has_restart { stop(first) }
+    set_peer("office", :ok)
+    if has_restart { _ = start_command(arguments("10M")) }
+    expect becomes_true(61s, () => not Peers.stored.is_empty())
+    expect becomes_true(1s, () => times_received("alarm") == seconds(0, 100))
   })
 }
 

@@ -324,7 +324,7 @@ fn Store.drop_next(edit self, arriving: Priority, arrivals: [Sample]) -> Victim 
 
 // ## Sending them
 
-// Numbers the next batches, unless the office has yet to confirm the last ones.
+// Numbers the next batches, unless the office has yet to confirm a report or a critical one.
 pub fn Store.fill_outbox(edit self) {
   // A batch is made from the segment that it replaces.
   claim before Ledger.seal(ledger, _, sealed) {
@@ -333,7 +333,7 @@ pub fn Store.fill_outbox(edit self) {
     }
   }
 
-  if not @ledger.outbox.batches.is_empty() { return }
+  if @ledger.outbox.batches.any(batch => not batch.holds(:routine)) { return }
 
   if @ledger.next_to_send() is some(segment) {
     held = @read(segment)

@@ -25,7 +25,7 @@ fn readings(channel: Str, from: Int, to: Int) -> List<Sample> {
 
 fn Store.deliver_one(edit self) -> Batch? {
   @fill_outbox()
-  batch = copy (try @ledger.outbox.batches.first())
+  batch = try @ledger.outbox.next_to_try(is_routine_turn: true)
   @confirm(batch.number)
   batch
 }
@@ -68,7 +68,7 @@ test "an unconfirmed batch is the same after a restart, whatever has arrived sin
   _ = take before
 
   var after = open()
-  expect after.deliver_one() == saved.outbox.batches[0]
+  expect after.deliver_all().has(saved.outbox.batches[0])
 }
 
 test "a full segment is no larger than its limit" {
@@ -369,7 +369,7 @@ type Mishaps = List<Mishap> where it.size <= 30
 // Posts the next batch to an office that keeps the first body for each stream and number.
 fn Store.post_one(edit self, edit office: Map<(Text, Int), Text>) -> Batch? {
   @fill_outbox()
-  batch = copy (try @ledger.outbox.batches.first())
+  batch = try @ledger.outbox.next_to_try(is_routine_turn: true)
   body = wire.encode(batch)
   expect office.get_or_insert((copy batch.stream, batch.number), body) == body
   batch
