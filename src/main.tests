@@ -6,7 +6,8 @@ import unix
 import server/scenarios {
   DiskFault, FakeResponse, HostProcess, Peers, becomes_true, checkpoint, close, kill, listen_at,
   peer_address, power_loss, count_files_containing, set_certificate_problem, read_file_bytes,
-  run_command, main_host, set_disk_fault, set_peer, start_command, wait, write, write_file,
+  run_command, main_host, set_disk_fault, set_peer, start_command, wait, write, write_bytes,
+  write_file,
 }
 import ./fake_office { FakeOffice, Gap, Posted }
 import ./fixtures { second }
@@ -72,6 +73,31 @@ test "unreadable lines and a lost feed are reported, and reading goes on" {
 
     expect becomes_true(3s, () => Peers.values() == "1 3")
     expect incident_count("unreadable_line") == 2 and incident_count("feed_lost") > 0
+  })
+}
+
+fn emit_value(channel: Str, n: Int, value: [u8]) {
+  _ = write_bytes("floor", concat(["{second(n)} {channel} ", value, "\n"]), 100ms)
+}
+
+test "an odd value is forwarded for an alarm and not for a depth, and counted for both" {
+  channel = each("alarm", "depth")
+  on_rig(() => {
+    _ = start_forwarder()
+    emit_value(channel, 0, concat(["mud 95", [0xb0], "C"]))
+    emit("floor", "{second(1)} {channel}\n")
+    emit_value(channel, 2, "x".repeat(1023) + "é")
+    wait(3s)
+
+    values: List<Text> = if channel == "alarm" {
+      ["mud 95\u{fffd}C", "", "x".repeat(1023)]
+    } else {
+      []
+    }
+
+    expect Peers.samples().map(sample => copy sample.value) == values
+    expect times_received(channel) == seconds(0, values.size)
+    expect incident_count("unreadable_line") == 3
   })
 }
 
