@@ -101,6 +101,45 @@ test "an odd value is forwarded for an alarm and not for a depth, and counted fo
   })
 }
 
+type Piece = letters(count: u8) | blank | nul | degree | accent | emoji | latin_1 | cut_off
+type Pieces = List<Piece> where it.size <= 12
+
+// The bytes that a feed sends for a piece of a value, and the text that they stand for.
+fn Piece.spelling(self) -> (List<u8>, Text) {
+  text: Text = match self {
+    :letters(count) => "x".repeat(count)
+    :blank => " "
+    :nul => "\u{0}"
+    :degree => "°"
+    :accent => "é".repeat(150)
+    :emoji => "\u{1f525}".repeat(75)
+    :latin_1 => return (List.filled(100, u8(0xb0)), "\u{fffd}".repeat(100))
+    :cut_off => return (concat([[0xe2, 0x82], "!"]), "\u{fffd}!")
+  }
+
+  (copy text.bytes, text)
+}
+
+test "whatever an alarm's value is, the office gets as much of it as fits" (pieces: Pieces) {
+  sent = pieces.flat_map(piece => piece.spelling().0)
+  meant = copy pieces.map(piece => piece.spelling().1).join("").trim()
+  var kept = copy meant
+  while kept.size > 1024 { _ = kept.pop() }
+  is_odd = meant.is_empty() or kept != meant or meant.contains("\u{fffd}")
+
+  on_rig(() => {
+    _ = start_forwarder()
+    emit_value("alarm", 1, sent)
+    emit_value("depth", 2, sent)
+    wait(3s)
+
+    expect times_received("alarm") == seconds(1, 2)
+    expect Peers.samples().all(sample => sample.value == kept)
+    expect times_received("depth").is_empty() == is_odd
+    expect incident_count("unreadable_line") == if is_odd { 2 } else { 0 }
+  })
+}
+
 test "a feed that falls silent is reported, and connected again at once" {
   on_rig(() => {
     _ = start_command(arguments() + " --feed-timeout 20s")
