@@ -2,7 +2,6 @@
 
 ## Open questions
 - **Should `restarted` say how long the forwarder was off?** Here it has only the time of the new start. The alternative is to save the time regularly.
-- **Should an unreadable line be a gap, if its time and channel can be read?** Here it's only an incident, even for an alarm whose value is empty, too long or not UTF-8.
 
 ## Rules that always hold
 1. No gap goes unexplained: every buffered sample reaches the office, or is counted in a gap with its channel and a time range that includes it. That holds with the buffer full.

@@ -17,6 +17,8 @@ A feed is a TCP address that sends one sample on each line: an RFC 3339 time, a 
 
 A channel is up to 64 ASCII letters, digits or `_-.:/`, and is routine if it isn't marked. The value is the rest of the line, up to 1,024 bytes, and is passed on as text.
 
+A line whose value is missing, too long or not UTF-8 counts as an `unreadable_line`. On a critical channel it's forwarded all the same: bytes that aren't UTF-8 become U+FFFD, the value is then cut to 1,024 bytes at most, at a whole character, and a missing one is sent as empty text. A line of over 4,096 bytes, counting its end, isn't read at all.
+
 ## What the office has to do
 It takes `POST /batches` below the `--office` address, so give each rig a path of its own. A batch has either samples, or gaps and incidents:
 

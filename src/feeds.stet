@@ -5,7 +5,7 @@ import settings
 import streams
 import tasks
 import ./events
-import ./samples { Sample }
+import ./samples { Marks }
 
 // This is ample for the longest sample, and stops a feed with no line ends from filling the memory.
 const max_line_bytes = 4096
@@ -15,7 +15,7 @@ const longest_pause = 5s
 
 // Follows the feed until the task is canceled, and connects again whenever it's lost. A feed that
 // hangs may never close its connection, so one that sends no line for `timeout` counts as lost.
-pub fn follow(feed: settings.Peer, timeout: Duration) {
+pub fn follow(feed: settings.Peer, timeout: Duration, marks: Marks) {
   name = "{feed.host}:{feed.port}"
   var pauses = backoff.Backoff.new(Int.max_value(), first_pause, longest_pause)
   var is_known_down = false
@@ -23,10 +23,13 @@ pub fn follow(feed: settings.Peer, timeout: Duration) {
   loop {
     started = Clock.monotonic()
     var has_warned = false
-    reason = read_until_lost(feed, timeout, parsed => {
+    reason = read_until_lost(feed, timeout, received => {
       accounted_until = Clock.monotonic()
       if replace(edit is_known_down, false) { Log.line("feed {name} is back") }
-      if parsed is some(sample) { return events.send(:sample(sample)) }
+      if received is some(line) {
+        if samples.parse(line) is some(sample) { return events.send(:sample(sample)) }
+        if samples.salvage(line, marks) is some(sample) { events.send(:sample(sample)) }
+      }
 
       if not replace(edit has_warned, true) { Log.line("feed {name} sent an unreadable line") }
       events.send(events.incident(:unreadable_line))
@@ -48,8 +51,8 @@ pub fn follow(feed: settings.Peer, timeout: Duration) {
   }
 }
 
-// Passes on each line's sample, or none for a line that isn't one. Returns why it had to stop.
-fn read_until_lost(feed: settings.Peer, timeout: Duration, handle: fn(Sample?)) -> LogLine {
+// Passes on each line, or none for one that's too long. Returns why it had to stop.
+fn read_until_lost(feed: settings.Peer, timeout: Duration, handle: fn([u8]?)) -> LogLine {
   connection = net.connect(feed.host, feed.port) catch e { return "{e}" }
   var lines = streams.LineReader.new(max_line_bytes)
   loop {
@@ -60,6 +63,6 @@ fn read_until_lost(feed: settings.Peer, timeout: Duration, handle: fn(Sample?)) 
     }
 
     if not has_line { return "it closed the connection" }
-    handle(samples.parse(lines.line()))
+    handle(lines.line())
   }
 }

@@ -40,6 +40,7 @@ pub fn run(
 ) {
   claim never uses Ledger.confirm except [Keeper.handle]
 
+  marks = copy buffer.marks
   var keeper = Keeper { store: buffer }
   with Inbox = queue.Queue<Event>.new(events.max_waiting), Handover = queue.Queue<Batch>.new(1) {
     _ = tasks.all(
@@ -47,7 +48,7 @@ pub fn run(
       () => {
         _ = tasks.all(
           () => send_batches(destination),
-          () => tasks.each_index(sources.size, i => feeds.follow(sources[i], feed_timeout)),
+          () => tasks.each_index(sources.size, i => feeds.follow(sources[i], feed_timeout, marks)),
         )
         events.close()
       },

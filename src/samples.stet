@@ -15,26 +15,36 @@ fn is_channel(name: Str) -> Bool {
 }
 
 // A value stays as the feed spelled it, so that an alarm can be words and no number is rounded.
-pub type Value = Text where 1 <= it.size <= max_value_bytes
+pub type Value = Text where it.size <= max_value_bytes
 
 pub data Sample { time: Moment, channel: Channel, value: Value }
 pub Sample is Bytes { is_saved = true }
 
 // Reads a line such as "2027-03-01T09:00:00Z depth 1520.4".
 pub fn parse(line: [u8]) -> Sample? {
-  (stamp, rest) = try first_word((try line.utf8()).trim())
-  (channel, value) = try first_word(rest)
-  Sample {
-    time: try time.parse(stamp),
-    channel: try Channel.of(channel),
-    value: try Value.of(value),
-  }
+  (at, channel, value) = try split_line(try line.utf8())
+  if value.is_empty() { return none }
+  Sample { time: at, channel, value: try Value.of(value) }
+}
+
+// Keeps what it can of a critical sample that `parse` refuses for its value.
+pub fn salvage(line: [u8], marks: Marks) -> Sample? {
+  text = line.utf8_lossy()
+  (at, channel, value) = try split_line(text)
+  if marks.priority(channel) is :routine { return none }
+  Sample { time: at, channel, value: value.first_bytes(max_value_bytes) }
+}
+
+fn split_line(line: Str) -> (Moment, Channel, Str)? {
+  (stamp, rest) = first_word(line.trim())
+  (channel, value) = first_word(rest)
+  (try time.parse(stamp), try Channel.of(channel), value)
 }
 
 const blanks = ascii_set(" \t")
 
-fn first_word(text: Str) -> (Str, Str)? {
-  end = try text.find_in(blanks)
+fn first_word(text: Str) -> (Str, Str) {
+  end = text.find_in(blanks) else text.size
   (text[..end], text[end..].trim_start())
 }
 

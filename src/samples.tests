@@ -42,3 +42,11 @@ test "only a channel that's marked critical is critical" {
   expect marks.priority("depth") is :routine and marks.priority("torque") is :routine
   expect marks.has("alarm") and marks.has("depth") and not marks.has("torque")
 }
+
+test "nothing is salvaged from a line whose time or channel can't be read" {
+  marks = Marks { critical: Set.of(["alarm"]) }
+  expect salvage(concat(["{nine} alarm ", [0xb0]]), marks)?.value == "\u{fffd}"
+  expect salvage(concat(["{nine} alarm", [0xb0], " high"]), marks) is none
+  expect salvage(concat(["{nine}", [0xb0], " alarm high"]), marks) is none
+  expect salvage(each("", "alarm", "{nine}", "{nine} torque"), marks) is none
+}
