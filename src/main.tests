@@ -6,8 +6,8 @@ import unix
 import server/scenarios {
   DiskFault, FakeResponse, HostProcess, Peers, becomes_true, checkpoint, close, kill, listen_at,
   peer_address, power_loss, count_files_containing, set_certificate_problem, read_file_bytes,
-  run_command, main_host, set_disk_fault, set_peer, start_command, wait, write, write_bytes,
-  write_file,
+  run_command, main_host, move_clock, set_disk_fault, set_peer, start_command, wait, write,
+  write_bytes, write_file,
 }
 import ./fake_office { FakeOffice, Gap, Posted }
 import ./fixtures { second }
@@ -549,6 +549,48 @@ test "a withdrawn batch's gap names its stream, unless that's the report's own" 
         withdrawn_stream: if has_restart { refused.stream } else { none },
       },
     ]
+  })
+}
+
+// ## Time off
+
+test "restarted runs from the stop to the next start, unless the clock has gone back" {
+  time_off = each(3h, 0s - 1h)
+  on_rig(() => {
+    first = start_forwarder()
+    wait(1m + 7s)
+    stopped = Clock.now()
+    stop(first)
+    move_clock(time_off)
+    _ = start_forwarder()
+    wait(3s)
+
+    [off] = Peers.incidents("restarted") else panic("there was one restart")
+    expect off.count == 1 and stopped + time_off <= off.to <= stopped + time_off + 100ms
+    expect if time_off > 0s { stopped <= off.from <= stopped + 10ms } else { off.from == off.to }
+  })
+}
+
+test "after a power cut, it begins within a minute of that, and before the sample that was lost" {
+  on_rig(() => {
+    set_peer("office", :down)
+    start_with_quiet_feeds()
+    emit("floor", line("depth", 0))
+    wait(2h + 29500ms)
+    read = Clock.now()
+    emit("floor", line("depth", 1))
+    wait(300ms)
+    cut = Clock.now()
+    power_loss()
+    wait(59m + 30s)
+    started = Clock.now()
+    set_peer("office", :ok)
+    _ = start_forwarder()
+    wait(3s)
+
+    [off] = Peers.incidents("restarted") else panic("there was one restart")
+    expect Peers.values() == "0"
+    expect cut - 1m <= off.from <= read and started <= off.to <= started + 100ms
   })
 }
 
