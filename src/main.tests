@@ -594,6 +594,65 @@ test "after a power cut, it begins within a minute of that, and before the sampl
   })
 }
 
+type Happening = lull(tenths: Tenths) | sample | disk_fails | disk_works
+type Tenths = Int where 0 <= it <= 900
+type Happenings = List<Happening> where it.size <= 8
+type Ending = stopped | killed | power_cut
+
+test "however a run ends, restarted begins near that, and no later than any lost sample" (
+  happenings: Happenings,
+  ending: Ending,
+) {
+  set_time_limit(120s)
+  on_rig(() => {
+    // The run under test is the second, so that the folder already has an earlier time.
+    earlier = start_forwarder()
+    wait(1s)
+    stop(earlier)
+    wait(5m)
+    forwarding = start_forwarder()
+    wait(1s)
+
+    var sent_at = List<Moment>()
+    for happening in happenings {
+      match happening {
+        :lull(tenths) => wait(100ms * tenths)
+        :sample => {
+          sent_at.push(Clock.now())
+          emit("floor", line("depth", sent_at.size - 1))
+        }
+        :disk_fails => set_disk_fault(:error, optional: true, checks_next_run: false)
+        :disk_works => set_disk_fault(:ok)
+      }
+    }
+
+    ended = Clock.now()
+    match ending {
+      :stopped => {
+        forwarding.signal(:term)
+        wait(31s)
+      }
+      :killed => kill()
+      :power_cut => power_loss()
+    }
+
+    set_disk_fault(:ok)
+    wait(5m)
+    _ = start_forwarder()
+    wait(3s)
+
+    [_, off] = Peers.incidents("restarted") else panic("there were two restarts")
+    expect off.from <= ended + 10ms and off.to >= ended + 5m
+    for n, sent in sent_at {
+      expect times_received("depth").has(second(n)) or off.from <= sent + 10ms
+    }
+
+    if not happenings.has(:disk_fails) {
+      expect off.from >= ended - if ending is :stopped { 0s } else { 1m }
+    }
+  })
+}
+
 // ## Failures
 
 test "a failing disk is waited out, and the office is told for how long" {
