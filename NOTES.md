@@ -1,7 +1,7 @@
 # Notes
 
 ## Open questions
-- **Should `restarted` say how long the forwarder was off?** Here it has only the time of the new start. The alternative is to save the time regularly.
+None.
 
 ## Rules that always hold
 1. No gap goes unexplained: every buffered sample reaches the office, or is counted in a gap with its channel and a time range that includes it. That holds with the buffer full.
@@ -18,6 +18,7 @@
 - A routine sample still remains while it's in a numbered batch that the office hasn't confirmed. The batch can't change, so before any critical sample goes, the whole batch is withdrawn and its number is retired.
 - Silence is timed out on the feeds as well as the office. A feed that's only quiet looks like one that hangs, so after `--feed-timeout` it's reconnected at once and reported as `feed_lost`.
 - A sample is buffered about a second after it's read, if the disk is working. A kill or a power cut loses what wasn't, and nothing is read while the forwarder is off. The office learns of both as a `restarted` incident, with no channel.
+- The ledger is saved every 20 s even when the feeds are quiet, and at a stop, to keep the time for `restarted`. Restarts that come before their report is numbered share one incident, from the first stop to the last start.
 - Room is counted, and samples are dropped, in segments of up to 16 KB and one priority. The oldest goes first, except that a numbered routine batch goes after the other routine samples, and a numbered critical one stays.
 - Routine samples that arrive when the buffer is full of critical ones go straight into a gap.
 - Critical samples are sent first. Routine ones get a turn whenever the critical ones have caught up.

@@ -36,7 +36,8 @@ It takes `POST /batches` below the `--office` address, so give each rig a path o
 - If a buffer folder is restored or cloned, samples that the copy still holds may arrive twice, in different streams.
 - A **gap** says that `count` samples of a channel were dropped, with times from `from` to `to`, inclusive.
 - A gap with `"withdrawn_batch": 7` says that batch 7 was dropped before it was confirmed, and won't be sent again. If that batch is of another stream than the report, the gap also has `withdrawn_stream`. If the office did get that batch, it should ignore the gap.
-- An **incident** may have cost samples that the forwarder can't name: `restarted`, `feed_lost`, `unreadable_line`, `damaged_file` or `disk_stalled`. Its times are by the rig's clock. `feed_lost` runs from the feed's last line to the last time that it was given up on. `restarted` has only the time of the new start.
+- An **incident** may have cost samples that the forwarder can't name: `restarted`, `feed_lost`, `unreadable_line`, `damaged_file` or `disk_stalled`. Its times are by the rig's clock. `feed_lost` runs from the feed's last line to the last time that it was given up on.
+- `restarted` runs from when the last run stopped reading to the new start. After a kill or a power cut, `from` may be up to a minute early, or more if the disk wasn't working, but is never later than the reading of a sample that was lost. If the buffer has no such time, or the clock now shows an earlier one, `from` equals `to`.
 
 ## What's proved
 The proofs are about one run's bookkeeping, and the order of its calls. They don't say what a disk holds after a kill or a power cut, or that a call ends or doesn't panic.
@@ -52,6 +53,7 @@ The proofs are about one run's bookkeeping, and the order of its calls. They don
 - A drop lets go of one segment, one batch or the arriving samples, and records just those samples. A segment that can't be read is recorded as a `damaged_file` incident instead.
 - Each gap's count rises by exactly the number of its own channel's dropped samples. Its range includes them all, never narrows, and begins and ends at one of them. Only an unmarked channel goes under `*`, and only in a list of 64 gaps or more.
 - The waiting report goes into its batch whole.
+- `restarted` covers the time from the ledger's record of how far reading had got to the new start. A save writes the samples that it has before that record. That the record is recent, and never ahead of a sample that's still on its way, is only tested.
 
 **Batches**
 - A batch of samples has exactly what was read from the one segment that it replaces. Adding to a segment keeps what was read from it. That every sample from a feed gets into a segment's file is only tested.

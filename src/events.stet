@@ -7,6 +7,7 @@ import ./samples { Sample }
 pub type Event =
   | sample(Sample)
   | incident(Incident, from: Moment, to: Moment)
+  | read_until(Moment)  // Whatever was read before this time is ahead of it in the inbox.
   | confirmed(batch: Int)
   | ready_to_retry                   // A report or a critical batch has failed, and had its pause.
   | set_aside(until: MonotonicTime)  // A routine batch has failed, and its pause is just beginning.
@@ -18,13 +19,39 @@ pub shared port Inbox = queue.Queue<Event> { handle }
 
 fn inbox(take request: queue.Request<Event>) -> queue.Response<Event> { Inbox.handle(request) }
 
+// When each event that isn't in the inbox yet was sent. Those that wait for room may get it in any
+// order.
+pub data SendTimes { times: List<Moment> = [] }
+
+pub shared port Sending = SendTimes { add, remove, earliest }
+
+pub fn SendTimes.add(edit self, time: Moment) { @times.push(time) }
+
+pub fn SendTimes.remove(edit self, time: Moment) {
+  _ = @times.swap_remove(@times.find(time) else panic("only a time that was added is removed"))
+}
+
+pub fn SendTimes.earliest(self) -> Moment? { @times.min() }
+
 // Waits for room even in a canceled task, so that stopping loses no sample that has been read.
 pub fn send(take event: Event) {
+  now = Clock.now()
+  Sending.add(now)
   is_sent = tasks.uncanceled(forever, () => queue.put(inbox, event))
+  Sending.remove(now)
   if not is_sent {
     panic("the inbox is closed only after its senders have ended")
   }
 }
+
+// Says at each interval how far the reading has got, until the task is canceled. Returns how far it
+// had got then.
+pub fn track_reading(interval: Duration) -> Moment {
+  while tasks.sleep(interval) is :woke and queue.put(inbox, :read_until(sent_until())) {}
+  sent_until()
+}
+
+fn sent_until() -> Moment { Sending.earliest() else Clock.now() }
 
 // An incident that ends now.
 pub fn incident(kind: Incident, lasted: Duration = 0s) -> Event {

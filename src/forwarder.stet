@@ -4,7 +4,7 @@ import backoff
 import queue
 import settings
 import tasks
-import ./events { Event, Inbox }
+import ./events { Event, Inbox, SendTimes, Sending }
 import ./feeds
 import ./ledger { Ledger }
 import ./office { Office }
@@ -16,6 +16,10 @@ import ./store { Store }
 // Arrivals are saved together, to spare the disk. This is also how much a power cut can lose.
 const save_interval = 1s
 const max_unsaved = 4096
+
+// After a power cut, the last time that was saved may be a minute old at most. This leaves some of
+// that minute for a slow save.
+const reading_interval = 20s
 
 // A feed that isn't read for this long may have thrown samples away, so the office is told.
 const stall_threshold = 5s
@@ -42,14 +46,18 @@ pub fn run(
 
   marks = copy buffer.marks
   var keeper = Keeper { store: buffer }
-  with Inbox = queue.Queue<Event>.new(events.max_waiting), Handover = queue.Queue<Batch>.new(1) {
+  with Inbox = queue.Queue<Event>.new(events.max_waiting),
+      Sending = SendTimes {},
+      Handover = queue.Queue<Batch>.new(1) {
     _ = tasks.all(
       () => tasks.uncanceled(forever, () => keeper.run()),
       () => {
-        _ = tasks.all(
+        (stopped_at, _, _) = tasks.all(
+          () => events.track_reading(reading_interval),
           () => send_batches(destination),
           () => tasks.each_index(sources.size, i => feeds.follow(sources[i], feed_timeout, marks)),
         )
+        events.send(:read_until(stopped_at))
         events.close()
       },
     )
@@ -102,6 +110,7 @@ type Keeper {
   store: Store,
   unsaved_samples: List<Sample> = [],
   unsaved_incidents: List<(Incident, Moment, Moment)> = [],
+  unsaved_read_until: Moment? = none,
   save_due: MonotonicTime? = none,
   is_sender_busy: Bool = false,
   is_routine_turn: Bool = false,
@@ -134,7 +143,9 @@ fn time_until(due: MonotonicTime?) -> Duration {
   if due is some(time) { time - Clock.monotonic() } else { forever }
 }
 
-fn Keeper.unsaved_count(self) -> Int { @unsaved_samples.size + @unsaved_incidents.size }
+fn Keeper.unsaved_count(self) -> Int {
+  @unsaved_samples.size + @unsaved_incidents.size + Int(@unsaved_read_until is not none)
+}
 
 fn Keeper.handle(edit self, event: Event) {
   // A batch is forgotten only at the sender's word that the office has stored it.
@@ -146,6 +157,7 @@ fn Keeper.handle(edit self, event: Event) {
       @unsaved_samples.push(sample)
     }
     :incident(kind, from, to) => @unsaved_incidents.push((kind, from, to))
+    :read_until(time) => @unsaved_read_until = time
     :confirmed(number) => {
       @store.confirm(number)
       @is_sender_busy = false
@@ -170,8 +182,13 @@ fn Keeper.warn_if_unmarked(edit self, channel: Str) {
 }
 
 fn Keeper.save(edit self) {
+  // The time vouches for the samples that came before it, so they're saved first.
+  claim before Store.note(_, _, _) {
+    last Store.add(_, added) returned _ and added == old @unsaved_samples
+  }
+
   @store.add(replace(edit @unsaved_samples, []))
-  @store.note(replace(edit @unsaved_incidents, []))
+  @store.note(replace(edit @unsaved_incidents, []), @unsaved_read_until.take())
   @save_due = none
 }
 

@@ -23,6 +23,8 @@ pub type Ledger {
   pub readonly report: Report = Report {},
   // Whether the last batch of samples took all the critical ones that were waiting.
   has_critical_caught_up: Bool = false,
+  // The feeds were being read until this time, and all that was read before it has been saved.
+  pub readonly read_until: Moment? = none,
 }
   claim every method { @outbox.continues(old @outbox) }
   claim every method {
@@ -120,6 +122,17 @@ fn Ledger.remove_oldest(edit self, priority: Priority) {
 
 pub fn Ledger.note(edit self, incident: Incident, from: Moment, to: Moment) {
   @report.note(incident, from, to)
+}
+
+pub fn Ledger.set_read_until(edit self, time: Moment) { @read_until = time }
+
+pub fn Ledger.note_restart(edit self, now: Moment) {
+  // The incident covers all the time off.
+  claim @report.incidents.get(:restarted) is some(off)
+    and off.from <= now <= off.to
+    and if old @read_until is some(stopped) { off.from <= stopped }
+
+  @note(:restarted, min(@read_until else now, now), now)
 }
 
 // ## Sending

@@ -653,6 +653,26 @@ test "however a run ends, restarted begins near that, and no later than any lost
   })
 }
 
+test "a stop that has to wait for the disk is dated from the signal" {
+  on_rig(() => {
+    first = start_forwarder()
+    wait(1s)
+    set_disk_fault(:error, checks_next_run: false)
+    emit("floor", line("depth", 1))
+    wait(2s)
+    stopped = Clock.now()
+    first.signal(:term)
+    wait(5s)
+    set_disk_fault(:ok)
+    expect first.wait_for_exit(20s) == 0
+
+    _ = start_forwarder()
+    wait(3s)
+    expect Peers.values() == "1"
+    expect Peers.incidents("restarted") is [off] and stopped <= off.from <= stopped + 10ms
+  })
+}
+
 // ## Failures
 
 test "a failing disk is waited out, and the office is told for how long" {

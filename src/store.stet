@@ -99,6 +99,7 @@ pub fn Store.open(path: Path, allowed_bytes: Int, marks: Marks) -> Store {
   // The allowance may have been lowered since the last run.
   while store.ledger.slots_used() > room.slots { _ = store.drop_next(:critical, []) }
 
+  store.ledger.set_read_until(Clock.now())
   store.commit(found)
   store.win_back_spare_room()
   store
@@ -124,8 +125,7 @@ fn load_ledger(files: Folder) -> Ledger {
   }
 
   var loaded = bytes.try_decode<Ledger>(contents) else fail DamagedLedger {}
-  now = Clock.now()
-  loaded.note(:restarted, now, now)
+  loaded.note_restart(Clock.now())
   loaded
 }
 
@@ -177,9 +177,11 @@ fn Store.free_bytes(self) -> Int? {
   if @folder.hold_spare_room(@allowance.spare_bytes) { @folder.free_bytes() } else { 0 }
 }
 
-pub fn Store.note(edit self, incidents: [(Incident, Moment, Moment)]) {
-  if incidents.is_empty() { return }
+// Every sample that was read before `read_until` must have been added already.
+pub fn Store.note(edit self, incidents: [(Incident, Moment, Moment)], read_until: Moment? = none) {
+  if incidents.is_empty() and read_until is none { return }
   for (incident, from, to) in incidents { @ledger.note(incident, from, to) }
+  if read_until is some(time) { @ledger.set_read_until(time) }
   @commit()
   @win_back_spare_room()
 }
