@@ -1,7 +1,7 @@
 # Notes
 
 ## Open questions
-None.
+- **May a failed routine batch begin a try while an alarm is waiting?** Here only if that alarm came while earlier alarms or a report were on their way, just ahead of that try. Otherwise a steady trickle of alarms on a slow link would stop routine samples for good, against rule 5. Such an alarm waits for one try, as it would have if it had come a moment later. The alternative is to post that batch on a second connection.
 
 ## Rules that always hold
 1. No gap goes unexplained: every buffered sample reaches the office, or is counted in a gap with its channel and a time range that includes it. That holds with the buffer full.

@@ -27,13 +27,13 @@ It takes `POST /batches` below the `--office` address, so give each rig a path o
 
     {"stream":"90bf5f27-…","batch":8,"samples":[],
      "gaps":[{"channel":"depth","from":"2027-03-01T09:00:01.000Z","to":"2027-03-01T10:00:00.000Z","count":3600}],
-     "incidents":[{"kind":"restarted","from":"2027-03-01T11:00:00.000Z","to":"2027-03-01T11:00:00.000Z","count":1}]}
+     "incidents":[{"kind":"restarted","from":"2027-03-01T10:30:00.000Z","to":"2027-03-01T11:00:00.000Z","count":1}]}
 
 - It stores each `stream` and `batch` once, and then answers 2xx with `{"stored": 7}`, also to a repeat. After anything else, the same batch is tried again, with pauses that grow from a second to a minute.
 - Batches can arrive out of order, since critical samples and reports go past a routine batch that has failed.
 - A refusal never gets rid of a batch, and other samples wait behind it. To be rid of one that it can't use, the office answers with the receipt.
 - Each run of the forwarder numbers its batches in a new `stream`, carrying on from the folder's last number. A batch that already has a number keeps its stream, number and body.
-- If a buffer folder is restored or cloned, samples that the copy still holds may arrive twice, in different streams.
+- If a buffer folder is restored or cloned, samples that the copy still holds may arrive twice, in different streams. They may also arrive from one copy and be in a gap from another.
 - A **gap** says that `count` samples of a channel were dropped, with times from `from` to `to`, inclusive.
 - A gap with `"withdrawn_batch": 7` says that batch 7 was dropped before it was confirmed, and won't be sent again. If that batch is of another stream than the report, the gap also has `withdrawn_stream`. If the office did get that batch, it should ignore the gap.
 - An **incident** may have cost samples that the forwarder can't name: `restarted`, `feed_lost`, `unreadable_line`, `damaged_file` or `disk_stalled`. Its times are by the rig's clock. `feed_lost` runs from the feed's last line to the last time that it was given up on.
@@ -53,13 +53,13 @@ The proofs are about one run's bookkeeping, and the order of its calls. They don
 - A drop lets go of one segment, one batch or the arriving samples, and records just those samples. A segment that can't be read is recorded as a `damaged_file` incident instead.
 - Each gap's count rises by exactly the number of its own channel's dropped samples. Its range includes them all, never narrows, and begins and ends at one of them. Only an unmarked channel goes under `*`, and only in a list of 64 gaps or more.
 - The waiting report goes into its batch whole.
-- `restarted` covers the time from the ledger's record of how far reading had got to the new start. A save writes the samples that it has before that record. That the record is recent, and never ahead of a sample that's still on its way, is only tested.
+- A ledger that's read at a start gains a `restarted` that begins no later than its record of how far reading had got. A save writes the samples that it has before that record. That the record is recent, and never ahead of a sample that's still on its way, is only tested.
 
 **Batches**
 - A batch of samples has exactly what was read from the one segment that it replaces. Adding to a segment keeps what was read from it. That every sample from a feed gets into a segment's file is only tested.
 - No method of the outbox, the ledger or the store changes a numbered batch or its stream, or gives out a number twice. A run carries on from the ledger that it reads, and starts the numbers again only if there's none.
-- A run numbers batches only in the stream that it drew at its start, and a withdrawal names its own batch's stream. That two draws differ rests on their being random UUIDs. Converting an older folder's ledger is only tested.
-- While a routine batch is unconfirmed, the next samples to be numbered are the waiting critical ones. The outbox never offers a routine batch ahead of a report or a critical batch. When its turn comes, and that no alarm waits for its pauses, is only tested.
+- A run numbers batches only in the stream that it drew at its start, and a withdrawal names its own batch's stream. That the draws differ, being random UUIDs, is only tested, and so is converting an older folder's ledger.
+- While a routine batch is unconfirmed, only critical samples are numbered. The outbox never offers a routine batch ahead of a report or a critical batch. That alarms are numbered and sent without waiting for its pauses, and that it gets its own turn, is only tested.
 - The store saves the ledger before it hands out a new batch, and before it removes a segment's file. That those saves outlast a power cut is only tested.
 - The JSON that's posted has the batch's stream, number, samples, gaps and incidents. The sender takes a batch as confirmed only after a 2xx with that batch's receipt, and the store confirms only the batch that it's told to. Passing the batch and that news between them is only tested.
 
@@ -72,8 +72,9 @@ The proofs are about one run's bookkeeping, and the order of its calls. They don
 Each file's checksum is checked whenever it's read, and so is the order of a saved ledger's batch numbers.
 
 ## What's only tested
-Everything else, including the feeds, the options, timeouts and pauses, catching up, stopping and https.
-- src/main.tests runs the whole program against a fake office, with kills, power cuts, disk faults, lost replies and bad certificates.
+Everything else, including the feeds, odd values, the options, timeouts and pauses, catching up, stopping and https.
+- src/main.tests runs the whole program against a fake office, with kills, power cuts, disk faults, lost replies, refused batches and bad certificates.
+- src/ledger_v1.tests opens ledgers that the earlier program wrote.
 - src/store.tests accounts for every sample in generated histories. It copies and restores the folder in others. It also tries a kill at each step of adding to a full buffer, followed by a power cut at each step of the next start. It has a disk fail from each of its calls on, and run short of bytes, of files and of quota. All of those disks are simulated.
 - test/outage.py runs the built program through an outage and a catch-up. A larger run of it, with 31 million samples and a 500M allowance, took 75 s to buffer, 92 s to catch up, and 9 MB of memory.
 - test/slow_link.py runs it over a link that needs longer than `--timeout` for one batch.

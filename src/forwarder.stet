@@ -205,10 +205,12 @@ fn Keeper.next_to_try(self) -> Batch? { @store.ledger.outbox.next_to_try(@is_rou
 
 // A round is the report and one batch of samples. A routine batch that's left from an earlier round
 // or run is tried at the end of one, once its pause is over and the critical samples have caught
-// up. So it starts no try ahead of an alarm, but a trickle of alarms can't keep it waiting for
-// ever.
+// up. Alarms that come during the round wait for that try, or a trickle of them could put it off
+// for ever.
 fn Keeper.start_round(edit self) {
   is_pause_over = not (@routine_pause_end is some(end) and Clock.monotonic() < end)
+
+  // What has only just been read goes ahead of it too.
   if is_pause_over and @store.ledger.outbox.has_routine() { @save() }
 
   is_left_over = @store.ledger.outbox.has_routine()

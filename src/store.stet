@@ -118,6 +118,15 @@ fn load_ledger(files: Folder) -> Ledger {
     }
   }
 
+  // The time off is reported from no later than the last run's reading is known to have got.
+  claim if succeeds {
+    last Folder.load(_, _) returned found
+      and if found is :intact(saved)
+          and bytes.try_decode<Ledger>(saved)?.read_until is some(stopped) {
+            result.report.incidents.get(:restarted) is some(off) and off.from <= stopped
+          }
+  }
+
   contents = match files.load(ledger_file) {
     :intact(saved) => saved
     :missing => return Ledger.new()
