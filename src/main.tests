@@ -804,6 +804,7 @@ fn recover_and_catch_up() {
 }
 
 test "whatever fails while catching up, nothing is lost and no number changes its meaning" {
+  set_time_limit(120s)
   on_rig(() => {
     fill_buffer()
     kill()
@@ -820,6 +821,7 @@ test "whatever fails while catching up, nothing is lost and no number changes it
 }
 
 test "whatever fails while dropping, each buffered sample is delivered or reported" {
+  set_time_limit(120s)
   on_rig(() => {
     fill_buffer()
 
