@@ -1,16 +1,17 @@
 # Notes
 
 ## Open questions
-- **May a failed routine batch begin a try while an alarm is waiting?** Here only if that alarm came while earlier alarms or a report were on their way, just ahead of that try. Otherwise a steady trickle of alarms on a slow link would stop routine samples for good, against rule 5. Such an alarm waits for one try, as it would have if it had come a moment later. The alternative is to post that batch on a second connection.
+None.
 
 ## Rules that always hold
-1. No gap goes unexplained: every buffered sample reaches the office, or is counted in a gap with its channel and a time range that includes it. That holds with the buffer full.
+1. No gap goes unexplained: every buffered sample reaches the office once, or is counted in a gap with its channel and a time range that includes it. That holds with the buffer full, and through outages, restarts and power cuts.
 2. A critical sample is dropped only when no routine one remains.
 3. A stream and batch number always mean the same contents, across retries, restarts and power cuts, and even after a folder is restored or cloned.
 4. The buffer never takes more disk than its allowance, and nothing is dropped while there's room.
 5. When the link returns, the office catches up without anybody's help.
 6. Asking the forwarder to stop loses no sample that it has read.
-7. No alarm is held up by routine samples that the office won't take.
+7. Routine samples that the office won't take never stop the alarms. A live alarm waits for one try of them at most, which may not quite have begun when it came. The critical backlog goes between their tries.
+8. Neither the present nor the past starves the other. While live samples and backlog can both be sent, neither gets two new batches in a row, however large the backlog is.
 
 ## Other rules
 - A feed is a TCP address that the forwarder connects to, and that sends a sample on each line.
@@ -19,9 +20,12 @@
 - Silence is timed out on the feeds as well as the office. A feed that's only quiet looks like one that hangs, so after `--feed-timeout` it's reconnected at once and reported as `feed_lost`.
 - A sample is buffered about a second after it's read, if the disk is working. A kill or a power cut loses what wasn't, and nothing is read while the forwarder is off. The office learns of both as a `restarted` incident, with no channel.
 - The ledger is saved every 20 s even when the feeds are quiet, and at a stop, to keep the time for `restarted`. Restarts that come before their report is numbered share one incident, from the first stop to the last start.
-- Room is counted, and samples are dropped, in segments of up to 16 KB and one priority. The oldest goes first, except that a numbered routine batch goes after the other routine samples, and a numbered critical one stays.
+- Room is counted, and samples are dropped, in segments of up to 16 KB and one priority. The oldest goes first, live or not, except that a numbered routine batch goes after the other routine samples, and a numbered critical one stays.
 - Routine samples that arrive when the buffer is full of critical ones go straight into a gap.
-- Critical samples are sent first. Routine ones get a turn whenever the critical ones have caught up.
+- A sample is live for `--live` after it's buffered, by elapsed time, and then is backlog. All that an earlier run left is backlog. A batch is live if any of its samples is when it's numbered, and keeps that label.
+- New batches of samples take turns between live and backlog, even across a restart. Reports, repeated tries and damaged segments take nobody's turn.
+- Within each of those kinds, the oldest critical samples are sent first. Routine ones get a turn whenever that kind's critical ones have caught up.
+- The log says that it's catching up at the first confirmed backlog batch that leaves more waiting, and then says when none is left. A routine batch that's still unconfirmed counts as waiting, whatever its label. It says neither with `--live 0s`.
 - A sample keeps the priority that its channel had when it was buffered, even if a later run marks it differently.
 - Once a report has 64 gaps, any further unmarked channels share one whose channel is `*`.
 - In an allowance, K is 1,024 bytes. With three channels, 268K of it is set aside for gaps and for a full disk, and the least allowance is 333K. Each further channel adds about 2K.
@@ -33,7 +37,7 @@
 - A feed that's given twice is read twice.
 - A token is refused with an http address, unless that's on the rig's own machine. While the office's certificate is bad, nothing is sent, and the batch is tried again as in an outage.
 - No reply makes the forwarder give up on a batch, not even a 4xx. A failing critical batch or report holds up all the rest. Redirects and Retry-After aren't followed.
-- A routine batch that has failed, or that an earlier run left, holds up only the later routine samples. It has pauses of its own, and is tried again once its pause is over and the critical samples and the report have caught up. An alarm that comes after that waits for the one try.
+- A routine batch that has failed, or that an earlier run left, holds up all the other routine samples, live or not. It has pauses of its own, and is tried again once its pause is over and the report and the live critical samples have caught up. With `--live 0s` it waits for all the critical samples. An alarm that comes while the last of those are on their way waits for the one try.
 - `--timeout` covers silence, so a try goes on while the link is taking the batch, for up to an hour. A proxy or a modem that takes a whole batch at once, usually under 70 KB of JSON, seems silent while it passes it on.
-- A file is damaged if its checksum is wrong, or if five reads of it fail while the disk still takes writes. A damaged segment is reported and skipped. A damaged ledger stops the forwarder from starting. Removing it starts the numbers again, and loses the unconfirmed batches and unreported gaps.
-- A folder from before each run had its own stream still opens. After that, the earlier program takes its ledger for damaged.
+- A file is damaged if its checksum is wrong, or if five reads of it fail while the disk still takes writes. A damaged segment is reported and skipped, and one that went missing while the forwarder was off is reported at the start. A damaged ledger stops the forwarder from starting. Removing it starts the numbers again, and loses the unconfirmed batches and unreported gaps.
+- A folder from any earlier program still opens, and its unconfirmed batches have no `backlog` field. After that, the earlier program takes its ledger for damaged.
