@@ -1,5 +1,5 @@
 import bytes
-import ./ledger { Ledger, Segment }
+import ./ledger { Ledger }
 import ./reports { Incident }
 
 test "the smallest allowance has four slots" {
@@ -22,15 +22,15 @@ test "the fullest ledger fits in the room that's kept for it" {
 
   var full = Ledger.new()
   limit = max_ledger_bytes(full.max_gaps(marks))
-  for number in 0..2 {
-    full.add_segment(Segment { priority: :routine, number })
+  for _ in 0..2 {
+    full.add_segment(:routine)
     full.seal("s".repeat(36), all)
     for _ in 0..2 { full.drop_next(:routine, all, marks) }
     for incident in Incident.all { full.note(incident, latest, latest) }
   }
 
   expect full.outbox.batches[0].contents is :report(sent) and sent.withdrawn.size == 1
-  expect bytes.encode(full).size + segments.max_bytes <= limit
+  expect bytes.encode(full.saved()).size + segments.max_bytes <= limit
   expect max_ledger_bytes(full.max_gaps(marks)) == limit
 }
 
@@ -43,15 +43,15 @@ test "the fullest ledger with two batches fits too, with the slots that they kee
   var full = Ledger.new()
   limit = max_ledger_bytes(full.max_gaps(marks))
   for priority in samples.Priority.all {
-    full.add_segment(Segment { priority, number: 0 })
+    full.add_segment(priority)
     full.seal("s".repeat(36), all[..1])
-    full.add_segment(Segment { priority: :routine, number: full.routine.end })
+    full.add_segment(:routine)
     full.drop_next(:routine, all, marks)
     for incident in Incident.all { full.note(incident, latest, latest) }
   }
 
   expect full.slots_used() == 2 and full.outbox.batches.size == 3
-  ledger_bytes = (bytes.encode(full).size + 2 * segments.max_bytes).round_up(block_bytes)
+  ledger_bytes = (bytes.encode(full.saved()).size + 2 * segments.max_bytes).round_up(block_bytes)
   left_by_a_kill = segments.max_bytes
   expect 2 * ledger_bytes + left_by_a_kill <= 2 * limit + 2 * segments.max_bytes
 }

@@ -7,18 +7,14 @@ import ./ledger_v1 { LedgerV1 }
 import ./outbox { Outbox }
 import ./reports { Gaps, Incident, Report, Withdrawal }
 import ./samples { Marks, Priority, Sample }
+import ./waiting { Extent, Waiting }
 
 pub data Segment { priority: Priority, number: Int }
 
-// The segments from `first` up to, but not including, `end`.
-pub data Backlog { first: Int = 0, end: Int = 0 } where 0 <= first <= end
-
-pub fn Backlog.size(self) -> Int { @end - @first }
-
 pub type Ledger {
   pub readonly outbox: Outbox,
-  pub readonly routine: Backlog = Backlog {},
-  pub readonly critical: Backlog = Backlog {},
+  pub readonly routine: Waiting,
+  pub readonly critical: Waiting,
   // What has gone missing since the last report was put in the outbox.
   pub readonly report: Report = Report {},
   // Whether the last batch of samples took all the critical ones that were waiting.
@@ -53,8 +49,11 @@ pub spec fn Ledger.is_compact(self) -> Bool {
 }
 
 pub spec fn Ledger.is_waiting(self, segment: Segment) -> Bool {
-  backlog = if segment.priority is :routine { @routine } else { @critical }
-  backlog.first <= segment.number < backlog.end
+  if segment.priority is :routine {
+    @routine.has(segment.number)
+  } else {
+    @critical.has(segment.number)
+  }
 }
 
 // The same segments wait as in `earlier`, apart from `gone`, which was one of them.
@@ -65,63 +64,43 @@ spec fn Ledger.has_let_go_of(self, earlier: Ledger, gone: Segment?) -> Bool {
     }
 }
 
-pub Ledger is Bytes {
-  is_saved = true
-  version = 2
-
-  fn upgrade(take old: LedgerV1) -> Ledger {
-    Ledger {
-      outbox: old.outbox.in_stream(old.stream),
-      routine: old.routine,
-      critical: old.critical,
-      report: old.report.in_stream(old.stream),
-      has_critical_caught_up: old.has_critical_caught_up,
-    }
-  }
-}
-
 pub fn Ledger.new() -> Ledger {
   claim result.is_compact()
 
-  Ledger { outbox: Outbox.new() }
+  Ledger { outbox: Outbox.new(), routine: Waiting.new(), critical: Waiting.new() }
 }
 
-pub fn Ledger.backlog(self, priority: Priority) -> Backlog {
+pub fn Ledger.waiting(self, priority: Priority) -> read Waiting {
   match priority {
     :routine => @routine
     :critical => @critical
   }
 }
 
-fn Ledger.set_backlog(edit self, priority: Priority, backlog: Backlog) {
-  match priority {
-    :routine => @routine = backlog
-    :critical => @critical = backlog
-  }
+// The segment to write next.
+pub fn Ledger.new_segment(self, priority: Priority) -> Segment {
+  Segment { priority, number: @waiting(priority).end }
 }
 
-// Records that this segment has been written. An empty backlog starts from it.
-pub fn Ledger.add_segment(edit self, segment: Segment) {
-  require segment.number >= @backlog(segment.priority).end
-  claim @is_waiting(segment)
+// Records that `new_segment` has been written.
+pub fn Ledger.add_segment(edit self, priority: Priority) {
+  claim @is_waiting((old self).new_segment(priority))
 
-  backlog = @backlog(segment.priority)
-  first = if backlog.size() == 0 { segment.number } else { backlog.first }
-  @set_backlog(segment.priority, Backlog { first, end: segment.number + 1 })
+  edit queue = if priority is :routine { @routine } else { @critical }
+  queue.add()
 }
 
 fn Ledger.oldest(self, priority: Priority) -> Segment? {
-  backlog = @backlog(priority)
-  if backlog.size() > 0 { Segment { priority, number: backlog.first } } else { none }
+  Segment { priority, number: try @waiting(priority).oldest() }
 }
 
 fn Ledger.remove_oldest(edit self, priority: Priority) {
-  backlog = @backlog(priority)
-  @set_backlog(priority, Backlog { ..backlog, first: backlog.first + 1 })
+  edit queue = if priority is :routine { @routine } else { @critical }
+  queue.remove_oldest()
 }
 
-pub fn Ledger.note(edit self, incident: Incident, from: Moment, to: Moment) {
-  @report.note(incident, from, to)
+pub fn Ledger.note(edit self, incident: Incident, from: Moment, to: Moment, count: Int = 1) {
+  @report.note(incident, from, to, count)
 }
 
 pub fn Ledger.set_read_until(edit self, time: Moment) { @read_until = time }
@@ -133,6 +112,77 @@ pub fn Ledger.note_restart(edit self, now: Moment) {
     and if old @read_until is some(stopped) { off.from <= stopped }
 
   @note(:restarted, min(@read_until else now, now), now)
+}
+
+// ## Saving
+
+// What the ledger's file holds. It doesn't list the waiting segments, which are found by their
+// names, so it's no larger for a long backlog.
+pub data SavedLedger {
+  outbox: Outbox,
+  routine: Extent = Extent {},
+  critical: Extent = Extent {},
+  report: Report = Report {},
+  has_critical_caught_up: Bool = false,
+  read_until: Moment? = none,
+}
+
+pub SavedLedger is Bytes {
+  is_saved = true
+  version = 2
+
+  fn upgrade(take old: LedgerV1) -> SavedLedger {
+    SavedLedger {
+      outbox: old.outbox.in_stream(old.stream),
+      routine: old.routine,
+      critical: old.critical,
+      report: old.report.in_stream(old.stream),
+      has_critical_caught_up: old.has_critical_caught_up,
+    }
+  }
+}
+
+pub fn Ledger.saved(self) -> SavedLedger {
+  claim identical(result.outbox, @outbox) and identical(result.report, @report)
+  claim result.read_until == @read_until
+
+  SavedLedger {
+    outbox: @outbox,
+    routine: @routine.extent(),
+    critical: @critical.extent(),
+    report: @report,
+    has_critical_caught_up: @has_critical_caught_up,
+    read_until: @read_until,
+  }
+}
+
+// `found` has the segments that there are files for, in order.
+pub fn Ledger.restore(saved: SavedLedger, found: [Segment]) -> Ledger {
+  claim identical(result.outbox, saved.outbox) and identical(result.report, saved.report)
+  claim result.read_until == saved.read_until
+
+  Ledger {
+    outbox: saved.outbox,
+    routine: Waiting.restore(saved.routine, numbers_of(:routine, found)),
+    critical: Waiting.restore(saved.critical, numbers_of(:critical, found)),
+    report: saved.report,
+    has_critical_caught_up: saved.has_critical_caught_up,
+    read_until: saved.read_until,
+  }
+}
+
+fn numbers_of(priority: Priority, found: [Segment]) -> List<Int> {
+  found.filter(segment => segment.priority == priority).map(segment => segment.number)
+}
+
+// How many segments `restore` should have found, and didn't.
+pub fn Ledger.missing_since(self, saved: SavedLedger) -> Int {
+  @routine.missing_since(saved.routine) + @critical.missing_since(saved.critical)
+}
+
+pub fn SavedLedger.has_let_go_of(self, segment: Segment) -> Bool {
+  extent = if segment.priority is :routine { @routine } else { @critical }
+  extent.has_let_go_of(segment.number)
 }
 
 // ## Sending
@@ -203,8 +253,8 @@ pub fn Ledger.confirm(edit self, number: Int) {
 
 // Each segment takes a slot, and keeps it as a batch until that's confirmed or withdrawn.
 pub spec fn Ledger.slots_held(self) -> Int {
-  (@routine.end - @routine.first)
-    + (@critical.end - @critical.first)
+  @routine.size()
+    + @critical.size()
     + @outbox.batches.count(batch => batch.contents is :samples(_, _))
 }
 
@@ -220,7 +270,7 @@ spec fn Ledger.has_routine_batch(self) -> Bool {
   any batch in @outbox.batches { batch.contents is :samples(:routine, _) }
 }
 
-spec fn Ledger.has_routine(self) -> Bool { @routine.first < @routine.end or @has_routine_batch() }
+spec fn Ledger.has_routine(self) -> Bool { @routine.size() > 0 or @has_routine_batch() }
 
 // What has to go when samples arrive and there's no slot for them.
 pub type Victim = segment(Segment) | batch(at: Int) | arrivals

@@ -2,8 +2,8 @@ import ./fixtures { reading, rig_marks, second }
 
 fn ledger_with(routine: Int, critical: Int) -> Ledger {
   var ledger = Ledger.new()
-  for number in 0..routine { ledger.add_segment(Segment { priority: :routine, number }) }
-  for number in 0..critical { ledger.add_segment(Segment { priority: :critical, number }) }
+  for _ in 0..routine { ledger.add_segment(:routine) }
+  for _ in 0..critical { ledger.add_segment(:critical) }
   ledger
 }
 
@@ -43,7 +43,7 @@ test "confirming a batch again changes nothing" {
 test "routine segments are dropped first, then the routine batch, and only then critical ones" {
   var ledger = ledger_with(routine: 2, critical: 0)
   ledger.seal("s", [reading("depth", 0)])
-  ledger.add_segment(Segment { priority: :critical, number: 0 })
+  ledger.add_segment(:critical)
   expect ledger.slots_used() == 3
 
   expect ledger.next_to_drop(:critical) == :segment(Segment { priority: :routine, number: 1 })

@@ -1,15 +1,15 @@
 // The ledger as it was saved when a folder had one stream for all of its runs.
 import bytes { Bytes }
-import ./ledger { Backlog }
 import ./outbox { Batch, Contents, Outbox }
 import ./reports { Gaps, Incident, Report, Span, Withdrawal }
 import ./samples { Priority, Sample }
+import ./waiting { Extent }
 
 pub data LedgerV1 {
   stream: Text,
   outbox: OutboxV1,
-  routine: Backlog = Backlog {},
-  critical: Backlog = Backlog {},
+  routine: Extent = Extent {},
+  critical: Extent = Extent {},
   report: ReportV1 = ReportV1 {},
   has_critical_caught_up: Bool = false,
 }

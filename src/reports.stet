@@ -147,8 +147,8 @@ pub fn Report.is_empty(self) -> Bool {
   @gaps.by_channel.is_empty() and @withdrawn.is_empty() and @incidents.is_empty()
 }
 
-pub fn Report.note(edit self, incident: Incident, from: Moment, to: Moment) {
-  @incidents[incident] = widen(@incidents.get(incident), Span { from, to, count: 1 })
+pub fn Report.note(edit self, incident: Incident, from: Moment, to: Moment, count: Int = 1) {
+  @incidents[incident] = widen(@incidents.get(incident), Span { from, to, count })
 }
 
 // None of this report's lists can come to have more than `limit` gaps.

@@ -7,7 +7,7 @@ import bytes
 import uuid
 import ./allowance { Allowance, min_slots }
 import ./folder { Folder }
-import ./ledger { Ledger, Segment, Victim }
+import ./ledger { Ledger, SavedLedger, Segment, Victim }
 import ./reports { Incident }
 import ./samples { Marks, Priority, Sample }
 import ./segments
@@ -51,7 +51,7 @@ pub type Store {
   }
 
 spec fn Store.can_give_way(self) -> Bool {
-  @ledger.routine.first < @ledger.routine.end and @ledger.slots_held() > min_slots
+  @ledger.routine.size() > 0 and @ledger.slots_held() > min_slots
 }
 
 pub data DamagedLedger {}
@@ -64,7 +64,7 @@ DamagedLedger is Shown {
 
 pub fn Store.open(path: Path, allowed_bytes: Int, marks: Marks) -> Store {
   claim if succeeds {
-    any load_ledger(_) returned saved { result.ledger.outbox.continues(saved.outbox) }
+    any load_ledger(_, _) returned saved { result.ledger.outbox.continues(saved.outbox) }
   }
 
   // The stream is drawn in this run, so no copy of the folder can have used it.
@@ -86,15 +86,10 @@ pub fn Store.open(path: Path, allowed_bytes: Int, marks: Marks) -> Store {
   }
 
   files = Folder.open(path)
-  saved = load_ledger(files)
   found = files.names().filter_map(name => segments.from_name(name))
+  saved = load_ledger(files, found)
   room = Allowance.new(allowed_bytes, saved.max_gaps(marks))
   var store = Store { folder: files, allowance: room, stream: new_stream(), marks, ledger: saved }
-  for segment in found {
-    if segment.number >= store.ledger.backlog(segment.priority).end {
-      store.ledger.add_segment(segment)
-    }
-  }
 
   // The allowance may have been lowered since the last run.
   while store.ledger.slots_used() > room.slots { _ = store.drop_next(:critical, []) }
@@ -107,12 +102,12 @@ pub fn Store.open(path: Path, allowed_bytes: Int, marks: Marks) -> Store {
 
 fn new_stream() -> Text { "{uuid.v4(Random.bytes(16))}" }
 
-fn load_ledger(files: Folder) -> Ledger {
+fn load_ledger(files: Folder, segments_found: [Segment]) -> Ledger {
   // The numbers start again only if there's no ledger, and never because it couldn't be read.
   claim if succeeds {
     last Folder.load(_, name) returned found and name == ledger_file and match found {
       :intact(saved) =>
-        bytes.try_decode<Ledger>(saved) is some(was) and result.outbox.continues(was.outbox)
+        bytes.try_decode<SavedLedger>(saved) is some(was) and result.outbox.continues(was.outbox)
       :missing => true
       :damaged => false
     }
@@ -122,26 +117,34 @@ fn load_ledger(files: Folder) -> Ledger {
   claim if succeeds {
     last Folder.load(_, _) returned found
       and if found is :intact(saved)
-          and bytes.try_decode<Ledger>(saved)?.read_until is some(stopped) {
+          and bytes.try_decode<SavedLedger>(saved)?.read_until is some(stopped) {
             result.report.incidents.get(:restarted) is some(off) and off.from <= stopped
           }
   }
 
   contents = match files.load(ledger_file) {
     :intact(saved) => saved
-    :missing => return Ledger.new()
+    :missing => return Ledger.restore(Ledger.new().saved(), segments_found)
     :damaged => fail DamagedLedger {}
   }
 
-  var loaded = bytes.try_decode<Ledger>(contents) else fail DamagedLedger {}
-  loaded.note_restart(Clock.now())
+  saved = bytes.try_decode<SavedLedger>(contents) else fail DamagedLedger {}
+  var loaded = Ledger.restore(saved, segments_found)
+  now = Clock.now()
+  missing = loaded.missing_since(saved)
+  if missing > 0 {
+    Log.line("the samples of {missing.with_noun("missing segment", "missing segments")} are lost")
+    loaded.note(:damaged_file, now, now, missing)
+  }
+
+  loaded.note_restart(now)
   loaded
 }
 
 // Saves the ledger, and then removes the files of any of these segments that it has let go.
 fn Store.commit(self, touched: [Segment] = []) {
   claim if succeeds {
-    Folder.save(name: ledger_file, contents: bytes.encode(@ledger)) returned _
+    Folder.save(name: ledger_file, contents: bytes.encode(@ledger.saved())) returned _
   }
 
   claim before Folder.remove(_, name) {
@@ -150,11 +153,10 @@ fn Store.commit(self, touched: [Segment] = []) {
     }
   }
 
-  @folder.save(ledger_file, bytes.encode(@ledger))
+  saved = @ledger.saved()
+  @folder.save(ledger_file, bytes.encode(saved))
   for segment in touched {
-    if segment.number < @ledger.backlog(segment.priority).first {
-      @folder.remove(segments.name(segment))
-    }
+    if saved.has_let_go_of(segment) { @folder.remove(segments.name(segment)) }
   }
 }
 
@@ -264,10 +266,8 @@ fn Store.top_up(edit self, priority: Priority, arrivals: [Sample]) -> Int {
       and contents == held + arrivals[..contents.size - held.size]
   }
 
-  backlog = @ledger.backlog(priority)
-  if backlog.size() == 0 { return 0 }
-
-  newest = Segment { priority, number: backlog.end - 1 }
+  number = @ledger.waiting(priority).unfinished() else return 0
+  newest = Segment { priority, number }
   var joined = @read(newest)
   already_held = joined.size
   joined.extend(arrivals)
@@ -301,9 +301,8 @@ fn Store.start_segment(edit self, priority: Priority, arrivals: [Sample]) {
     }
   }
 
-  segment = Segment { priority, number: @ledger.backlog(priority).end }
-  @write(segment, arrivals)
-  @ledger.add_segment(segment)
+  @write(@ledger.new_segment(priority), arrivals)
+  @ledger.add_segment(priority)
 }
 
 // Drops one slot's worth of samples from the ledger, for the caller to commit.

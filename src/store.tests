@@ -96,6 +96,26 @@ test "a segment that's damaged or missing is reported, and the rest are still se
   expect samples_in(delivered) == [reading("depth", 2)]
 }
 
+test "segments that go missing between runs are reported, wherever they were" {
+  var before = open()
+  before.add(bulky("depth", 0, 60))
+  is_in_ledger = each(true, false)
+  if is_in_ledger { before.note([], second(0)) }
+  _ = take before
+
+  // The ledger may not know of the newest one yet, and then `restarted` covers it.
+  gone = each(0..if is_in_ledger { 3 } else { 2 })
+  for number in gone..gone + 2 {
+    _ = Fs.files.swap_remove("buffer/routine-00000000000{number}")
+  }
+
+  _ = open()  // The next start doesn't count them again.
+  var after = open()
+  delivered = after.deliver_all()
+  expect delivered[0].contents is :report(report) and report.incidents[:damaged_file].count == 2
+  expect samples_in(delivered) == bulky("depth", 0, gone * 15) + bulky("depth", gone * 15 + 30, 60)
+}
+
 test "a damaged ledger is refused, and without it the samples are sent as a new stream" {
   var before = open()
   before.add([reading("depth", 1)])

@@ -1,0 +1,60 @@
+// The segments of one priority that haven't been numbered as a batch or dropped, oldest first.
+
+pub type Waiting {
+  numbers: Deque<Int> = Deque(),
+  // The number of the next segment to be written.
+  pub readonly end: Int = 0,
+}
+
+// All that the ledger's file says of them: they're the files from `first` up to, but not including,
+// `end`, and any that have been written since.
+pub data Extent {
+  first: Int = 0,
+  end: Int = 0,
+  // How many of those numbers aren't waiting, and so aren't missed if they have no file.
+  skipped: Int = 0,
+} where 0 <= first <= end
+
+pub fn Waiting.new() -> Waiting { Waiting {} }
+
+// `files` has the numbers of this priority's files, in order.
+pub fn Waiting.restore(saved: Extent, files: [Int]) -> Waiting {
+  var waiting = Waiting { end: saved.end }
+  for number in files {
+    if saved.has_let_go_of(number) { continue }
+    waiting.numbers.push_back(number)
+    waiting.end = max(waiting.end, number + 1)
+  }
+
+  waiting
+}
+
+pub fn Waiting.extent(self) -> Extent {
+  first = @oldest() else @end
+  Extent { first, end: @end, skipped: @end - first - @size() }
+}
+
+// Whether a file with this number is only a leftover.
+pub fn Extent.has_let_go_of(self, number: Int) -> Bool { number < @first }
+
+// How many segments should be waiting, going by what was saved, and aren't.
+pub fn Waiting.missing_since(self, saved: Extent) -> Int {
+  @end - saved.first - saved.skipped - @size()
+}
+
+pub spec fn Waiting.has(self, number: Int) -> Bool { @numbers.items().has(number) }
+
+pub fn Waiting.size(self) -> Int { @numbers.size }
+
+pub fn Waiting.oldest(self) -> Int? { copy @numbers.first() }
+
+// The segment that arriving samples may be added to.
+pub fn Waiting.unfinished(self) -> Int? { copy @numbers.last() }
+
+// Records that the segment numbered `end` has been written.
+pub fn Waiting.add(edit self) {
+  @numbers.push_back(@end)
+  @end += 1
+}
+
+pub fn Waiting.remove_oldest(edit self) { @numbers.pop_front() }
