@@ -1,4 +1,5 @@
 import bytes
+import ./fixtures { instant }
 import ./ledger { Ledger }
 import ./reports { Incident }
 
@@ -23,8 +24,8 @@ test "the fullest ledger fits in the room that's kept for it" {
   var full = Ledger.new()
   limit = max_ledger_bytes(full.max_gaps(marks))
   for _ in 0..2 {
-    full.add_segment(:routine)
-    full.seal("s".repeat(36), all)
+    full.add_segment(:routine, instant(0))
+    full.seal("s".repeat(36), all, instant(0))
     for _ in 0..2 { full.drop_next(:routine, all, marks) }
     for incident in Incident.all { full.note(incident, latest, latest) }
   }
@@ -43,9 +44,9 @@ test "the fullest ledger with two batches fits too, with the slots that they kee
   var full = Ledger.new()
   limit = max_ledger_bytes(full.max_gaps(marks))
   for priority in samples.Priority.all {
-    full.add_segment(priority)
-    full.seal("s".repeat(36), all[..1])
-    full.add_segment(:routine)
+    full.add_segment(priority, instant(0))
+    full.seal("s".repeat(36), all[..1], instant(0))
+    full.add_segment(:routine, instant(0))
     full.drop_next(:routine, all, marks)
     for incident in Incident.all { full.note(incident, latest, latest) }
   }

@@ -19,6 +19,7 @@ pub data Incident { kind: Text, from: Moment, to: Moment, count: Int }
 pub data Posted is Json {
   stream: Text,
   batch: Int,
+  backlog: Bool?,
   samples: List<Reading>,
   gaps: List<Gap>,
   incidents: List<Incident>,
@@ -36,6 +37,8 @@ pub FakeOffice is Peers {
   fn respond(edit self, request: PeerRequest) -> FakeResponse {
     expect request.route == ["POST", "batches"]
     posted = json.try_decode<Posted>(request.body) else panic("a batch is always readable")
+    expect request.body.contains(`"backlog":`) == (posted.backlog == true)
+    expect posted.backlog is none or not posted.samples.is_empty()
     expect @bodies.get_or_insert((copy posted.stream, posted.batch), request.body) == request.body
     if @refusal is some(refusal) and posted.samples.any(sample => sample.value.has(0)) {
       @refused_at.push(request.at)

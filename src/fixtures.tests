@@ -6,3 +6,5 @@ pub const rig_marks = Marks { critical: Set.of(["alarm"]), routine: Set.of(["dep
 pub fn second(n: Int) -> Moment { Moment.from_seconds(1_803_891_600 + n) }
 
 pub fn reading(channel: Str, n: Int) -> Sample { Sample { time: second(n), channel, value: "{n}" } }
+
+pub fn instant(n: Int) -> MonotonicTime { MonotonicTime.distant_past() + 1h + 1s * n }

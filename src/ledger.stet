@@ -83,11 +83,17 @@ pub fn Ledger.new_segment(self, priority: Priority) -> Segment {
 }
 
 // Records that `new_segment` has been written.
-pub fn Ledger.add_segment(edit self, priority: Priority) {
+pub fn Ledger.add_segment(edit self, priority: Priority, live_until: MonotonicTime) {
   claim @is_waiting((old self).new_segment(priority))
 
   edit queue = if priority is :routine { @routine } else { @critical }
-  queue.add()
+  queue.add(live_until)
+}
+
+// Records that samples have been added to this priority's unfinished segment.
+pub fn Ledger.top_up(edit self, priority: Priority, live_until: MonotonicTime) {
+  edit queue = if priority is :routine { @routine } else { @critical }
+  queue.top_up(live_until)
 }
 
 fn Ledger.oldest(self, priority: Priority) -> Segment? {
@@ -206,7 +212,7 @@ pub fn Ledger.next_to_send(self) -> Segment? {
 //
 // Taking both at once means that neither can starve the other. It also closes every gap before a
 // sample is sent, so what one gap counts is an unbroken stretch of its channel.
-pub fn Ledger.seal(edit self, stream: Str, take samples: List<Sample>) {
+pub fn Ledger.seal(edit self, stream: Str, take samples: List<Sample>, now: MonotonicTime) {
   require @outbox.batches.all(batch => batch.holds(:routine))
   spec kept = (old @outbox).batches.size
   claim identical(@outbox.batches[..kept], old @outbox.batches)
@@ -235,9 +241,12 @@ pub fn Ledger.seal(edit self, stream: Str, take samples: List<Sample>) {
   }
 
   segment = @next_to_send() else return
+  is_backlog = @waiting(segment.priority).oldest_kind(now) == :backlog
   @remove_oldest(segment.priority)
   @has_critical_caught_up = segment.priority is :critical and @critical.size() == 0
-  if not samples.is_empty() { @outbox.add(stream, :samples(segment.priority, samples)) }
+  if not samples.is_empty() {
+    @outbox.add(stream, :samples(segment.priority, samples), is_backlog)
+  }
 }
 
 // Forgets a batch that the office has stored, unless it has been withdrawn meanwhile.

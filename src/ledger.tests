@@ -1,9 +1,9 @@
-import ./fixtures { reading, rig_marks, second }
+import ./fixtures { instant, reading, rig_marks, second }
 
 fn ledger_with(routine: Int, critical: Int) -> Ledger {
   var ledger = Ledger.new()
-  for _ in 0..routine { ledger.add_segment(:routine) }
-  for _ in 0..critical { ledger.add_segment(:critical) }
+  for _ in 0..routine { ledger.add_segment(:routine, instant(0)) }
+  for _ in 0..critical { ledger.add_segment(:critical, instant(0)) }
   ledger
 }
 
@@ -12,7 +12,7 @@ fn Ledger.numbers(self) -> List<Int> { @outbox.batches.map(batch => batch.number
 test "critical samples are sent first, and then the oldest" {
   var ledger = ledger_with(routine: 2, critical: 2), order = ""
   while ledger.next_to_send() is some(segment) {
-    ledger.seal("s", [reading("depth", 0)])
+    ledger.seal("s", [reading("depth", 0)], instant(0))
     number = ledger.outbox.batches[0].number
     order.add("{number}:{segment.priority.name}{segment.number} ")
     ledger.confirm(number)
@@ -24,7 +24,7 @@ test "critical samples are sent first, and then the oldest" {
 test "a report goes ahead of the samples, and later news waits for the next one" {
   var ledger = ledger_with(routine: 0, critical: 1)
   ledger.note(:restarted, second(0), second(0))
-  ledger.seal("s", [reading("alarm", 0)])
+  ledger.seal("s", [reading("alarm", 0)], instant(0))
   ledger.note(:feed_lost, second(1), second(1))
 
   expect ledger.outbox.batches[0].contents is :report(sent) and sent.incidents.size == 1
@@ -35,15 +35,15 @@ test "a report goes ahead of the samples, and later news waits for the next one"
 test "confirming a batch again changes nothing" {
   var ledger = ledger_with(routine: 1, critical: 0)
   ledger.note(:restarted, second(0), second(0))
-  ledger.seal("s", [reading("depth", 0)])
+  ledger.seal("s", [reading("depth", 0)], instant(0))
   for _ in 0..2 { ledger.confirm(1) }
   expect ledger.numbers() == [2]
 }
 
 test "routine segments are dropped first, then the routine batch, and only then critical ones" {
   var ledger = ledger_with(routine: 2, critical: 0)
-  ledger.seal("s", [reading("depth", 0)])
-  ledger.add_segment(:critical)
+  ledger.seal("s", [reading("depth", 0)], instant(0))
+  ledger.add_segment(:critical, instant(0))
   expect ledger.slots_used() == 3
 
   expect ledger.next_to_drop(:critical) == :segment(Segment { priority: :routine, number: 1 })
@@ -63,9 +63,9 @@ test "routine segments are dropped first, then the routine batch, and only then 
 
 test "a withdrawn batch's number isn't used again, and its late confirmation is ignored" {
   var ledger = ledger_with(routine: 1, critical: 0)
-  ledger.seal("s", [reading("depth", 0)])
+  ledger.seal("s", [reading("depth", 0)], instant(0))
   ledger.drop_next(:critical, [], rig_marks)
-  ledger.seal("s", [])
+  ledger.seal("s", [], instant(0))
   ledger.confirm(1)
   expect ledger.numbers() == [2]
 }

@@ -24,6 +24,7 @@ data Options {
   routine: List<Channel>,      // a channel to drop first. Repeat it for each one
   timeout: Timeout = 1m,       // how long the office may be silent before a try is given up
   feed_timeout: Timeout = 5m,  // how long a feed may be silent before it counts as lost
+  live: LiveFor = 2m,          // how long a buffered sample is live, before it becomes backlog
 }
 
 Options is cli.Cli {
@@ -35,9 +36,11 @@ Options is cli.Cli {
   routine as "--routine CHANNEL"
   timeout as "--timeout DURATION"
   feed_timeout as "--feed-timeout DURATION"
+  live as "--live DURATION"
 }
 
 type Timeout = Duration where it > 0s, "must be more than 0s"
+type LiveFor = Duration where it >= 0s, "can't be negative"
 
 fn refuse(reason: LogLine) -> u8 { io.report(2, "{program}: {reason}") }
 
@@ -56,7 +59,7 @@ fn main() -> u8 {
 
   marks = Marks { critical: Set.of(options.critical), routine: Set.of(options.routine) }
   (exit_code, _) = sockets.until_signal([:term, :int, :hup], stop_grace, () => {
-    buffer = Store.open(options.buffer.path(), allowed_bytes, marks) catch e {
+    buffer = Store.open(options.buffer.path(), allowed_bytes, marks, options.live) catch e {
       return if tasks.is_canceled() { 0 } else { refuse("{e}") }
     }
 

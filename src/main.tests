@@ -1,4 +1,7 @@
 // These tests run the real main against fake feeds and a fake office, on a simulated machine.
+import bytes
+import codec
+import crc
 import json
 import tasks
 import tls { CertificateError }
@@ -10,7 +13,7 @@ import server/scenarios {
   write_bytes, write_file,
 }
 import ./fake_office { FakeOffice, Gap, Posted }
-import ./fixtures { second }
+import ./fixtures { reading, second }
 
 with scenarios
 with Peers = FakeOffice {}
@@ -197,6 +200,8 @@ test "mistakes in the options are refused, and so is a second copy" {
     expect_refused(arguments() + " --critical gas,h2s", "ASCII letters")
     expect_refused(arguments().replace("--feed", "--routine"), "at least one --feed")
     expect_refused(arguments().replace("http:", "ftp:"), "http or https")
+    expect_refused(arguments() + " --live=-1s", "--live")
+    expect_refused(arguments() + " --live soon", "--live")
 
     _ = start_forwarder()
     wait(1s)
@@ -387,6 +392,91 @@ test "after an outage or a restart, all the waiting alarms go before its next tr
     if has_restart { _ = start_command(arguments("10M")) }
     expect becomes_true(61s, () => not Peers.stored.is_empty())
     expect becomes_true(1s, () => times_received("alarm") == seconds(0, 100))
+  })
+}
+
+// ## Live samples and the backlog
+
+fn start_with_room(options: Str = "") -> HostProcess {
+  start_command(arguments("100M") + " --feed-timeout 100h" + options)
+}
+
+fn break_link() { set_peer("office", :status(503)) }
+
+fn mend_link() { set_peer("office", :slow(700ms)) }
+
+fn lines(channel: Str, count: Int) -> Text { List.filled_by(count, n => line(channel, n)).join("") }
+
+fn counted(channel: Str, count: Int) -> List<Text> { List.filled_by(count, n => "{channel} {n}") }
+
+fn contents(batches: [Posted]) -> List<Text> {
+  batches.flat_map(posted => posted.samples.map(sample => "{sample.channel} {sample.value}"))
+}
+
+// An alarm and a depth are read as the link returns, ten minutes behind 10,000 other samples.
+fn catch_up_after_burst(options: Str = "", has_wrong_dates: Bool = false) {
+  (old_year, new_year) = if has_wrong_dates { ("2030-", "2020-") } else { ("2027-", "2027-") }
+  break_link()
+  since = checkpoint()
+  _ = start_with_room(options)
+  emit("floor", (lines("gas", 5000) + lines("depth", 5000)).replace("2027-", old_year))
+  wait(5m)
+  if has_wrong_dates { move_clock(0s - 1h) }
+  wait(5m)
+  emit("floor", "{second(0)} alarm H2S high\n{second(0)} depth 1520.4\n".replace("2027-", new_year))
+  mend_link()
+  wait(80s)
+
+  first = Peers.stored[0]
+  expect first.batch == 1 and first.samples[0].channel == "gas"
+  expect Peers.bodies[(copy first.stream, 1)] == since.outgoing_calls("POST")[0].body
+}
+
+test "with --live 0s, everything is backlog, and goes by its priority and age" {
+  on_rig(() => {
+    catch_up_after_burst(" --live 0s")
+    expect contents(Peers.stored)
+      == counted("gas", 5000) + ["alarm H2S high"] + counted("depth", 5000) + ["depth 1520.4"]
+    expect Peers.stored.all(posted => posted.backlog == true)
+  })
+}
+
+// As the last program without live samples wrote it. Batch 1 is unconfirmed, and has gas 0 and 1.
+// Critical segments 1 to 7 are waiting.
+const older_ledger =
+  "870000ea05502ddc52355a6b83189d021eca4312f5666406839e229661a6fb81f98860606082241fc090080182"
+    + "241fc090000001820fdd5fe9a1030a32766bed82582465633962336334642d366434632d343930332d38313139"
+    + "2d39303861663036626662393501c29aafc0dc52a20366739491d8c64367617341301e0004083ea16806436761"
+    + "7341311e4046173ea1680602a04cc0b7"
+
+fn write_older_folder() {
+  write_file("buffer/ledger", codec.from_hex(older_ledger) else panic("it's hex"))
+  for at, held in List.filled_by(5000, n => reading("gas", n + 2)).chunks(715).list() {
+    var saved = bytes.encode(held)
+    saved.put_be32(crc.crc32c(0, saved))
+    write_file("buffer/critical-00000000000{at + 1}", saved)
+  }
+}
+
+test "an older folder's batch keeps its bytes, and the samples behind it are backlog" {
+  on_rig(() => {
+    write_older_folder()
+    mend_link()
+    since = checkpoint()
+    _ = start_with_room()
+    wait(10s)
+    emit("floor", line("depth", 0))
+    wait(3s)
+
+    expect since.outgoing_calls("POST")[0].body
+      == `{"stream":"ec9b3c4d-6d4c-4903-8119-908af06bfb95","batch":1,"samples":[`
+        + `{"time":"2027-03-01T09:00:00.000Z","channel":"gas","value":"0"},`
+        + `{"time":"2027-03-01T09:00:01.000Z","channel":"gas","value":"1"}],`
+        + `"gaps":[],"incidents":[]}`
+    expect contents(Peers.stored) == counted("gas", 5002) + ["depth 0"]
+    expect Peers.stored.filter(posted => posted.backlog is none) is [_, report, depth]
+      and report.incidents.map(incident => copy incident.kind) == ["restarted"]
+      and contents([depth]) == ["depth 0"]
   })
 }
 

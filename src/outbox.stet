@@ -7,8 +7,12 @@ import ./samples { Priority, Sample }
 // without taking anything else with them.
 pub type Contents = report(Report) | samples(Priority, List<Sample>)
 
-// The stream is that of the run that numbered the batch.
-pub data Batch { stream: Text, number: Int, contents: Contents }
+pub data Batch {
+  stream: Text,  // That of the run that numbered the batch.
+  number: Int,
+  contents: Contents,
+  is_backlog: Bool = false,  // It has samples, and none was live when it was numbered.
+}
 
 pub fn Batch.holds(self, priority: Priority) -> Bool {
   @contents is :samples(held, _) and held == priority
@@ -55,8 +59,8 @@ pub fn Outbox.next_to_try(self, is_routine_turn: Bool) -> Batch? {
   if is_routine_turn { copy @batches.first() } else { none }
 }
 
-pub fn Outbox.add(edit self, stream: Str, take contents: Contents) {
-  @batches.push(Batch { stream, number: @next_number, contents })
+pub fn Outbox.add(edit self, stream: Str, take contents: Contents, is_backlog: Bool = false) {
+  @batches.push(Batch { stream, number: @next_number, contents, is_backlog })
   @next_number += 1
 }
 

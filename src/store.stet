@@ -20,6 +20,8 @@ pub type Store {
   // The stream of the batches that this run numbers. The folder may have been restored or cloned,
   // so its next numbers may have been used already in any stream that it knows of.
   stream: Text,
+  // How long a sample is live after it's buffered.
+  live_for: Duration,
   pub readonly marks: Marks,
   pub readonly ledger: Ledger,
 }
@@ -62,7 +64,7 @@ DamagedLedger is Shown {
   }
 }
 
-pub fn Store.open(path: Path, allowed_bytes: Int, marks: Marks) -> Store {
+pub fn Store.open(path: Path, allowed_bytes: Int, marks: Marks, live_for: Duration) -> Store {
   claim if succeeds {
     any load_ledger(_, _) returned saved { result.ledger.outbox.continues(saved.outbox) }
   }
@@ -89,7 +91,14 @@ pub fn Store.open(path: Path, allowed_bytes: Int, marks: Marks) -> Store {
   found = files.names().filter_map(name => segments.from_name(name))
   saved = load_ledger(files, found)
   room = Allowance.new(allowed_bytes, saved.max_gaps(marks))
-  var store = Store { folder: files, allowance: room, stream: new_stream(), marks, ledger: saved }
+  var store = Store {
+    folder: files,
+    allowance: room,
+    stream: new_stream(),
+    live_for,
+    marks,
+    ledger: saved,
+  }
 
   // The allowance may have been lowered since the last run.
   while store.ledger.slots_used() > room.slots { _ = store.drop_next(:critical, []) }
@@ -275,6 +284,7 @@ fn Store.top_up(edit self, priority: Priority, arrivals: [Sample]) -> Int {
   if count <= already_held { return 0 }
 
   @write(newest, joined[..count])
+  @ledger.top_up(priority, Clock.monotonic() + @live_for)
   count - already_held
 }
 
@@ -302,7 +312,7 @@ fn Store.start_segment(edit self, priority: Priority, arrivals: [Sample]) {
   }
 
   @write(@ledger.new_segment(priority), arrivals)
-  @ledger.add_segment(priority)
+  @ledger.add_segment(priority, Clock.monotonic() + @live_for)
 }
 
 // Drops one slot's worth of samples from the ledger, for the caller to commit.
@@ -337,7 +347,7 @@ fn Store.drop_next(edit self, arriving: Priority, arrivals: [Sample]) -> Victim 
 // Numbers the next batches, unless the office has yet to confirm a report or a critical one.
 pub fn Store.fill_outbox(edit self) {
   // A batch is made from the segment that it replaces.
-  claim before Ledger.seal(ledger, _, sealed) {
+  claim before Ledger.seal(ledger, _, sealed, _) {
     if ledger.next_to_send() is some(next) {
       last Store.read(_, segment) returned held and segment == next and held == sealed
     }
@@ -345,13 +355,14 @@ pub fn Store.fill_outbox(edit self) {
 
   if @ledger.outbox.batches.any(batch => not batch.holds(:routine)) { return }
 
+  now = Clock.monotonic()
   if @ledger.next_to_send() is some(segment) {
     held = @read(segment)
-    @ledger.seal(@stream, held)
+    @ledger.seal(@stream, held, now)
     @commit([segment])
   } else {
     if @ledger.report.is_empty() { return }
-    @ledger.seal(@stream, [])
+    @ledger.seal(@stream, [], now)
     @commit()
   }
 

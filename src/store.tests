@@ -17,7 +17,9 @@ const four_slots = 341_000
 const files_when_empty =
   ["ledger", "spare", "spare-1", "spare-2", "spare-3", "spare-4"].map(name => "buffer/{name}")
 
-fn open(allowed_bytes: Int = 10_000_000) -> Store { Store.open("buffer", allowed_bytes, rig_marks) }
+fn open(allowed_bytes: Int = 10_000_000, live_for: Duration = 0s) -> Store {
+  Store.open("buffer", allowed_bytes, rig_marks, live_for)
+}
 
 fn readings(channel: Str, from: Int, to: Int) -> List<Sample> {
   List.filled_by(to - from, i => reading(channel, from + i))
@@ -131,6 +133,32 @@ test "a damaged ledger is refused, and without it the samples are sent as a new 
   var after = open()
   expect after.stream != stream
   expect samples_in(after.deliver_all()) == [reading("depth", 2)]
+}
+
+// ## Live samples and the backlog
+
+test "a batch is live for as long as its newest sample is" {
+  (waited, is_backlog) = each((2m - 1ms, false), (2m, true))
+  var store = open(live_for: 2m)
+  store.add([reading("depth", 1)])
+  _ = tasks.sleep(10m)
+  store.add([reading("depth", 2)])
+  _ = tasks.sleep(waited)
+  expect store.deliver_all() is [batch] and batch.is_backlog == is_backlog
+}
+
+test "a batch keeps its label, and whatever else an earlier run left is backlog" {
+  var before = open(live_for: 2m)
+  before.add([reading("alarm", 1)])
+  before.fill_outbox()
+  before.add([reading("alarm", 2)])
+  _ = take before
+
+  var after = open(live_for: forever)
+  expect after.deliver_all() is [numbered, report, left]
+    and not numbered.is_backlog
+    and not report.is_backlog
+    and left.is_backlog
 }
 
 // ## Running out of space

@@ -1,7 +1,16 @@
 // The segments of one priority that haven't been numbered as a batch or dropped, oldest first.
 
+// A segment is live for as long as its newest sample is, and is backlog from then on.
+pub type Kind = live | backlog
+
+data Entry { number: Int, live_until: MonotonicTime }
+
+fn Entry.kind(self, now: MonotonicTime) -> Kind {
+  if now < @live_until { :live } else { :backlog }
+}
+
 pub type Waiting {
-  numbers: Deque<Int> = Deque(),
+  entries: Deque<Entry> = Deque(),
   // The number of the next segment to be written.
   pub readonly end: Int = 0,
 }
@@ -17,12 +26,12 @@ pub data Extent {
 
 pub fn Waiting.new() -> Waiting { Waiting {} }
 
-// `files` has the numbers of this priority's files, in order.
+// `files` has the numbers of this priority's files, in order. They're all backlog.
 pub fn Waiting.restore(saved: Extent, files: [Int]) -> Waiting {
   var waiting = Waiting { end: saved.end }
   for number in files {
     if saved.has_let_go_of(number) { continue }
-    waiting.numbers.push_back(number)
+    waiting.entries.push_back(Entry { number, live_until: MonotonicTime.distant_past() })
     waiting.end = max(waiting.end, number + 1)
   }
 
@@ -42,19 +51,29 @@ pub fn Waiting.missing_since(self, saved: Extent) -> Int {
   @end - saved.first - saved.skipped - @size()
 }
 
-pub spec fn Waiting.has(self, number: Int) -> Bool { @numbers.items().has(number) }
+pub spec fn Waiting.has(self, number: Int) -> Bool {
+  any entry in @entries { entry.number == number }
+}
 
-pub fn Waiting.size(self) -> Int { @numbers.size }
+pub fn Waiting.size(self) -> Int { @entries.size }
 
-pub fn Waiting.oldest(self) -> Int? { copy @numbers.first() }
+pub fn Waiting.oldest(self) -> Int? { @entries.first()?.number }
+
+pub fn Waiting.oldest_kind(self, now: MonotonicTime) -> Kind? { (try @entries.first()).kind(now) }
 
 // The segment that arriving samples may be added to.
-pub fn Waiting.unfinished(self) -> Int? { copy @numbers.last() }
+pub fn Waiting.unfinished(self) -> Int? { @entries.last()?.number }
+
+// Records that samples have been added to `unfinished`.
+pub fn Waiting.top_up(edit self, live_until: MonotonicTime) {
+  edit newest = @entries.last() else panic("there was a segment to add to")
+  newest.live_until = live_until
+}
 
 // Records that the segment numbered `end` has been written.
-pub fn Waiting.add(edit self) {
-  @numbers.push_back(@end)
+pub fn Waiting.add(edit self, live_until: MonotonicTime) {
+  @entries.push_back(Entry { number: @end, live_until })
   @end += 1
 }
 
-pub fn Waiting.remove_oldest(edit self) { @numbers.pop_front() }
+pub fn Waiting.remove_oldest(edit self) { @entries.pop_front() }

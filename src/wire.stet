@@ -8,6 +8,8 @@ import ./samples { Sample }
 data Body is Json {
   stream: Text,
   batch: Int,
+  // Left out unless it's true, so that an older folder's batches keep their bytes.
+  backlog: Bool? = none,
   samples: List<Sample> = [],
   gaps: List<GapEntry> = [],
   incidents: List<IncidentEntry> = [],
@@ -57,9 +59,11 @@ pub fn encode(batch: Batch) -> Text {
   claim json.try_decode<Body>(result) is some(read)
     and read.stream == batch.stream
     and read.batch == batch.number
+    and read.backlog == (if batch.is_backlog { some(true) } else { none })
     and read.tells(batch.contents)
 
   var body = Body { stream: batch.stream, batch: batch.number }
+  if batch.is_backlog { body.backlog = true }
   match batch.contents {
     :samples(_, held) => body.samples = held
     :report(report) => {

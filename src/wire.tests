@@ -12,6 +12,12 @@ test "a batch of samples" {
       + `],"gaps":[],"incidents":[]}`
 }
 
+test "a batch of backlog" {
+  contents: Contents = :samples(:routine, [reading("depth", 5)])
+  expect encode(Batch { stream: "s", number: 7, contents, is_backlog: true })
+    .starts_with(`{"stream":"s","batch":7,"backlog":true,"samples":[`)
+}
+
 test "a report" {
   var report = Report {}, withdrawn = Gaps {}
   withdrawn.record([reading("depth", 1)], rig_marks)
