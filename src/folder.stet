@@ -114,6 +114,9 @@ fn verify(take saved: List<u8>) -> Loaded {
 // After a power cut the file may be back, unless something has been saved since.
 pub fn Folder.remove(self, name: Str) { keep_trying(() => @files.remove(name, durable: false)) }
 
+// Makes the removals so far outlast a power cut.
+pub fn Folder.sync(self) { keep_trying(() => @files.sync()) }
+
 // Returns none if the disk won't say.
 pub fn Folder.free_bytes(self) -> Int? {
   if Disk.free_space(@files.handle) is :ok(free) { free } else { none }

@@ -7,7 +7,7 @@ import ./ledger_v1 { LedgerV1 }
 import ./outbox { Outbox }
 import ./reports { Gaps, Incident, Report, Withdrawal }
 import ./samples { Marks, Priority, Sample }
-import ./waiting { Extent, Waiting }
+import ./waiting { Extent, Kind, Waiting }
 
 pub data Segment { priority: Priority, number: Int }
 
@@ -17,8 +17,11 @@ pub type Ledger {
   pub readonly critical: Waiting,
   // What has gone missing since the last report was put in the outbox.
   pub readonly report: Report = Report {},
-  // Whether the last batch of samples took all the critical ones that were waiting.
-  has_critical_caught_up: Bool = false,
+  // Whether the last batch of samples was live.
+  is_backlog_turn: Bool = false,
+  // Whether the last batch of each kind took all of that kind's critical samples.
+  has_live_critical_caught_up: Bool = false,
+  has_critical_backlog_caught_up: Bool = false,
   // The feeds were being read until this time, and all that was read before it has been saved.
   pub readonly read_until: Moment? = none,
 }
@@ -26,8 +29,8 @@ pub type Ledger {
   claim every method {
     if (old self).is_compact() { @is_compact() }
   }
-  // Samples and gaps leave only by the three methods that account for them.
-  claim every pub method except [seal, drop_next] {
+  // Samples and gaps leave only by the methods that account for them.
+  claim every pub method except [seal, skip_damaged, drop_next] {
     every segment: Segment {
       if (old self).is_waiting(segment) { @is_waiting(segment) }
     }
@@ -100,9 +103,13 @@ fn Ledger.oldest(self, priority: Priority) -> Segment? {
   Segment { priority, number: try @waiting(priority).oldest() }
 }
 
-fn Ledger.remove_oldest(edit self, priority: Priority) {
-  edit queue = if priority is :routine { @routine } else { @critical }
-  queue.remove_oldest()
+fn Ledger.oldest_of(self, priority: Priority, kind: Kind, now: MonotonicTime) -> Segment? {
+  Segment { priority, number: try @waiting(priority).oldest_of(kind, now) }
+}
+
+fn Ledger.remove(edit self, segment: Segment) {
+  edit queue = if segment.priority is :routine { @routine } else { @critical }
+  queue.remove(segment.number)
 }
 
 pub fn Ledger.note(edit self, incident: Incident, from: Moment, to: Moment, count: Int = 1) {
@@ -129,8 +136,10 @@ pub data SavedLedger {
   routine: Extent = Extent {},
   critical: Extent = Extent {},
   report: Report = Report {},
+  // This is the backlog's, since that's all that a run starts with.
   has_critical_caught_up: Bool = false,
   read_until: Moment? = none,
+  is_backlog_turn: Bool = false,
 }
 
 pub SavedLedger is Bytes {
@@ -157,8 +166,9 @@ pub fn Ledger.saved(self) -> SavedLedger {
     routine: @routine.extent(),
     critical: @critical.extent(),
     report: @report,
-    has_critical_caught_up: @has_critical_caught_up,
+    has_critical_caught_up: @has_critical_backlog_caught_up,
     read_until: @read_until,
+    is_backlog_turn: @is_backlog_turn,
   }
 }
 
@@ -172,7 +182,8 @@ pub fn Ledger.restore(saved: SavedLedger, found: [Segment]) -> Ledger {
     routine: Waiting.restore(saved.routine, numbers_of(:routine, found)),
     critical: Waiting.restore(saved.critical, numbers_of(:critical, found)),
     report: saved.report,
-    has_critical_caught_up: saved.has_critical_caught_up,
+    is_backlog_turn: saved.is_backlog_turn,
+    has_critical_backlog_caught_up: saved.has_critical_caught_up,
     read_until: saved.read_until,
   }
 }
@@ -186,32 +197,67 @@ pub fn Ledger.missing_since(self, saved: SavedLedger) -> Int {
   @routine.missing_since(saved.routine) + @critical.missing_since(saved.critical)
 }
 
-pub fn SavedLedger.has_let_go_of(self, segment: Segment) -> Bool {
-  extent = if segment.priority is :routine { @routine } else { @critical }
-  extent.has_let_go_of(segment.number)
+pub fn SavedLedger.extent(self, priority: Priority) -> Extent {
+  if priority is :routine { @routine } else { @critical }
 }
 
 // ## Sending
 
-// Critical samples go first, but routine ones get a turn whenever those have caught up. Otherwise
-// one critical sample in each round trip would keep the link to itself, and leave it nearly idle.
-pub fn Ledger.next_to_send(self) -> Segment? {
+pub fn Ledger.next_to_send(self, now: MonotonicTime) -> Segment? {
   claim (result is none)
     == (@critical.size() == 0 and (@routine.size() == 0 or @has_routine_batch()))
 
-  // A routine batch holds up the later routine samples, and no critical ones.
+  // A routine batch holds up the other routine samples, and no critical ones.
   claim if @has_routine_batch() and result is some(next) { next.priority is :critical }
 
-  (routine, critical) = (@oldest(:routine), @oldest(:critical))
+  @next_of(@kind_to_send(now), now)
+}
+
+// The two kinds take turns, unless one has nothing that can be sent.
+fn Ledger.kind_to_send(self, now: MonotonicTime) -> Kind {
+  (due, other): (Kind, Kind) = if @is_backlog_turn { (:backlog, :live) } else { (:live, :backlog) }
+  if @next_of(due, now) is none { other } else { due }
+}
+
+// Critical samples go first, but routine ones get a turn whenever those have caught up. Otherwise
+// one critical sample in each round trip would keep the link to itself, and leave it nearly idle.
+fn Ledger.next_of(self, kind: Kind, now: MonotonicTime) -> Segment? {
+  critical = @oldest_of(:critical, kind, now)
   if @outbox.has_routine() { return critical }
-  if @has_critical_caught_up { routine else critical } else { critical else routine }
+
+  routine = @oldest_of(:routine, kind, now)
+  has_caught_up = match kind {
+    :live => @has_live_critical_caught_up
+    :backlog => @has_critical_backlog_caught_up
+  }
+
+  if has_caught_up { routine else critical } else { critical else routine }
+}
+
+// Lets go of `next_to_send`, and returns its kind and priority.
+fn Ledger.take_next(edit self, now: MonotonicTime) -> (Kind, Priority)? {
+  kind = @kind_to_send(now)
+  segment = try @next_of(kind, now)
+  @remove(segment)
+  has_caught_up = segment.priority is :critical and @oldest_of(:critical, kind, now) is none
+  match kind {
+    :live => @has_live_critical_caught_up = has_caught_up
+    :backlog => @has_critical_backlog_caught_up = has_caught_up
+  }
+
+  (kind, segment.priority)
+}
+
+// Lets go of `next_to_send`, which couldn't be read. It makes no batch, so it takes no turn.
+pub fn Ledger.skip_damaged(edit self, now: MonotonicTime) {
+  claim @has_let_go_of(old self, (old self).next_to_send(now))
+  claim identical(@report, old @report) and @is_backlog_turn == old @is_backlog_turn
+
+  _ = @take_next(now)
 }
 
 // Adds the report to the outbox, and `samples`, which are those of `next_to_send`. A routine batch
-// may still be there from before.
-//
-// Taking both at once means that neither can starve the other. It also closes every gap before a
-// sample is sent, so what one gap counts is an unbroken stretch of its channel.
+// may still be there from before. Taking both at once means that neither can starve the other.
 pub fn Ledger.seal(edit self, stream: Str, take samples: List<Sample>, now: MonotonicTime) {
   require @outbox.batches.all(batch => batch.holds(:routine))
   spec kept = (old @outbox).batches.size
@@ -220,9 +266,9 @@ pub fn Ledger.seal(edit self, stream: Str, take samples: List<Sample>, now: Mono
     or (@outbox.batches.get(kept)?.contents is some(:report(sent)) and identical(sent, old @report))
   claim @report.is_empty()
 
-  // One segment is let go, and its samples are the last batch. A damaged segment has none.
-  claim @has_let_go_of(old self, (old self).next_to_send())
-  claim if (old self).next_to_send() is some(segment) and not samples.is_empty() {
+  // One segment is let go, and its samples are the last batch.
+  claim @has_let_go_of(old self, (old self).next_to_send(now))
+  claim if (old self).next_to_send(now) is some(segment) {
     @outbox.batches.last()?.contents is some(:samples(priority, held))
       and priority == segment.priority
       and held == samples
@@ -232,21 +278,15 @@ pub fn Ledger.seal(edit self, stream: Str, take samples: List<Sample>, now: Mono
 
   // Nothing else is sent.
   claim @outbox.batches.size
-    == kept
-      + Int(not (old @report).is_empty())
-      + Int((old self).next_to_send() is not none and not samples.is_empty())
+    == kept + Int(not (old @report).is_empty()) + Int((old self).next_to_send(now) is not none)
 
   if not @report.is_empty() {
     @outbox.add(stream, :report(replace(edit @report, Report {})))
   }
 
-  segment = @next_to_send() else return
-  is_backlog = @waiting(segment.priority).oldest_kind(now) == :backlog
-  @remove_oldest(segment.priority)
-  @has_critical_caught_up = segment.priority is :critical and @critical.size() == 0
-  if not samples.is_empty() {
-    @outbox.add(stream, :samples(segment.priority, samples), is_backlog)
-  }
+  (kind, priority) = @take_next(now) else return
+  @outbox.add(stream, :samples(priority, samples), is_backlog: kind is :backlog)
+  @is_backlog_turn = kind is :live
 }
 
 // Forgets a batch that the office has stored, unless it has been withdrawn meanwhile.
@@ -331,7 +371,7 @@ pub fn Ledger.drop_next(edit self, arriving: Priority, samples: [Sample], marks:
 
   match @next_to_drop(arriving) {
     :segment(segment) => {
-      @remove_oldest(segment.priority)
+      @remove(segment)
       @report.gaps.record(samples, marks)
     }
     :batch(at) => @withdraw(at, marks)

@@ -441,6 +441,27 @@ test "with --live 0s, everything is backlog, and goes by its priority and age" {
   })
 }
 
+test "the present takes turns with the backlog, whatever the lines and the clock say" {
+  has_wrong_dates = each(false, true)
+  on_rig(() => {
+    catch_up_after_burst(has_wrong_dates: has_wrong_dates)
+    [first, alarm, depth] =
+      Peers.stored.filter(posted => posted.backlog is none) else panic("three batches are live")
+    expect alarm.batch == 3 and contents([alarm]).last() == "alarm H2S high"
+    expect depth.batch == 5 and contents([depth]).last() == "depth 1520.4"
+
+    // Older samples may go along in a live batch.
+    backlog = Peers.stored.filter(posted => posted.backlog == true)
+    expect contents([first])
+        + contents(backlog).filter(text => text.starts_with("gas"))
+        + contents([alarm])
+      == counted("gas", 5000) + ["alarm H2S high"]
+    expect contents(backlog).filter(text => text.starts_with("depth")) + contents([depth])
+      == counted("depth", 5000) + ["depth 1520.4"]
+    expect backlog.map(posted => posted.samples[0].channel == "depth").is_sorted()
+  })
+}
+
 // As the last program without live samples wrote it. Batch 1 is unconfirmed, and has gas 0 and 1.
 // Critical segments 1 to 7 are waiting.
 const older_ledger =

@@ -165,7 +165,13 @@ fn Store.commit(self, touched: [Segment] = []) {
   saved = @ledger.saved()
   @folder.save(ledger_file, bytes.encode(saved))
   for segment in touched {
-    if saved.has_let_go_of(segment) { @folder.remove(segments.name(segment)) }
+    extent = saved.extent(segment.priority)
+    if not extent.has_let_go_of(segment.number) { continue }
+    @folder.remove(segments.name(segment))
+
+    // A later ledger won't name one that went early, so its file would be sent again if it was
+    // back.
+    if segment.number >= extent.first { @folder.sync() }
   }
 }
 
@@ -347,23 +353,33 @@ fn Store.drop_next(edit self, arriving: Priority, arrivals: [Sample]) -> Victim 
 // Numbers the next batches, unless the office has yet to confirm a report or a critical one.
 pub fn Store.fill_outbox(edit self) {
   // A batch is made from the segment that it replaces.
-  claim before Ledger.seal(ledger, _, sealed, _) {
-    if ledger.next_to_send() is some(next) {
+  claim before Ledger.seal(ledger, _, sealed, now) {
+    if ledger.next_to_send(now) is some(next) {
       last Store.read(_, segment) returned held and segment == next and held == sealed
     }
   }
 
+  claim before Ledger.skip_damaged(ledger, now) {
+    last Store.read(_, segment) returned held
+      and segment == ledger.next_to_send(now)
+      and held.is_empty()
+  }
+
   if @ledger.outbox.batches.any(batch => not batch.holds(:routine)) { return }
 
-  now = Clock.monotonic()
-  if @ledger.next_to_send() is some(segment) {
+  loop {
+    now = Clock.monotonic()
+    segment = @ledger.next_to_send(now) else {
+      if @ledger.report.is_empty() { return }
+      @ledger.seal(@stream, [], now)
+      @commit()
+      break
+    }
+
     held = @read(segment)
-    @ledger.seal(@stream, held, now)
+    if held.is_empty() { @ledger.skip_damaged(now) } else { @ledger.seal(@stream, held, now) }
     @commit([segment])
-  } else {
-    if @ledger.report.is_empty() { return }
-    @ledger.seal(@stream, [], now)
-    @commit()
+    if not held.is_empty() { break }
   }
 
   @win_back_spare_room()

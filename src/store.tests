@@ -161,6 +161,71 @@ test "a batch keeps its label, and whatever else an earlier run left is backlog"
     and left.is_backlog
 }
 
+// Depths 0 to 29 are two segments of backlog, and the next two segments are live.
+fn open_with_both() -> Store {
+  var store = open(live_for: 2m)
+  store.add(bulky("depth", 0, 30))
+  _ = tasks.sleep(10m)
+  store.add(bulky("depth", 30, 60))
+  store
+}
+
+test "a damaged segment takes nobody's turn, and holds up neither kind" {
+  var store = open_with_both()
+  store.add(bulky("alarm", 60, 105))
+  for number in 0..2 { Fs.files["buffer/critical-00000000000{number}"][5] ^= 1 }
+
+  delivered = store.deliver_all()
+  expect delivered[0].contents is :report(report) and report.incidents[:damaged_file].count == 2
+  expect samples_in(delivered[1..2]) == bulky("alarm", 90, 105)
+  expect delivered[1..].map(batch => batch.is_backlog) == [false, true, false, true, false]
+}
+
+test "a segment that was sent early isn't missed at the next start, and one that was lost is" {
+  var before = open_with_both()
+  expect samples_in([before.deliver_one() else panic("one is live")]) == bulky("depth", 30, 45)
+  _ = take before
+  lost = each("nothing", "ledger", "routine-000000000001")
+  _ = Fs.files.swap_remove("buffer/{lost}")
+
+  var after = open()
+  delivered = after.deliver_all()
+  is_segment_lost = lost.starts_with("routine")
+  expect damaged_files_in(delivered) == Int(is_segment_lost)
+  expect samples_in(delivered)
+    == bulky("depth", 0, if is_segment_lost { 15 } else { 30 }) + bulky("depth", 45, 60)
+}
+
+fn damaged_files_in(batches: [Batch]) -> Int {
+  batches.sum(batch => if batch.contents is :report(report) {
+    report.incidents.get(:damaged_file)?.count else 0
+  } else {
+    0
+  })
+}
+
+test "a link that comes and goes wastes no slot, and adds nothing to the ledger" {
+  var store = open(live_for: 2m), added = bulky("depth", 0, 1), delivered = List<Batch>()
+  store.add(added)
+  for _ in 0..100 {
+    for _ in 0..4 {
+      more = bulky("depth", added.size, added.size + 13)
+      store.add(more)
+      added.append(more)
+      _ = tasks.sleep(1m)
+    }
+
+    for _ in 0..2 {
+      delivered.push(store.deliver_one() else panic("there's more"))
+    }
+
+    expect store.ledger.slots_used() == (added.size - samples_in(delivered).size).ceil_div(15)
+    expect Fs.files["buffer/ledger"].size < 200
+  }
+
+  expect samples_in(delivered + store.deliver_all()).sorted_by(sample => sample.time) == added
+}
+
 // ## Running out of space
 
 // Fifteen of these fill a segment.
