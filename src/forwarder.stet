@@ -204,9 +204,9 @@ fn Keeper.offer_batch(edit self) {
 fn Keeper.next_to_try(self) -> Batch? { @store.ledger.outbox.next_to_try(@is_routine_turn) }
 
 // A round is the report and one batch of samples. A routine batch that's left from an earlier round
-// or run is tried at the end of one, once its pause is over and the critical samples have caught
-// up. Alarms that come during the round wait for that try, or a trickle of them could put it off
-// for ever.
+// or run is tried once its pause is over and the report and the urgent samples have caught up. If
+// that takes a round, alarms that come during the round wait for that try, or a trickle of them
+// could put it off for ever.
 fn Keeper.start_round(edit self) {
   is_pause_over = not (@routine_pause_end is some(end) and Clock.monotonic() < end)
 
@@ -214,7 +214,12 @@ fn Keeper.start_round(edit self) {
   if is_pause_over and @store.ledger.outbox.has_routine() { @save() }
 
   is_left_over = @store.ledger.outbox.has_routine()
-  @store.fill_outbox()
-  @is_routine_turn = not is_left_over or (is_pause_over and @store.ledger.critical.size() == 0)
+  is_due = is_left_over and is_pause_over
+  @is_routine_turn = is_due and @store.ledger.report.is_empty() and not @store.has_urgent_samples()
+  if not @is_routine_turn {
+    @store.fill_outbox()
+    @is_routine_turn = not is_left_over or (is_due and not @store.has_urgent_samples())
+  }
+
   if @is_routine_turn { @routine_pause_end = none }
 }

@@ -375,12 +375,12 @@ test "on a slow link, a trickle of alarms and reports doesn't keep it from being
   })
 }
 
-test "after an outage or a restart, all the waiting alarms go before its next try" {
-  has_restart = each(true, false)
+test "after an outage, all the live alarms go before its next try, and with --live 0s all do" {
+  (options, has_restart) = each((" --live 1h", false), (" --live 0s", false), (" --live 0s", true))
   on_rig(() => {
     set_peer("office", :down)
     Peers.refusal = FakeResponse { status: 422, delay_ms: 11_000 }
-    first = start_command(arguments("10M"))
+    first = start_command(arguments("10M") + options)
     emit("floor", unusable_line(0))
     for start in 0..100 by 10 {
       wait(10s)
@@ -389,7 +389,7 @@ test "after an outage or a restart, all the waiting alarms go before its next tr
 
     if has_restart { stop(first) }
     set_peer("office", :ok)
-    if has_restart { _ = start_command(arguments("10M")) }
+    if has_restart { _ = start_command(arguments("10M") + options) }
     expect becomes_true(61s, () => not Peers.stored.is_empty())
     expect becomes_true(1s, () => times_received("alarm") == seconds(0, 100))
   })
@@ -459,6 +459,53 @@ test "the present takes turns with the backlog, whatever the lines and the clock
     expect contents(backlog).filter(text => text.starts_with("depth")) + contents([depth])
       == counted("depth", 5000) + ["depth 1520.4"]
     expect backlog.map(posted => posted.samples[0].channel == "depth").is_sorted()
+  })
+}
+
+// Leaves a depth as batch 1, which has failed, behind 50,000 old gas samples and ahead of a live
+// depth. Returns within 10 s of the first receipt.
+fn return_to_failed_depth(first_line: Str, has_restart: Bool) {
+  break_link()
+  since = checkpoint()
+  first = start_with_room()
+  emit("floor", first_line)
+  wait(3s)
+  emit("floor", lines("gas", 50_000))
+  wait(10m)
+  if has_restart {
+    stop(first)
+    _ = start_with_room()
+  }
+
+  emit("floor", line("depth", 2))
+  mend_link()
+  expect becomes_true(61s, () => not Peers.stored.is_empty())
+  wait(9s)
+
+  first_try = copy since.outgoing_calls("POST")[0].body
+  expect Peers.bodies[(json.decode<Posted>(first_try).stream, 1)] == first_try
+}
+
+test "a failed routine batch, and the live samples behind it, don't wait for the critical backlog" {
+  set_time_limit(120s)
+  has_restart = each(false, true)
+  on_rig(() => {
+    return_to_failed_depth(line("depth", 1), has_restart)
+    expect times_received("depth") == seconds(1, 3) and times_received("gas").size < 10_000
+
+    // It follows the critical batch that had failed, and after a restart, the report's round.
+    expect Peers.stored[if has_restart { 3 } else { 1 }].batch == 1
+  })
+}
+
+test "if the office goes on refusing it, the critical backlog arrives and no other depth is posted" {
+  set_time_limit(120s)
+  on_rig(() => {
+    Peers.refusal = FakeResponse { status: 422 }
+    return_to_failed_depth(unusable_line(1), has_restart: false)
+    wait(5m)
+    expect contents(Peers.stored) == counted("gas", 50_000)
+    expect Peers.bodies.count((_, body) => body.contains("depth")) == 1
   })
 }
 

@@ -11,6 +11,7 @@ import ./ledger { Ledger, SavedLedger, Segment, Victim }
 import ./reports { Incident }
 import ./samples { Marks, Priority, Sample }
 import ./segments
+import ./waiting { Kind }
 
 const ledger_file = "ledger"
 
@@ -383,6 +384,13 @@ pub fn Store.fill_outbox(edit self) {
   }
 
   @win_back_spare_room()
+}
+
+// Whether samples are waiting that go ahead of another try of a routine batch. The critical
+// backlog doesn't, since that would hold up the live routine samples, unless nothing is ever live.
+pub fn Store.has_urgent_samples(self) -> Bool {
+  kind: Kind = if @live_for == 0s { :backlog } else { :live }
+  @ledger.critical.oldest_of(kind, Clock.monotonic()) is not none
 }
 
 pub fn Store.confirm(edit self, number: Int) {
