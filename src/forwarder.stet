@@ -115,6 +115,7 @@ type Keeper {
   is_sender_busy: Bool = false,
   is_routine_turn: Bool = false,
   routine_pause_end: MonotonicTime? = none,
+  is_catching_up: Bool = false,
   warned_channels: Set<Text> = Set(),
 }
 
@@ -159,7 +160,10 @@ fn Keeper.handle(edit self, event: Event) {
     :incident(kind, from, to) => @unsaved_incidents.push((kind, from, to))
     :read_until(time) => @unsaved_read_until = time
     :confirmed(number) => {
+      was_backlog =
+        @store.ledger.outbox.batches.any(batch => batch.number == number and batch.is_backlog)
       @store.confirm(number)
+      @log_progress(was_backlog)
       @is_sender_busy = false
     }
     :ready_to_retry => @end_failed_try()
@@ -174,6 +178,14 @@ fn Keeper.handle(edit self, event: Event) {
 fn Keeper.end_failed_try(edit self) {
   @is_sender_busy = false
   @is_routine_turn = false
+}
+
+// Every way for the last of the backlog to go, even a drop, ends with a confirmation.
+fn Keeper.log_progress(edit self, was_backlog: Bool) {
+  if not (was_backlog or @is_catching_up) or @store.live_for == 0s { return }
+  is_behind = @store.ledger.is_behind(Clock.monotonic())
+  if is_behind == replace(edit @is_catching_up, is_behind) { return }
+  if is_behind { Log.line("catching up on the backlog") } else { Log.line("no backlog is left") }
 }
 
 fn Keeper.warn_if_unmarked(edit self, channel: Str) {

@@ -298,6 +298,13 @@ pub fn Ledger.confirm(edit self, number: Int) {
   _ = @outbox.remove(at)
 }
 
+// Whether any backlog is waiting. An unconfirmed batch counts whatever its label, since it may have
+// been waiting for hours.
+pub fn Ledger.is_behind(self, now: MonotonicTime) -> Bool {
+  @outbox.batches.any(batch => batch.contents is :samples(_, _))
+    or Priority.all.any(priority => @oldest_of(priority, :backlog, now) is not none)
+}
+
 // ## Dropping
 
 // Each segment takes a slot, and keeps it as a batch until that's confirmed or withdrawn.

@@ -509,6 +509,58 @@ test "if the office goes on refusing it, the critical backlog arrives and no oth
   })
 }
 
+// How often the log has said that it's catching up, and that it has caught up.
+fn progress_lines(forwarding: HostProcess) -> (Int, Int) {
+  log = forwarding.stderr()
+  (log.count("catching up on the backlog"), log.count("no backlog is left"))
+}
+
+// The first fifteen of these alarms are a live batch, and the rest become backlog.
+fn return_to_old_alarms(count: Int) {
+  break_link()
+  emit("pumps", bulky_lines("alarm", 0, count))
+  wait(10m)
+  had = Peers.stored.size
+  set_peer("office", :slow(4s))
+  expect becomes_true(65s, () => Peers.stored.size > had)
+  wait(1s)
+}
+
+test "the log tells of each catch-up that takes more than one batch, unless nothing is ever live" {
+  (options, each_time) = each(("", 1), (" --live 0s", 0))
+  on_rig(() => {
+    forwarding = start_with_room(options)
+    return_to_old_alarms(30)
+    wait(10s)
+    for done in [0, each_time] {
+      return_to_old_alarms(60)
+      for expected in [(0, 0), (each_time, 0), (each_time, 0), (each_time, each_time)] {
+        expect progress_lines(forwarding) == (done + expected.0, done + expected.1)
+        wait(4s)
+      }
+    }
+  })
+}
+
+test "the catch-up isn't over while the office refuses a batch of it" {
+  on_rig(() => {
+    Peers.refusal = FakeResponse { status: 422 }
+    forwarding = start_with_room()
+    break_link()
+    emit("pumps", bulky_lines("alarm", 0, 45) + unusable_line(0))
+    wait(10m)
+    mend_link()
+    wait(2m)
+    emit("pumps", line("alarm", 45))
+    wait(3s)
+    expect times_received("alarm") == seconds(0, 46) and progress_lines(forwarding) == (1, 0)
+
+    Peers.refusal = none
+    wait(62s)
+    expect progress_lines(forwarding) == (1, 1)
+  })
+}
+
 // As the last program without live samples wrote it. Batch 1 is unconfirmed, and has gas 0 and 1.
 // Critical segments 1 to 7 are waiting.
 const older_ledger =

@@ -22,7 +22,7 @@ pub type Store {
   // so its next numbers may have been used already in any stream that it knows of.
   stream: Text,
   // How long a sample is live after it's buffered.
-  live_for: Duration,
+  pub readonly live_for: Duration,
   pub readonly marks: Marks,
   pub readonly ledger: Ledger,
 }
