@@ -28,6 +28,9 @@ pub data Posted is Json {
 pub shared type FakeOffice {
   pub bodies: Map<(Text, Int), Text> = Map(),
   pub stored: List<Posted> = [],
+  pub stored_at: List<Moment> = [],
+  // How long a receipt takes, once its batch is stored.
+  pub receipt_delay: Duration = 0s,
   // If this is set, it's the answer to any batch with a NUL in a value.
   pub refusal: FakeResponse? = none,
   pub refused_at: List<Moment> = [],
@@ -45,8 +48,13 @@ pub FakeOffice is Peers {
       return refusal
     }
 
-    if not @has_stored(posted.stream, posted.batch) { @stored.push(posted) }
-    FakeResponse { body: json.object().put("stored", posted.batch).finish() }
+    if not @has_stored(posted.stream, posted.batch) {
+      @stored.push(posted)
+      @stored_at.push(request.at)
+    }
+
+    receipt = json.object().put("stored", posted.batch).finish()
+    FakeResponse { body: receipt, delay_ms: @receipt_delay.ms() }
   }
 }
 

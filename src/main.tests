@@ -561,6 +561,152 @@ test "the catch-up isn't over while the office refuses a batch of it" {
   })
 }
 
+// Forty channels that each send a sample a second, dated when it's sent. Its value counts the
+// seconds.
+type BusyRig { forwarding: HostProcess, sent_at: List<Moment> = [] }
+
+const busy_critical = ["ch10", "ch11", "ch12", "ch13"]
+
+fn start_busy() -> HostProcess {
+  start_with_room(" --critical " + busy_critical.join(" --critical "))
+}
+
+fn BusyRig.send_samples(edit self) {
+  (now, value) = (Clock.now(), @sent_at.size.zero_pad(16))
+  emit("floor", List.filled_by(40, i => "{now} ch{10 + i} {value}\n").join(""))
+  @sent_at.push(now)
+}
+
+fn BusyRig.run_for(edit self, time: Duration) {
+  for _ in 0..time.seconds() {
+    next = Clock.now() + 1s
+    @send_samples()
+    wait(next - Clock.now())
+  }
+}
+
+// Returns at the first receipt after an hour without a link.
+fn BusyRig.after_outage() -> BusyRig {
+  break_link()
+  var rig = BusyRig { forwarding: start_busy() }
+  rig.run_for(1h)
+  Peers.receipt_delay = 700ms
+  set_peer("office", :ok)
+  while Peers.stored.is_empty() { rig.run_for(1s) }
+  rig
+}
+
+// The longest that any of these samples took from being sent to its receipt.
+fn longest_wait(priority: samples.Priority, sent_from: Moment) -> Duration {
+  var longest = 0s
+  for at, posted in Peers.stored {
+    for sample in posted.samples {
+      if sample.time >= sent_from and busy_critical.has(sample.channel) == (priority is :critical) {
+        longest = max(longest, Peers.stored_at[at] + Peers.receipt_delay - sample.time)
+      }
+    }
+  }
+
+  longest
+}
+
+// Nothing arrived twice, and all forty samples of each second did, unless `may_be_lost` has it.
+fn BusyRig.expect_all_arrived(self, may_be_lost: [Int] = []) {
+  var copies = List.filled(@sent_at.size * 40, 0)
+  for posted in Peers.stored {
+    for sample in posted.samples {
+      (some(n), some(channel)) =
+        (sample.value.to_int(), sample.channel[2..].to_int()) else panic("both are numbers")
+      copies[n * 40 + channel - 10] += 1
+    }
+  }
+
+  for at, count in copies {
+    expect count == 1 or (count == 0 and may_be_lost.has(at / 40))
+  }
+
+  expect Peers.gaps().is_empty() and incident_count("damaged_file") == 0
+}
+
+test "after an hour's outage, the present arrives in seconds and the past in minutes" {
+  set_time_limit(120s)
+  on_rig(() => {
+    var rig = BusyRig.after_outage()
+    returned = Peers.stored_at[0]
+    rig.run_for(11m)
+    wait(5s)
+
+    rig.expect_all_arrived()
+    expect longest_wait(:critical, returned) <= 10s and longest_wait(:routine, returned + 1m) <= 15s
+    for at, posted in Peers.stored {
+      if posted.samples[0].time < returned { expect Peers.stored_at[at] <= returned + 10m }
+    }
+
+    expect progress_lines(rig.forwarding) == (1, 1)
+  })
+}
+
+test "a power cut in that catch-up repeats the batch that was on its way, and no sample" {
+  set_time_limit(120s)
+  on_rig(() => {
+    var rig = BusyRig.after_outage()
+    rig.run_for(2m)
+    had = Peers.stored.size
+    while not Peers.stored[had..].any(posted => posted.backlog == true) { wait(100ms) }
+    unconfirmed = copy Peers.stored[Peers.stored.size - 1]
+    power_loss()
+    open_feeds()
+
+    (since, started, unsaved) = (checkpoint(), Clock.now(), rig.sent_at.size - 1)
+    rig.forwarding = start_busy()
+    rig.run_for(9m)
+    wait(5s)
+
+    body = copy Peers.bodies[(copy unconfirmed.stream, unconfirmed.batch)]
+    expect since.outgoing_calls("POST").count(call => call.body == body) == 1
+    expect longest_wait(:critical, started) <= 10s
+    rig.expect_all_arrived(may_be_lost: [unsaved])
+  })
+}
+
+test "a gap counts just the dropped samples, though its range has some that were delivered live" {
+  set_time_limit(120s)
+  on_rig(() => {
+    break_link()
+    _ = start_command(arguments("2M") + " --feed-timeout 100h")
+    var sent = 0
+    for outage in [3h, 1h] {
+      for _ in 0..outage.seconds() {
+        emit("floor", line("depth", sent))
+        sent += 1
+        wait(900ms)
+      }
+
+      if outage == 3h {
+        Peers.receipt_delay = 700ms
+        set_peer("office", :ok)
+        while Peers.stored.size < 3 { wait(100ms) }
+        break_link()
+      }
+    }
+
+    expect Peers.stored.map(posted => posted.backlog == true) == [false, true, false]
+    delivered = times_received("depth")
+    for start in 0..2000 by 100 { emit("pumps", bulky_lines("alarm", start, start + 100)) }
+    wait(5s)
+    set_peer("office", :ok)
+    wait(4m)
+
+    gaps = Peers.gaps().filter(gap => gap.channel == "depth")
+    expect times_received("depth") == delivered and times_received("alarm").last() == second(1999)
+    expect gaps.sum(gap => gap.count) == sent - delivered.size
+    expect gaps.any(gap => gap.from < delivered[delivered.size - 1] < gap.to)
+    for time in seconds(0, sent) {
+      expect gaps.any(gap => gap.from <= time <= gap.to) or delivered.has(time)
+    }
+  })
+}
+
 // As the last program without live samples wrote it. Batch 1 is unconfirmed, and has gas 0 and 1.
 // Critical segments 1 to 7 are waiting.
 const older_ledger =
