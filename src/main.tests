@@ -1176,6 +1176,33 @@ test "whatever fails while catching up, nothing is lost and no number changes it
   })
 }
 
+test "whatever fails while the present and the past take turns, each sample arrives once" {
+  set_time_limit(120s)
+  on_rig(() => {
+    break_link()
+    _ = start_with_room()
+    emit("pumps", bulky_lines("alarm", 0, 15))
+    wait(2s)
+    emit("floor", bulky_lines("depth", 0, 45))
+    wait(3m)
+
+    emit("floor", bulky_lines("depth", 45, 75))
+    wait(2s)
+    set_peer("office", :slow(2s), optional: true)
+    expect becomes_true(61s, () => not Peers.stored.is_empty())
+    set_peer("office", :ok, optional: true)
+    simulate(() => wait(3s))
+
+    power_loss()
+    set_peer("office", :ok)
+    _ = start_with_room()
+    wait(5s)
+    expect times_received("depth").sorted() == seconds(0, 75)
+    expect times_received("alarm") == seconds(0, 15)
+    expect Peers.gaps().is_empty() and incident_count("damaged_file") == 0
+  })
+}
+
 test "whatever fails while dropping, each buffered sample is delivered or reported" {
   set_time_limit(120s)
   on_rig(() => {

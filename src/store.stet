@@ -378,9 +378,10 @@ pub fn Store.fill_outbox(edit self) {
     }
 
     held = @read(segment)
-    if held.is_empty() { @ledger.skip_damaged(now) } else { @ledger.seal(@stream, held, now) }
+    is_damaged = held.is_empty()
+    if is_damaged { @ledger.skip_damaged(now) } else { @ledger.seal(@stream, held, now) }
     @commit([segment])
-    if not held.is_empty() { break }
+    if not is_damaged { break }
   }
 
   @win_back_spare_room()

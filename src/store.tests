@@ -473,6 +473,129 @@ test "however a disk runs short, routine samples give way and work goes on" (
   }
 }
 
+// ## A link that comes and goes
+
+type Turn =
+  | arrive(depth: Burst, alarm: Burst)
+  | wait(seconds: u8)
+  | fail_to_send
+  | deliver(count: Deliveries)
+  | refuse_routine
+  | cut_power
+
+type Deliveries = Int where 1 <= it <= 4
+type Turns = List<Turn> where it.size <= 25
+
+// A sample that has no batch yet, as the ticket's rules see it.
+data Unsent { sample: Sample, live_until: MonotonicTime }
+
+fn Unsent.is_live(self) -> Bool { Clock.monotonic() < @live_until }
+
+// Follows each sample, and knows nothing of segments but that fifteen samples fill one.
+type Watcher { unsent: List<Unsent> = [], was_backlog: Bool? = none }
+
+fn Watcher.expect_fair(edit self, batch: Batch, is_routine_held_up: Bool) {
+  :samples(_, held) = batch.contents else return
+  ready = @unsent.filter(next => next.sample.channel == "alarm" or not is_routine_held_up)
+  peers = ready.filter(next => next.sample.channel == held[0].channel)
+  at = peers.find_where(next => next.sample == held[0]) else panic("it's sent once, when it can be")
+  taken = peers[at..at + held.size]
+  expect taken.map(next => copy next.sample) == held
+  expect batch.is_backlog == not taken.any(next => next.is_live())
+
+  // The oldest of its kind goes first.
+  expect if batch.is_backlog { at == 0 } else { not peers[..at].any(next => next.is_live()) }
+
+  // Neither kind goes twice while the other could, though old samples may go in a live batch.
+  if @was_backlog == batch.is_backlog {
+    for channel in ["alarm", "depth"] {
+      others =
+        ready.filter(next => next.sample.channel == channel and next.is_live() == batch.is_backlog)
+      expect others.size < if batch.is_backlog { 1 } else { 15 }
+    }
+  }
+
+  @was_backlog = batch.is_backlog
+  @unsent.retain(next => not held.has(next.sample))
+}
+
+// Returns the samples that were added, and the batches that were delivered.
+fn live_through(
+  turns: [Turn],
+  allowed_bytes: Int,
+  check: fn(Batch, Bool, edit Watcher),
+) -> (List<Sample>, List<Batch>) {
+  var store = open(allowed_bytes, live_for: 2m), watcher = Watcher {}
+  var added = List<Sample>(), delivered = List<Batch>()
+  for turn in turns {
+    match turn {
+      :arrive(depth, alarm) => {
+        start = added.size
+        added.append(bulky("depth", start, start + depth))
+        added.append(bulky("alarm", start + depth, start + depth + alarm))
+        store.add(added[start..])
+        live_until = Clock.monotonic() + 2m
+        watcher.unsent.append(added[start..].map(sample => Unsent { sample, live_until }))
+      }
+      :wait(seconds) => _ = tasks.sleep(Duration.from_seconds(seconds))
+      :cut_power => {
+        _ = take store
+        Disk.restart(added.size)
+        store = open(allowed_bytes, live_for: 2m)
+        for edit next in watcher.unsent { next.live_until = MonotonicTime.distant_past() }
+      }
+      else => for _ in 0..if turn is :deliver(count) { count } else { 1 } {
+        before = copy store.ledger.outbox
+        store.fill_outbox()
+        for batch in store.ledger.outbox.batches[before.batches.size..] {
+          check(batch, before.has_routine(), edit watcher)
+        }
+
+        for batch in copy store.ledger.outbox.batches {
+          if turn is :fail_to_send or (turn is :refuse_routine and batch.holds(:routine)) {
+            continue
+          }
+
+          store.confirm(batch.number)
+          delivered.push(batch)
+        }
+      }
+    }
+
+    expect bytes_on_disk() <= allowed_bytes
+  }
+
+  delivered.append(store.deliver_all())
+  expect damaged_files_in(delivered) == 0 and Fs.files.keys().sorted() == files_when_empty
+  (added, delivered)
+}
+
+test "whatever the link does, each batch has the right label, and the kinds take turns" (
+  turns: Turns,
+) {
+  set_time_limit(120s)
+  (added, delivered) = live_through(turns, 10_000_000, (batch, is_held_up, edit watcher) => {
+    watcher.expect_fair(batch, is_held_up)
+  })
+
+  expect samples_in(delivered).sorted_by(sample => sample.time) == added
+}
+
+test "and when room runs out too, each sample is delivered once or counted in a gap" (
+  turns: Turns,
+) {
+  set_time_limit(120s)
+  (added, delivered) = live_through(turns, four_slots + 80_000, (_, _, edit _) => {})
+  arrived = samples_in(delivered).map(sample => sample.time)
+  expect Set.of(arrived).size == arrived.size
+  for channel in ["depth", "alarm"] {
+    gaps = gaps_in(delivered).filter(gap => gap.0 == channel).map(gap => gap.1)
+    lacking = added.filter(sample => sample.channel == channel and not arrived.has(sample.time))
+    expect gaps.sum(gap => gap.count) == lacking.size
+    expect lacking.all(sample => gaps.any(gap => gap.from <= sample.time <= gap.to))
+  }
+}
+
 // ## Copies of the folder
 
 // A copy may be taken while the forwarder runs. A clone is a copy that's restored on another rig.
@@ -632,5 +755,47 @@ test "a kill, and then a power cut during the next start, lose nothing that was 
       tried.push(copy cut.files)
       with Fs, Disk, FileInfo, FileControl = take cut { expect_first_55_kept() }
     }
+  }
+}
+
+// The first live segment has been delivered, and this numbers the second. Both go ahead of depths
+// 15 to 29.
+fn killed_while_sending_early(changes: Int) -> FakeDisk {
+  var store = open_with_both()
+  for _ in 0..2 { _ = store.deliver_one() }
+  killed_after(changes, () => store.fill_outbox())
+}
+
+test "nor do they repeat or lose a segment that was being sent ahead of older ones" {
+  set_time_limit(120s)
+  with Fs, Disk, FileInfo, FileControl = killed_while_sending_early(each(0..=max_changes)) {
+    starting = killed_after(each(0..=max_changes), () => { _ = open() })
+    var tried = List<Map<Text, List<u8>>>()
+    for seed in 0..24 {
+      var cut = starting.at_snapshot()
+      cut.restart(seed)
+      if tried.has(cut.files) { continue }
+      tried.push(copy cut.files)
+      with Fs, Disk, FileInfo, FileControl = take cut {
+        var store = open()
+        delivered = store.deliver_all()
+        expect samples_in(delivered).sorted_by(sample => sample.time)
+          == bulky("depth", 15, 30) + bulky("depth", 45, 60)
+        expect damaged_files_in(delivered) == 0 and Fs.files.keys().sorted() == files_when_empty
+      }
+    }
+  }
+}
+
+test "a start that has to drop segments doesn't send an early one again" {
+  with Fs, Disk, FileInfo, FileControl = {
+    var store = open_with_both()
+    store.add(bulky("depth", 60, 120))
+    killed_after(each(0..=max_changes), () => store.fill_outbox())
+  } {
+    _ = open(four_slots)
+    var store = open(four_slots)
+    delivered = store.deliver_all()
+    expect samples_in(delivered).size + gaps_in(delivered).sum(gap => gap.1.count) == 120
   }
 }
