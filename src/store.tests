@@ -789,8 +789,10 @@ test "nor do they repeat or lose a segment that was being sent ahead of older on
 
 test "a start that has to drop segments doesn't send an early one again" {
   with Fs, Disk, FileInfo, FileControl = {
-    var store = open_with_both()
-    store.add(bulky("depth", 60, 120))
+    var store = open(live_for: 2m)
+    store.add(bulky("depth", 0, 90))
+    _ = tasks.sleep(10m)
+    store.add(bulky("depth", 90, 120))
     killed_after(each(0..=max_changes), () => store.fill_outbox())
   } {
     _ = open(four_slots)
