@@ -115,7 +115,11 @@ fn verify(take saved: List<u8>) -> Loaded {
 pub fn Folder.remove(self, name: Str) { keep_trying(() => @files.remove(name, durable: false)) }
 
 // Makes the removals so far outlast a power cut.
-pub fn Folder.sync(self) { keep_trying(() => @files.sync()) }
+pub fn Folder.sync(self) {
+  claim if succeeds { io.Folder.sync returned _ }
+
+  keep_trying(() => @files.sync())
+}
 
 // Returns none if the disk won't say.
 pub fn Folder.free_bytes(self) -> Int? {

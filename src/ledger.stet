@@ -18,7 +18,7 @@ pub type Ledger {
   // What has gone missing since the last report was put in the outbox.
   pub readonly report: Report = Report {},
   // Whether the last batch of samples was live.
-  is_backlog_turn: Bool = false,
+  pub readonly is_backlog_turn: Bool = false,
   // Whether the last batch of each kind took all of that kind's critical samples.
   has_live_critical_caught_up: Bool = false,
   has_critical_backlog_caught_up: Bool = false,
@@ -38,6 +38,7 @@ pub type Ledger {
       and identical(@report.withdrawn, old @report.withdrawn)
   }
   claim every pub method except [seal, drop_next, confirm] { identical(@outbox, old @outbox) }
+  claim every pub method except [seal] { @is_backlog_turn == old @is_backlog_turn }
 
 // The allowance relies on this to keep room for the ledger. It holds one routine batch or its
 // withdrawal, one critical batch and one numbered report at most, and that has one withdrawal.
@@ -56,6 +57,20 @@ pub spec fn Ledger.is_waiting(self, segment: Segment) -> Bool {
     @routine.has(segment.number)
   } else {
     @critical.has(segment.number)
+  }
+}
+
+spec fn Ledger.is_of(self, kind: Kind, segment: Segment, now: MonotonicTime) -> Bool {
+  if segment.priority is :routine {
+    @routine.has_of(kind, segment.number, now)
+  } else {
+    @critical.has_of(kind, segment.number, now)
+  }
+}
+
+spec fn Ledger.can_send(self, kind: Kind, now: MonotonicTime) -> Bool {
+  any segment: Segment {
+    @is_of(kind, segment, now) and (segment.priority is :critical or not @has_routine_batch())
   }
 }
 
@@ -108,6 +123,8 @@ fn Ledger.oldest_of(self, priority: Priority, kind: Kind, now: MonotonicTime) ->
 }
 
 fn Ledger.remove(edit self, segment: Segment) {
+  proved require @is_waiting(segment)
+
   edit queue = if segment.priority is :routine { @routine } else { @critical }
   queue.remove(segment.number)
 }
@@ -159,7 +176,7 @@ pub SavedLedger is Bytes {
 
 pub fn Ledger.saved(self) -> SavedLedger {
   claim identical(result.outbox, @outbox) and identical(result.report, @report)
-  claim result.read_until == @read_until
+  claim result.read_until == @read_until and result.is_backlog_turn == @is_backlog_turn
 
   SavedLedger {
     outbox: @outbox,
@@ -175,7 +192,8 @@ pub fn Ledger.saved(self) -> SavedLedger {
 // `found` has the segments that there are files for, in order.
 pub fn Ledger.restore(saved: SavedLedger, found: [Segment]) -> Ledger {
   claim identical(result.outbox, saved.outbox) and identical(result.report, saved.report)
-  claim result.read_until == saved.read_until
+  claim result.read_until == saved.read_until and result.is_backlog_turn == saved.is_backlog_turn
+  claim every segment: Segment, now: MonotonicTime { not result.is_of(:live, segment, now) }
 
   Ledger {
     outbox: saved.outbox,
@@ -209,6 +227,16 @@ pub fn Ledger.next_to_send(self, now: MonotonicTime) -> Segment? {
 
   // A routine batch holds up the other routine samples, and no critical ones.
   claim if @has_routine_batch() and result is some(next) { next.priority is :critical }
+
+  // No older segment of the same kind and priority is passed over.
+  claim every kind: Kind, other: Segment {
+    if result is some(next)
+        and next.priority == other.priority
+        and @is_of(kind, next, now)
+        and @is_of(kind, other, now) {
+      next.number <= other.number
+    }
+  }
 
   @next_of(@kind_to_send(now), now)
 }
@@ -251,7 +279,7 @@ fn Ledger.take_next(edit self, now: MonotonicTime) -> (Kind, Priority)? {
 // Lets go of `next_to_send`, which couldn't be read. It makes no batch, so it takes no turn.
 pub fn Ledger.skip_damaged(edit self, now: MonotonicTime) {
   claim @has_let_go_of(old self, (old self).next_to_send(now))
-  claim identical(@report, old @report) and @is_backlog_turn == old @is_backlog_turn
+  claim identical(@report, old @report)
 
   _ = @take_next(now)
 }
@@ -273,6 +301,24 @@ pub fn Ledger.seal(edit self, stream: Str, take samples: List<Sample>, now: Mono
       and priority == segment.priority
       and held == samples
   }
+
+  // The batch is labeled as backlog just if its segment is no longer live, and a report never is.
+  claim every batch in @outbox.batches[kept..] {
+    batch.is_backlog
+      == (batch.contents is :samples(_, _)
+        and (old self).next_to_send(now) is some(segment)
+        and not (old self).is_of(:live, segment, now))
+  }
+
+  // Neither kind gets two new batches in a row while the other can be sent.
+  claim if (old self).next_to_send(now) is none {
+    @is_backlog_turn == old @is_backlog_turn
+  } else {
+    @outbox.batches.last()?.is_backlog == not @is_backlog_turn
+  }
+
+  claim if old @is_backlog_turn and (old self).can_send(:backlog, now) { not @is_backlog_turn }
+  claim if not old @is_backlog_turn and (old self).can_send(:live, now) { @is_backlog_turn }
 
   claim every batch in @outbox.batches[kept..] { batch.stream == stream }
 

@@ -163,6 +163,16 @@ fn Store.commit(self, touched: [Segment] = []) {
     }
   }
 
+  // A removal that the ledger's range doesn't imply is made to outlast a power cut.
+  claim if succeeds {
+    after Folder.remove(_, name) returned _ {
+      Folder.sync returned _ or any segment in touched {
+        name == segments.name(segment)
+          and segment.number < @ledger.saved().extent(segment.priority).first
+      }
+    }
+  }
+
   saved = @ledger.saved()
   @folder.save(ledger_file, bytes.encode(saved))
   for segment in touched {
@@ -194,6 +204,9 @@ fn Store.win_back_spare_room(edit self) {
   while not @folder.hold_spare_room(@allowance.spare_bytes)
       and @ledger.routine.size() > 0
       and @ledger.slots_used() > min_slots {
+    invariant (Store.commit never called and identical(@ledger, old @ledger))
+      or (last Store.commit(saved, _) returned _ and identical(saved.ledger, @ledger))
+
     :segment(dropped) = @drop_next(:routine, []) else panic("a routine segment goes first")
     @commit([dropped])
   }
@@ -367,24 +380,30 @@ pub fn Store.fill_outbox(edit self) {
   }
 
   if @ledger.outbox.batches.any(batch => not batch.holds(:routine)) { return }
+  if @ledger.report.is_empty() and @ledger.next_to_send(Clock.monotonic()) is none { return }
 
-  loop {
-    now = Clock.monotonic()
-    segment = @ledger.next_to_send(now) else {
-      if @ledger.report.is_empty() { return }
-      @ledger.seal(@stream, [], now)
-      @commit()
-      break
-    }
+  while not @try_to_seal() {}
+  @win_back_spare_room()
+}
 
-    held = @read(segment)
-    is_damaged = held.is_empty()
-    if is_damaged { @ledger.skip_damaged(now) } else { @ledger.seal(@stream, held, now) }
-    @commit([segment])
-    if not is_damaged { break }
+// Returns false if it only got rid of a damaged segment.
+fn Store.try_to_seal(edit self) -> Bool {
+  claim if succeeds {
+    last Store.commit(saved, _) returned _ and identical(saved.ledger, @ledger)
   }
 
-  @win_back_spare_room()
+  now = Clock.monotonic()
+  segment = @ledger.next_to_send(now) else {
+    @ledger.seal(@stream, [], now)
+    @commit()
+    return true
+  }
+
+  held = @read(segment)
+  is_damaged = held.is_empty()
+  if is_damaged { @ledger.skip_damaged(now) } else { @ledger.seal(@stream, held, now) }
+  @commit([segment])
+  not is_damaged
 }
 
 // Whether samples are waiting that go ahead of another try of a routine batch. The critical

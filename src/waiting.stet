@@ -16,6 +16,11 @@ pub type Waiting {
   // The last segment that went ahead of an older one.
   last_early: Int? = none,
 }
+  claim @end >= 0 and every entry in @entries { 0 <= entry.number < @end }
+  claim every i in 0..@entries.size, j in 0..i {
+    @entries.items()[j].number < @entries.items()[i].number
+  }
+  claim if @last_early is some(early) { early < @end and not @has(early) }
 
 // All that the ledger's file says of them: they're the files from `first` up to, but not including,
 // `end`, and any that have been written since. A live segment may have gone from the middle of
@@ -33,17 +38,23 @@ pub fn Waiting.new() -> Waiting { Waiting {} }
 
 // `files` has the numbers of this priority's files, in order. They're all backlog.
 pub fn Waiting.restore(saved: Extent, files: [Int]) -> Waiting {
-  var waiting = Waiting { end: saved.end, last_early: saved.last_early }
-  for number in files {
-    if saved.has_let_go_of(number) { continue }
-    waiting.entries.push_back(Entry { number, live_until: MonotonicTime.distant_past() })
-    waiting.end = max(waiting.end, number + 1)
+  require if saved.last_early is some(early) { early < saved.end } else { true }
+  require every i in 1..files.size { files[i - 1] < files[i] }
+  claim every number: Int {
+    result.has(number) == (files.has(number) and not saved.has_let_go_of(number))
   }
 
-  waiting
+  claim every number: Int, now: MonotonicTime { not result.has_of(:live, number, now) }
+
+  kept = files.filter(number => not saved.has_let_go_of(number))
+  entries = kept.map(number => Entry { number, live_until: MonotonicTime.distant_past() })
+  end = if kept.last() is some(newest) { max(saved.end, newest + 1) } else { saved.end }
+  Waiting { entries: Deque.of(entries), end, last_early: saved.last_early }
 }
 
 pub fn Waiting.extent(self) -> Extent {
+  claim every entry in @entries { not result.has_let_go_of(entry.number) }
+
   first = @oldest() else @end
   Extent { first, end: @end, skipped: @end - first - @size(), last_early: @last_early }
 }
@@ -60,11 +71,22 @@ pub spec fn Waiting.has(self, number: Int) -> Bool {
   any entry in @entries { entry.number == number }
 }
 
+pub spec fn Waiting.has_of(self, kind: Kind, number: Int, now: MonotonicTime) -> Bool {
+  any entry in @entries {
+    entry.number == number and (entry.live_until > now) == (kind is :live)
+  }
+}
+
 pub fn Waiting.size(self) -> Int { @entries.size }
 
 pub fn Waiting.oldest(self) -> Int? { @entries.first()?.number }
 
 pub fn Waiting.oldest_of(self, kind: Kind, now: MonotonicTime) -> Int? {
+  claim if result is some(oldest) { @has_of(kind, oldest, now) }
+  claim every number: Int {
+    if @has_of(kind, number, now) { result is some(oldest) and oldest <= number }
+  }
+
   for entry in @entries {
     if entry.kind(now) == kind { return entry.number }
   }
@@ -91,6 +113,10 @@ pub fn Waiting.add(edit self, live_until: MonotonicTime) {
 }
 
 pub fn Waiting.remove(edit self, number: Int) {
+  proved require @has(number)
+  claim every other: Int { @has(other) == ((old self).has(other) and other != number) }
+  claim @size() == (old self).size() - 1
+
   var at = 0
   while @entries[at].number != number { at += 1 }
   @entries.remove(at)
