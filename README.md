@@ -1,5 +1,5 @@
 # Rig forwarder
-Reads a drilling rig's samples from several local feeds, buffers them on disk, and posts them to the office in numbered batches, over a link that may be down for days. When the buffer is full it drops routine samples first, and tells the office about every gap.
+Reads a drilling rig's samples from several local feeds, buffers them on disk, and posts them to the office in numbered batches, over a link that may be down for days. When the link returns, it sends the present first and fills in the past behind it. When the buffer is full it drops routine samples first, and tells the office about every gap.
 
 ## Running it
 `stet build` writes tmp/main, and a TLS helper that has to stay beside it. To try it, run `python3 demo/rig_and_office.py` in another terminal, and then:
@@ -9,6 +9,10 @@ Reads a drilling rig's samples from several local feeds, buffers them on disk, a
       --critical alarm --routine depth --routine pressure
 
 `--help` also lists the two timeouts. If the office wants a bearer token, put it in OFFICE_TOKEN and use an https address. If its certificate is from a private authority, put the path of that authority's PEM file in SSL_CERT_FILE. Ctrl-C, SIGTERM or SIGHUP saves what has been read, and exits with 0. If the forwarder can't start, it says why and exits with 2.
+
+A sample is **live** for two minutes after it's buffered, by elapsed time, and is **backlog** from then on. So is all that an earlier run left. The two kinds take turns on the link, so catching up may take about twice as long as it would with the link to itself. The log says `catching up on the backlog`, and then `no backlog is left`.
+
+`--live DURATION` changes the two minutes. It has to be longer than one batch takes on the link, or samples become backlog while they wait for their turn. `--live 0s` makes every sample backlog, so the past goes first, and the log has neither line.
 
 A feed is a TCP address that sends one sample on each line: an RFC 3339 time, a channel and a value.
 
@@ -30,11 +34,13 @@ It takes `POST /batches` below the `--office` address, so give each rig a path o
      "incidents":[{"kind":"restarted","from":"2027-03-01T10:30:00.000Z","to":"2027-03-01T11:00:00.000Z","count":1}]}
 
 - It stores each `stream` and `batch` once, and then answers 2xx with `{"stored": 7}`, also to a repeat. After anything else, the same batch is tried again, with pauses that grow from a second to a minute.
-- Batches can arrive out of order, since critical samples and reports go past a routine batch that has failed.
+- A batch of samples has `"backlog": true` if none of them was live when it was numbered, so the office can file it as history. Live batches and reports have no such field. A live batch may have older samples too, and a batch keeps what it was given, however late it arrives.
+- Samples don't arrive in the order of their times. While live samples and backlog can both be sent, new batches take turns between them, so live routine samples may come before old critical ones. Within each kind, the oldest go first and critical ones go ahead of routine ones, which get a turn whenever that kind's critical ones have caught up.
+- Batches can arrive out of their numbers' order too, since critical samples and reports go past a routine batch that has failed.
 - A refusal never gets rid of a batch, and other samples wait behind it. To be rid of one that it can't use, the office answers with the receipt.
 - Each run of the forwarder numbers its batches in a new `stream`, carrying on from the folder's last number. A batch that already has a number keeps its stream, number and body.
 - If a buffer folder is restored or cloned, samples that the copy still holds may arrive twice, in different streams. They may also arrive from one copy and be in a gap from another.
-- A **gap** says that `count` samples of a channel were dropped, with times from `from` to `to`, inclusive.
+- A **gap** says that `count` samples of a channel were dropped, with times from `from` to `to`, inclusive. That range may also include samples that were delivered live, which aren't in the count, so don't discard what's stored in it.
 - A gap with `"withdrawn_batch": 7` says that batch 7 was dropped before it was confirmed, and won't be sent again. If that batch is of another stream than the report, the gap also has `withdrawn_stream`. If the office did get that batch, it should ignore the gap.
 - An **incident** may have cost samples that the forwarder can't name: `restarted`, `feed_lost`, `unreadable_line`, `damaged_file` or `disk_stalled`. Its times are by the rig's clock. `feed_lost` runs from the feed's last line to the last time that it was given up on.
 - `restarted` runs from when the last run stopped reading to the new start. After a kill or a power cut, `from` may be up to a minute early, or more if the disk wasn't working, but is never later than the reading of a sample that was lost. If the buffer has no such time, or the clock now shows an earlier one, `from` equals `to`.
@@ -61,7 +67,13 @@ The proofs are about one run's bookkeeping, and the order of its calls. They don
 - A run numbers batches only in the stream that it drew at its start, and a withdrawal names its own batch's stream. That the draws differ, being random UUIDs, is only tested, and so is converting an older folder's ledger.
 - While a routine batch is unconfirmed, only critical samples are numbered. The outbox never offers a routine batch ahead of a report or a critical batch. That alarms are numbered and sent without waiting for its pauses, and that it gets its own turn, is only tested.
 - The store saves the ledger before it hands out a new batch, and before it removes a segment's file. That those saves outlast a power cut is only tested.
-- The JSON that's posted has the batch's stream, number, samples, gaps and incidents. The sender takes a batch as confirmed only after a 2xx with that batch's receipt, and the store confirms only the batch that it's told to. Passing the batch and that news between them is only tested.
+- The JSON that's posted has the batch's stream, number, label, samples, gaps and incidents. The sender takes a batch as confirmed only after a 2xx with that batch's receipt, and the store confirms only the batch that it's told to. Passing the batch and that news between them is only tested.
+
+**Live samples and the backlog**
+- After a live batch, the next new batch of samples is backlog if any backlog segment can be sent, and the reverse. A report, a drop or a damaged segment doesn't change whose turn it is. That the turn outlasts a restart is only tested.
+- Something is chosen whenever anything can be sent, and it's the oldest segment of its kind and priority. The order of the two priorities within a kind is only tested.
+- A batch is labeled as backlog just if its segment's time as live was over when it was chosen, and a report never is. Nothing that a start finds is live. That a segment's time ends `--live` after its newest sample was buffered is only tested.
+- When the file of a segment that went ahead of older ones is removed, the folder is synced. That the next start finds just the segments that were waiting, and reports any that are missing, is only tested.
 
 **The allowance**
 - For an allowance of any size, the slots, the spare room and two ledgers add up to no more than it, and one more slot wouldn't fit. Once it has started, the store never uses more slots than that.
@@ -72,11 +84,12 @@ The proofs are about one run's bookkeeping, and the order of its calls. They don
 Each file's checksum is checked whenever it's read, and so is the order of a saved ledger's batch numbers.
 
 ## What's only tested
-Everything else, including the feeds, odd values, the options, timeouts and pauses, catching up, stopping and https.
-- src/main.tests runs the whole program against a fake office, with kills, power cuts, disk faults, lost replies, refused batches and bad certificates.
+Everything else, including the feeds, odd values, the options, timeouts and pauses, how soon it catches up, the log, stopping and https.
+- src/main.tests runs the whole program against a fake office, with kills, power cuts, disk faults, lost replies, refused batches and bad certificates. It also times a forty-channel rig's catch-up after an hour's outage.
 - src/ledger_v1.tests opens ledgers that the earlier program wrote.
-- src/store.tests accounts for every sample in generated histories. It copies and restores the folder in others. It also tries a kill at each step of adding to a full buffer, followed by a power cut at each step of the next start. It has a disk fail from each of its calls on, and run short of bytes, of files and of quota. All of those disks are simulated.
+- src/store.tests accounts for every sample in generated histories. In others it checks each batch's label and turn against its samples' ages, or copies and restores the folder. It also tries a kill at each step of adding to a full buffer or of sending a live segment early, followed by a power cut at each step of the next start. It has a disk fail from each of its calls on, and run short of bytes, of files and of quota. All of those disks are simulated.
 - test/outage.py runs the built program through an outage and a catch-up. A larger run of it, with 31 million samples and a 500M allowance, took 75 s to buffer, 92 s to catch up, and 9 MB of memory.
+- test/catch_up.py sends live samples past a backlog, and kills the built program halfway.
 - test/slow_link.py runs it over a link that needs longer than `--timeout` for one batch.
 - test/https.py runs it with a token and real TLS. It's skipped if `openssl` is missing.
 - test/allowance.py overfills a 32M buffer and measures its real disk use. slow/allowance_500m.sh does the same at 500M, and has to be run by hand.
