@@ -238,6 +238,8 @@ pub fn Ledger.next_to_send(self, now: MonotonicTime) -> Segment? {
     }
   }
 
+  proof waiting.has_an_oldest_of_some_kind(@routine, now)
+  proof waiting.has_an_oldest_of_some_kind(@critical, now)
   @next_of(@kind_to_send(now), now)
 }
 

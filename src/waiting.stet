@@ -94,6 +94,15 @@ pub fn Waiting.oldest_of(self, kind: Kind, now: MonotonicTime) -> Int? {
   none
 }
 
+pub proof fn has_an_oldest_of_some_kind(waiting: Waiting, now: MonotonicTime) {
+  claim (waiting.size() == 0)
+    == (waiting.oldest_of(:live, now) is none and waiting.oldest_of(:backlog, now) is none)
+
+  if waiting.oldest() is some(first) {
+    prove waiting.has_of(:live, first, now) or waiting.has_of(:backlog, first, now)
+  }
+}
+
 // The segment that arriving samples may be added to. Any earlier one is as good as full, and adding
 // to it would make all of its samples go as live ones.
 pub fn Waiting.unfinished(self) -> Int? {
