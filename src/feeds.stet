@@ -3,6 +3,7 @@ import backoff
 import net
 import settings
 import streams
+import system
 import tasks
 import ./events
 import ./samples { Marks }
@@ -13,10 +14,17 @@ const max_line_bytes = 4096
 const first_pause = 250ms
 const longest_pause = 5s
 
+// What the log and the office call a feed.
+pub fn name_of(feed: settings.Peer) -> Text {
+  host: Str = feed.host
+  if host.has(':') { "[{host}]:{feed.port}" } else { "{host}:{feed.port}" }
+}
+
 // Follows the feed until the task is canceled, and connects again whenever it's lost. A feed that
 // hangs may never close its connection, so one that sends no line for `timeout` counts as lost.
 pub fn follow(feed: settings.Peer, timeout: Duration, marks: Marks) {
-  name = "{feed.host}:{feed.port}"
+  name = name_of(feed)
+  label: LogLine = "feed {system.unquoted_line(name)}"  // The log would quote or cut some names.
   var pauses = backoff.Backoff.new(Int.max_value(), first_pause, longest_pause)
   var is_known_down = false
   var accounted_until = Clock.monotonic()  // The time of the last line, or of the last loss.
@@ -25,20 +33,20 @@ pub fn follow(feed: settings.Peer, timeout: Duration, marks: Marks) {
     var has_warned = false
     reason = read_until_lost(feed, timeout, received => {
       accounted_until = Clock.monotonic()
-      if replace(edit is_known_down, false) { Log.line("feed {name} is back") }
+      if replace(edit is_known_down, false) { Log.line("{label} is back") }
       if received is some(line) {
         if samples.parse(line) is some(sample) { return events.send(:sample(sample)) }
         if samples.salvage(line, marks) is some(sample) { events.send(:sample(sample)) }
       }
 
-      if not replace(edit has_warned, true) { Log.line("feed {name} sent an unreadable line") }
+      if not replace(edit has_warned, true) { Log.line("{label} sent an unreadable line") }
       events.send(events.incident(:unreadable_line))
     })
 
     if tasks.is_canceled() { return }
 
     // Each failed try is an incident, so that together they tell the office how long it lasted.
-    if not replace(edit is_known_down, true) { Log.line("feed {name} is down: {reason}") }
+    if not replace(edit is_known_down, true) { Log.line("{label} is down: {reason}") }
     now = Clock.monotonic()
     events.send(events.incident(:feed_lost, now - replace(edit accounted_until, now)))
 

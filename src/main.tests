@@ -209,6 +209,40 @@ test "mistakes in the options are refused, and so is a second copy" {
   })
 }
 
+// ## Which feed had the trouble
+
+fn start_with_feeds(given: [Str], options: Str = "") -> HostProcess {
+  start_command(
+    arguments("1M").replace("127.0.0.1:7001 --feed 127.0.0.1:7002", given.join(" --feed "))
+      + options
+  )
+}
+
+test "a feed is named by its whole host as it was given, and its port's number" {
+  long_host = "Rig-7.".repeat(200) + "example"
+  on_rig(() => {
+    close("floor")
+    close("pumps")
+    forwarding = start_with_feeds([
+      "[fd00::5]:7001",
+      "MudLog:07002",
+      "mudlog:7002",
+      "[FD00:0::05]:7001",
+      "{long_host}:7003",
+    ])
+    wait(15s)
+
+    names: List<Text> = [
+      "[fd00::5]:7001",
+      "MudLog:7002",
+      "mudlog:7002",
+      "[FD00:0::05]:7001",
+      "{long_host}:7003",
+    ]
+    for name in names { expect forwarding.stderr().contains("feed {name} is down") }
+  })
+}
+
 // ## The link
 
 test "pauses grow to a minute, and start again from a second once a batch gets through" {
