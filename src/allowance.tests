@@ -15,6 +15,14 @@ test "at a real rig's sizes, the segments take nearly all of the allowance and n
   expect total / 100 * 99 <= in_segments <= total - 268 * 1024
 }
 
+const without_feed: List<Incident> = [
+  :restarted,
+  :feed_lost,
+  :unreadable_line,
+  :damaged_file,
+  :disk_stalled,
+]
+
 test "the fullest ledger fits in the room that's kept for it" {
   latest = Moment.from_seconds(253_402_300_799)
   names = List.filled_by(each(70, 600), i => i.zero_pad(64))
@@ -27,7 +35,7 @@ test "the fullest ledger fits in the room that's kept for it" {
     full.add_segment(:routine, instant(0))
     full.seal("s".repeat(36), all, instant(0))
     for _ in 0..2 { full.drop_next(:routine, all, marks) }
-    for incident in Incident.all { full.note(incident, latest, latest) }
+    for incident in without_feed { full.note(incident, latest, latest) }
   }
 
   expect full.outbox.batches[0].contents is :report(sent) and sent.withdrawn.size == 1
@@ -48,7 +56,7 @@ test "the fullest ledger with two batches fits too, with the slots that they kee
     full.seal("s".repeat(36), all[..1], instant(0))
     full.add_segment(:routine, instant(0))
     full.drop_next(:routine, all, marks)
-    for incident in Incident.all { full.note(incident, latest, latest) }
+    for incident in without_feed { full.note(incident, latest, latest) }
   }
 
   expect full.slots_used() == 2 and full.outbox.batches.size == 3

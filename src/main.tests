@@ -243,6 +243,30 @@ test "a feed is named by its whole host as it was given, and its port's number" 
   })
 }
 
+// As the last program that named no feeds wrote it. Batch 1 is an unconfirmed report.
+const ledger_with_unnamed_report =
+  "880000ea05502ddc52355a04666b83189d021eff4d9735696406839e229661a6fb81f98860606084241fb04ac0"
+    + "9099cb00e0000084241fb04ac09099cb00e000000000820fdd5fe9a1040a32ff4e766bed825824663330323532"
+    + "39322d623662362d343135652d626564332d3530306133616661363033300001c1502d839e229661a6fb81f988"
+    + "606064c0b0d583610ab81545e41e24d976356964061e24d9763569640601c00a6e83610ab81545e41e5fd97635"
+    + "6964061e16d97635696406010207d2f2fb"
+
+test "an older folder's numbered report keeps its bytes, and gains no feed" {
+  on_rig(() => {
+    write_file("buffer/ledger", codec.from_hex(ledger_with_unnamed_report) else panic("it's hex"))
+    since = checkpoint()
+    _ = start_forwarder()
+    wait(3s)
+
+    expect since.outgoing_calls("POST")[0].body
+      == `{"stream":"f3025292-b6b6-415e-bed3-500a3afa6030","batch":1,"samples":[],"gaps":[],`
+        + `"incidents":[{"kind":"unreadable_line","from":"2027-01-06T16:28:11.588900Z",`
+        + `"to":"2027-01-06T16:28:11.588900Z","count":1},`
+        + `{"kind":"feed_lost","from":"2027-01-06T16:28:11.588886Z",`
+        + `"to":"2027-01-06T16:28:11.588959Z","count":1}]}`
+  })
+}
+
 // ## The link
 
 test "pauses grow to a minute, and start again from a second once a batch gets through" {

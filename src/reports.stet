@@ -1,5 +1,5 @@
-// What the office is told about missing samples. A report grows with the number of channels, and
-// not with the number of samples that are lost, so there's always room for it.
+// What the office is told about missing samples. A report grows with the number of channels and
+// feeds, and not with the number of samples that are lost, so there's always room for it.
 import ./samples { Marks, Sample }
 
 // Once a list of gaps has this many, further unmarked channels share one, under a name that no
@@ -130,7 +130,20 @@ pub proof fn is_within_size_limit(gaps: Gaps, marks: Marks) {
 }
 
 // Something that may have cost samples whose channels and times the forwarder can't know.
-pub type Incident = restarted | feed_lost | unreadable_line | damaged_file | disk_stalled
+pub type Incident =
+  | restarted
+  | damaged_file
+  | disk_stalled
+  | of_feed(FeedTrouble, feed: Text)
+  // Only earlier programs recorded these two, which name no feed.
+  | feed_lost
+  | unreadable_line
+
+pub type FeedTrouble = feed_lost | unreadable_line
+
+pub fn Incident.feed(self) -> Text? {
+  if self is :of_feed(_, feed) { feed } else { none }
+}
 
 // The samples of a numbered batch that was given up. The office may have received it all the same.
 pub data Withdrawal { stream: Text, batch: Int, gaps: Gaps }

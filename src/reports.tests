@@ -31,3 +31,21 @@ test "incidents of one kind are counted together" {
   expect report.incidents[:disk_stalled] == Span { from: second(1), to: second(70), count: 2 }
   expect not report.is_empty()
 }
+
+test "each feed's incidents are counted apart, and so are those that name no feed" {
+  var report = Report {}
+  report.note(:of_feed(:feed_lost, "a:1"), second(0), second(10))
+  report.note(:feed_lost, second(1), second(11))
+  report.note(:of_feed(:feed_lost, "b:1"), second(2), second(12))
+  report.note(:of_feed(:feed_lost, "a:1"), second(3), second(13))
+  report.note(:of_feed(:feed_lost, "A:1"), second(4), second(14))
+  report.note(:of_feed(:unreadable_line, "a:1"), second(99), second(99))
+
+  expect report.incidents == Map.of_pairs([
+    (:of_feed(:feed_lost, "a:1"), Span { from: second(0), to: second(13), count: 2 }),
+    (:feed_lost, Span { from: second(1), to: second(11), count: 1 }),
+    (:of_feed(:feed_lost, "b:1"), Span { from: second(2), to: second(12), count: 1 }),
+    (:of_feed(:feed_lost, "A:1"), Span { from: second(4), to: second(14), count: 1 }),
+    (:of_feed(:unreadable_line, "a:1"), Span { from: second(99), to: second(99), count: 1 }),
+  ])
+}

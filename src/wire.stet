@@ -24,7 +24,20 @@ data GapEntry {
   withdrawn_stream: Text?,  // Only if it isn't the report's own.
 }
 
-data IncidentEntry { kind: Incident, from: Moment, to: Moment, count: Int }
+// `feed` is left out if there's none, so an older folder's reports keep their bytes.
+data IncidentEntry { kind: IncidentKind, feed: Text?, from: Moment, to: Moment, count: Int }
+
+type IncidentKind = restarted | feed_lost | unreadable_line | damaged_file | disk_stalled
+
+fn kind_of(incident: Incident) -> IncidentKind {
+  match incident {
+    :restarted => :restarted
+    :damaged_file => :damaged_file
+    :disk_stalled => :disk_stalled
+    :of_feed(:feed_lost, _) | :feed_lost => :feed_lost
+    :of_feed(:unreadable_line, _) | :unreadable_line => :unreadable_line
+  }
+}
 
 // The body has all of the contents, and no other samples or gaps.
 spec fn Body.tells(self, contents: Contents) -> Bool {
@@ -35,8 +48,14 @@ spec fn Body.tells(self, contents: Contents) -> Bool {
         == report.withdrawn.flat_map(gone => {
           listed(gone.gaps, gone.batch, if gone.stream == @stream { none } else { gone.stream })
         }) + listed(report.gaps, none, none)
-      and every kind, span in report.incidents {
-        @incidents.has(IncidentEntry { kind, from: span.from, to: span.to, count: span.count })
+      and every incident, span in report.incidents {
+        @incidents.has(IncidentEntry {
+          kind: kind_of(incident),
+          feed: incident.feed(),
+          from: span.from,
+          to: span.to,
+          count: span.count,
+        })
       }
   }
 }
@@ -73,8 +92,14 @@ pub fn encode(batch: Batch) -> Text {
       })
 
       body.gaps = withdrawn + gap_entries(report.gaps, none, none)
-      body.incidents = report.incidents.map((kind, span) => {
-        IncidentEntry { kind, from: span.from, to: span.to, count: span.count }
+      body.incidents = report.incidents.map((incident, span) => {
+        IncidentEntry {
+          kind: kind_of(incident),
+          feed: incident.feed(),
+          from: span.from,
+          to: span.to,
+          count: span.count,
+        }
       })
     }
   }

@@ -45,3 +45,13 @@ test "a withdrawn batch of another stream is named with that stream" {
       + `{"channel":"depth","from":"2027-03-01T09:00:01.000Z","to":"2027-03-01T09:00:01.000Z",`
       + `"count":1,"withdrawn_batch":7,"withdrawn_stream":"earlier"}],"incidents":[]}`
 }
+
+test "a feed's incident names it" {
+  var report = Report {}
+  report.note(:of_feed(:feed_lost, "mudlog:7001"), second(600), second(658), 16)
+
+  expect encode(Batch { stream: "s", number: 8, contents: :report(report) })
+    == `{"stream":"s","batch":8,"samples":[],"gaps":[],"incidents":[`
+      + `{"kind":"feed_lost","feed":"mudlog:7001","from":"2027-03-01T09:10:00.000Z",`
+      + `"to":"2027-03-01T09:10:58.000Z","count":16}]}`
+}
