@@ -459,3 +459,13 @@ pub fn Ledger.max_gaps(self, marks: Marks) -> Int {
 
   most
 }
+
+// The same for the bytes that any one report's incidents of feeds take.
+pub fn Ledger.max_feed_bytes(self, feed_names: Set<Text>) -> Int {
+  var most = @report.max_feed_bytes(feed_names)
+  for batch in @outbox.batches {
+    if batch.contents is :report(report) { most = max(most, report.max_feed_bytes(feed_names)) }
+  }
+
+  most
+}

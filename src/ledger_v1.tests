@@ -2,7 +2,7 @@
 import clock { FakeRandom }
 import codec
 import system { FakeDisk, FakeLog }
-import ./fixtures { reading, rig_marks }
+import ./fixtures { reading, rig_feeds, rig_marks }
 import ./folder { Folder }
 import ./ledger { Segment }
 import ./segments
@@ -50,7 +50,7 @@ fn save_waiting_alarms() {
 fn delivered_from(ledger_hex: Str) -> List<Batch> {
   Fs.write_file("buffer/ledger", codec.from_hex(ledger_hex) else panic("it's hex"))
   _ = Random.bytes(16)  // The old stream was made from this fake's first bytes.
-  var store = Store.open("buffer", 341_000, rig_marks, 2m), delivered = List<Batch>()
+  var store = Store.open("buffer", 341_000, rig_marks, rig_feeds, 2m), delivered = List<Batch>()
   loop {
     store.fill_outbox()
     batch = store.ledger.outbox.next_to_try(is_routine_turn: true) else return delivered

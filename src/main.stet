@@ -4,6 +4,7 @@ import io
 import settings
 import sockets
 import tasks
+import ./feeds
 import ./forwarder
 import ./office { Office }
 import ./samples { Channel, Marks }
@@ -58,8 +59,10 @@ fn main() -> u8 {
   destination = Office.new(url, options.timeout) catch e { return refuse("{e}") }
 
   marks = Marks { critical: Set.of(options.critical), routine: Set.of(options.routine) }
+  feed_names = Set.of(options.feeds.map(feed => feeds.name_of(feed)))
   (exit_code, _) = sockets.until_signal([:term, :int, :hup], stop_grace, () => {
-    buffer = Store.open(options.buffer.path(), allowed_bytes, marks, options.live) catch e {
+    path = options.buffer.path()
+    buffer = Store.open(path, allowed_bytes, marks, feed_names, options.live) catch e {
       return if tasks.is_canceled() { 0 } else { refuse("{e}") }
     }
 

@@ -178,3 +178,23 @@ pub fn Report.max_gaps(self, marks: Marks) -> Int {
   for withdrawal in @withdrawn { most = max(most, withdrawal.gaps.max_size(marks)) }
   most
 }
+
+// An upper bound on one encoded incident, apart from its feed's name.
+const incident_overhead = 48
+
+// The most bytes that this report's incidents of feeds can come to take, in a run that reads these
+// feeds. It may hold those of feeds that only an earlier run was given.
+pub fn Report.max_feed_bytes(self, feed_names: Set<Text>) -> Int {
+  var total = 0
+  for name in feed_names {
+    total += FeedTrouble.all.size * (incident_overhead + name.size)
+  }
+
+  for incident, _ in @incidents {
+    if incident is :of_feed(_, name) and not feed_names.has(name) {
+      total += incident_overhead + name.size
+    }
+  }
+
+  total
+}

@@ -65,7 +65,14 @@ DamagedLedger is Shown {
   }
 }
 
-pub fn Store.open(path: Path, allowed_bytes: Int, marks: Marks, live_for: Duration) -> Store {
+// Keeps room for the incidents of the feeds that are named, so no other feed's may be noted.
+pub fn Store.open(
+  path: Path,
+  allowed_bytes: Int,
+  marks: Marks,
+  feed_names: Set<Text>,
+  live_for: Duration,
+) -> Store {
   claim if succeeds {
     any load_ledger(_, _) returned saved { result.ledger.outbox.continues(saved.outbox) }
   }
@@ -83,7 +90,7 @@ pub fn Store.open(path: Path, allowed_bytes: Int, marks: Marks, live_for: Durati
   }
 
   claim if succeeds {
-    any Allowance.new(total, _) returned room {
+    any Allowance.new(total, _, _) returned room {
       total == allowed_bytes and identical(room, result.allowance)
     }
   }
@@ -91,7 +98,7 @@ pub fn Store.open(path: Path, allowed_bytes: Int, marks: Marks, live_for: Durati
   files = Folder.open(path)
   found = files.names().filter_map(name => segments.from_name(name))
   saved = load_ledger(files, found)
-  room = Allowance.new(allowed_bytes, saved.max_gaps(marks))
+  room = Allowance.new(allowed_bytes, saved.max_gaps(marks), saved.max_feed_bytes(feed_names))
   var store = Store {
     folder: files,
     allowance: room,

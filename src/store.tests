@@ -3,9 +3,9 @@ import io
 import system { FakeDisk, FakeLog }
 import tasks
 import ./blind_disk { BlindDisk }
-import ./fixtures { reading, rig_marks, second }
+import ./fixtures { reading, rig_feeds, rig_marks, second }
 import ./outbox { Batch }
-import ./reports { Span }
+import ./reports { FeedTrouble, Span }
 import ./wire
 
 with Fs, Disk, FileInfo, FileControl = FakeDisk.new(),
@@ -18,7 +18,7 @@ const files_when_empty =
   ["ledger", "spare", "spare-1", "spare-2", "spare-3", "spare-4"].map(name => "buffer/{name}")
 
 fn open(allowed_bytes: Int = 10_000_000, live_for: Duration = 0s) -> Store {
-  Store.open("buffer", allowed_bytes, rig_marks, live_for)
+  Store.open("buffer", allowed_bytes, rig_marks, rig_feeds, live_for)
 }
 
 fn readings(channel: Str, from: Int, to: Int) -> List<Sample> {
@@ -325,6 +325,40 @@ test "a lower allowance takes effect at the start, and routine samples go first"
   delivered = after.deliver_all()
   expect samples_in(delivered) == bulky("alarm", 0, 45) + bulky("depth", 285, 300)
   expect_accounted_for(added, delivered)
+}
+
+fn Store.note_all_trouble(edit self, feed_names: Set<Text>) {
+  for trouble in FeedTrouble.all {
+    @note(feed_names.map(name => (Incident.of_feed(trouble, name), second(0), second(0))))
+  }
+}
+
+test "a full buffer has room for the trouble of many feeds, even those of earlier runs" {
+  allowed_bytes = 3 << 20
+  for run in 0..4 {
+    feed_names = Set.of(List.filled_by(100, n => "{"h".repeat(250)}-{run}:{n}"))
+    var store = Store.open("buffer", allowed_bytes, rig_marks, feed_names, 0s)
+    store.add(bulky("alarm", 0, 3000))
+    store.note_all_trouble(feed_names)
+    if run == 2 { store.fill_outbox() }
+    store.note_all_trouble(feed_names)
+
+    next_ledger = Fs.files["buffer/ledger"].size.round_up(4096)
+    expect store.ledger.slots_used() == store.allowance.slots
+    expect bytes_on_disk() + next_ledger <= allowed_bytes
+  }
+}
+
+test "a restart with the same feeds, or fewer, drops nothing to make room for their trouble" {
+  names = List.filled_by(100, n => "mudlog:{n}")
+  var before = Store.open("buffer", 1 << 20, rig_marks, Set.of(names), 0s)
+  added = bulky("depth", 0, 15 * before.allowance.slots)
+  before.add(added)
+  before.note_all_trouble(Set.of(names))
+  _ = take before
+
+  var after = Store.open("buffer", 1 << 20, rig_marks, Set.of(names[..each(1, 100)]), 0s)
+  expect samples_in(after.deliver_all()) == added
 }
 
 test "a disk that's smaller than the allowance sheds in the same way" {
