@@ -43,6 +43,12 @@ It takes `POST /batches` below the `--office` address, so give each rig a path o
 - A **gap** says that `count` samples of a channel were dropped, with times from `from` to `to`, inclusive. That range may also include samples that were delivered live, which aren't in the count, so don't discard what's stored in it.
 - A gap with `"withdrawn_batch": 7` says that batch 7 was dropped before it was confirmed, and won't be sent again. If that batch is of another stream than the report, the gap also has `withdrawn_stream`. If the office did get that batch, it should ignore the gap.
 - An **incident** may have cost samples that the forwarder can't name: `restarted`, `feed_lost`, `unreadable_line`, `damaged_file` or `disk_stalled`. Its times are by the rig's clock. `feed_lost` runs from the feed's last line to the last time that it was given up on.
+- A `feed_lost` or an `unreadable_line` says which feed had the trouble:
+
+      {"kind":"feed_lost","feed":"mudlog:7001","from":"2027-03-01T09:10:00.000Z","to":"2027-03-01T09:10:58.000Z","count":16}
+
+  `feed` is the whole host as `--feed` gave it, a colon and the port's number, which is also how the rig's log names it. An IPv6 host is in brackets, as in `[fd00::5]:7001`. Two spellings of a host are two feeds, and a feed that's given twice is one. Other incidents, samples and gaps have no such field.
+- A report has one entry for each of those two kinds and each feed that had it, in any order, and its `from`, `to` and `count` are for that feed alone. What an earlier version of the forwarder recorded has an entry of its own with no `feed`, and may be of any of the feeds.
 - `restarted` runs from when the last run stopped reading to the new start. After a kill or a power cut, `from` may be up to a minute early, or more if the disk wasn't working, but is never later than the reading of a sample that was lost. If the buffer has no such time, or the clock now shows an earlier one, `from` equals `to`.
 
 ## What's proved

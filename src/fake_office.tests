@@ -14,7 +14,7 @@ pub data Gap {
   withdrawn_stream: Text? = none,
 }
 
-pub data Incident { kind: Text, from: Moment, to: Moment, count: Int }
+pub data Incident { kind: Text, feed: Text?, from: Moment, to: Moment, count: Int }
 
 pub data Posted is Json {
   stream: Text,
@@ -42,6 +42,12 @@ pub FakeOffice is Peers {
     posted = json.try_decode<Posted>(request.body) else panic("a batch is always readable")
     expect request.body.contains(`"backlog":`) == (posted.backlog == true)
     expect posted.backlog is none or not posted.samples.is_empty()
+    expect request.body.count(`"feed":`) == posted.incidents.count(entry => {
+      entry.feed is not none and entry.kind is "feed_lost" | "unreadable_line"
+    })
+
+    expect Set.of(posted.incidents.map(entry => (copy entry.kind, copy entry.feed))).size
+      == posted.incidents.size
     expect @bodies.get_or_insert((copy posted.stream, posted.batch), request.body) == request.body
     if @refusal is some(refusal) and posted.samples.any(sample => sample.value.has(0)) {
       @refused_at.push(request.at)

@@ -40,7 +40,7 @@ pub fn follow(feed: settings.Peer, timeout: Duration, marks: Marks) {
       }
 
       if not replace(edit has_warned, true) { Log.line("{label} sent an unreadable line") }
-      events.send(events.incident(:unreadable_line))
+      events.send(events.incident(:of_feed(:unreadable_line, name)))
     })
 
     if tasks.is_canceled() { return }
@@ -48,7 +48,9 @@ pub fn follow(feed: settings.Peer, timeout: Duration, marks: Marks) {
     // Each failed try is an incident, so that together they tell the office how long it lasted.
     if not replace(edit is_known_down, true) { Log.line("{label} is down: {reason}") }
     now = Clock.monotonic()
-    events.send(events.incident(:feed_lost, now - replace(edit accounted_until, now)))
+    events.send(
+      events.incident(:of_feed(:feed_lost, name), now - replace(edit accounted_until, now))
+    )
 
     // A feed that was only quiet may speak at any moment, so there's no pause after a long try.
     if Clock.monotonic() - started >= min(timeout, longest_pause) {

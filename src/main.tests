@@ -12,7 +12,7 @@ import server/scenarios {
   run_command, main_host, move_clock, set_disk_fault, set_peer, start_command, wait, write,
   write_bytes, write_file,
 }
-import ./fake_office { FakeOffice, Gap, Posted }
+import ./fake_office { FakeOffice, Gap, Incident, Posted }
 import ./fixtures { reading, second }
 
 with scenarios
@@ -211,11 +211,123 @@ test "mistakes in the options are refused, and so is a second copy" {
 
 // ## Which feed had the trouble
 
+const feed_a = "127.0.0.1:7001"  // "floor"
+const feed_b = "127.0.0.1:7002"  // "pumps"
+
 fn start_with_feeds(given: [Str], options: Str = "") -> HostProcess {
   start_command(
     arguments("1M").replace("127.0.0.1:7001 --feed 127.0.0.1:7002", given.join(" --feed "))
       + options
   )
+}
+
+fn wait_until(time: Moment) { wait(time - Clock.now()) }
+
+fn fail_an_alarm_as_batch_1() {
+  break_link()
+  emit("floor", line("alarm", 0))
+  wait(2s)
+}
+
+// Brings the link back, and returns the incidents of batch 2 in the order of their feeds and kinds.
+fn incidents_of_batch_2() -> List<Incident> {
+  mend_link()
+  expect becomes_true(65s, () => Peers.stored.size >= 2)
+  expect contents(Peers.stored[..1]) == ["alarm 0"] and Peers.stored[1].batch == 2
+  Peers.stored[1].incidents.sorted_by(entry => "{entry.feed else ""} {entry.kind}")
+}
+
+fn summary(incidents: [Incident]) -> List<Text> {
+  incidents.map(entry => "{entry.count} {entry.kind} of {entry.feed else "no feed"}")
+}
+
+fn expect_span(incident: Incident, from: Moment, to: Moment) {
+  expect from - 500ms < incident.from < from + 500ms
+  expect to - 500ms < incident.to < to + 500ms
+}
+
+test "an unreadable line is put down to the feed that sent it, and to no other" {
+  on_rig(() => {
+    _ = start_forwarder()
+    emit("floor", lines("depth", 3))
+    emit("pumps", "junk\n")
+    wait(5s)
+
+    expect Peers.values() == "0 1 2"
+    expect summary(Peers.stored.flat_map(posted => posted.incidents))
+      == ["1 unreadable_line of {feed_b}"]
+  })
+}
+
+test "two feeds' unreadable lines each have their own count and times" {
+  on_rig(() => {
+    _ = start_forwarder()
+    start = Clock.now()
+    fail_an_alarm_as_batch_1()
+    for at, feed in ["floor", "floor", "pumps", "pumps", "floor"] {
+      wait_until(start + 1m * (at + 1))
+      emit(feed, "junk\n")
+    }
+
+    wait(2s)
+    reported = incidents_of_batch_2()
+    expect summary(reported) == ["3 unreadable_line of {feed_a}", "2 unreadable_line of {feed_b}"]
+    expect_span(reported[0], start + 1m, start + 5m)
+    expect_span(reported[1], start + 3m, start + 4m)
+  })
+}
+
+test "a feed that's only quiet doesn't widen the time that another was dead" {
+  on_rig(() => {
+    _ = start_with_feeds([feed_a, feed_b], " --feed-timeout 5m")
+    start = Clock.now()
+    fail_an_alarm_as_batch_1()
+    for n in 3..=720 {
+      wait_until(start + 1s * n)
+      if n == 660 { listen_at("pumps", 7002) }
+      if n <= 600 or n >= 660 { emit("pumps", line("depth", n)) }
+      if n == 600 { close("pumps") }
+    }
+
+    [quiet, dead] = incidents_of_batch_2() else panic("two feeds were lost")
+    expect summary([quiet]) == ["2 feed_lost of {feed_a}"]
+    expect_span(quiet, start, start + 10m)
+    expect dead.kind == "feed_lost" and dead.feed == feed_b
+    expect start + 10m <= dead.from < start + 10m + 500ms
+    expect start + 10m + 50s <= dead.to <= start + 11m
+  })
+}
+
+test "an incident keeps its feed through a restart that isn't given that feed" {
+  on_rig(() => {
+    first = start_forwarder()
+    fail_an_alarm_as_batch_1()
+    emit("floor", "junk\n")
+    first.signal(:term)
+    expect first.wait_for_exit(1s) == 0
+
+    open_feeds()
+    _ = start_with_feeds([feed_b])
+    emit("pumps", "junk\n")
+    wait(3s)
+    expect summary(incidents_of_batch_2()) == [
+      "1 restarted of no feed",
+      "1 unreadable_line of {feed_a}",
+      "1 unreadable_line of {feed_b}",
+    ]
+  })
+}
+
+test "the two connections of a feed that's given twice share their incident" {
+  again = each(feed_a, "127.0.0.1:07001")
+  on_rig(() => {
+    listen_at("floor again", 7001)
+    _ = start_with_feeds([feed_a, again])
+    fail_an_alarm_as_batch_1()
+    for connection in ["floor", "floor again"] { emit(connection, "junk\n") }
+    wait(3s)
+    expect summary(incidents_of_batch_2()) == ["2 unreadable_line of {feed_a}"]
+  })
 }
 
 test "a feed is named by its whole host as it was given, and its port's number" {
@@ -240,10 +352,36 @@ test "a feed is named by its whole host as it was given, and its port's number" 
       "{long_host}:7003",
     ]
     for name in names { expect forwarding.stderr().contains("feed {name} is down") }
+    expect Set.of(Peers.incidents("feed_lost").map(lost => copy lost.feed))
+      == Set.of(names.map(name => some(copy name)))
   })
 }
 
-// As the last program that named no feeds wrote it. Batch 1 is an unconfirmed report.
+// As the last program that named no feeds wrote it. Batch 1 is unconfirmed, and has alarm 0. Two
+// unreadable lines came after that.
+const ledger_with_unnamed_incidents =
+  "880000ea05502ddc52355a04666b83189d021efdb27635696406839e229661a6fb81f988606062c0b0d583610a"
+    + "b81545e41e48106f356964061e41106f356964060284241fb04ac09099cb01e0010084241fb04ac09099cb00e0"
+    + "00000100820fdd5fe9a1040a32ff4e766bed82582461663465306231632d316537302d343864322d386632302d"
+    + "6233633237386234383464370001c29aafc0dc52a10366739491d8c645616c61726d41301e0004083ea1680602"
+    + "fbc7f029"
+
+test "an older folder's incidents name no feed, and stay apart from those that do" {
+  on_rig(() => {
+    write_file(
+      "buffer/ledger",
+      codec.from_hex(ledger_with_unnamed_incidents) else panic("it's hex"),
+    )
+    break_link()
+    _ = start_forwarder()
+    emit("floor", "junk\n")
+    wait(3s)
+    expect summary(incidents_of_batch_2())
+      == ["1 restarted of no feed", "2 unreadable_line of no feed", "1 unreadable_line of {feed_a}"]
+  })
+}
+
+// That program wrote this too. Batch 1 is an unconfirmed report.
 const ledger_with_unnamed_report =
   "880000ea05502ddc52355a04666b83189d021eff4d9735696406839e229661a6fb81f98860606084241fb04ac0"
     + "9099cb00e0000084241fb04ac09099cb00e000000000820fdd5fe9a1040a32ff4e766bed825824663330323532"
