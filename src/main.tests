@@ -3,6 +3,7 @@ import bytes
 import codec
 import crc
 import json
+import net
 import tasks
 import tls { CertificateError }
 import unix
@@ -195,6 +196,10 @@ fn expect_refused(given: Str, complaint: Str) {
 test "mistakes in the options are refused, and so is a second copy" {
   on_rig(() => {
     expect_refused(arguments("100K"), "at least 333K")
+    expect_refused(
+      arguments() + List.filled_by(18, n => " --feed 127.0.0.1:{8000 + n}").join(""),
+      "at least 349K",
+    )
     expect_refused(arguments("lots"), "must be a size")
     expect_refused(arguments() + " --routine alarm", "both critical and routine")
     expect_refused(arguments() + " --critical gas,h2s", "ASCII letters")
@@ -327,6 +332,69 @@ test "the two connections of a feed that's given twice share their incident" {
     for connection in ["floor", "floor again"] { emit(connection, "junk\n") }
     wait(3s)
     expect summary(incidents_of_batch_2()) == ["2 unreadable_line of {feed_a}"]
+  })
+}
+
+type Mishap = nothing | junk | hang_up
+data Episode { floor: Mishap, pumps: Mishap, is_link_up: Bool, ends_in_restart: Bool }
+type Episodes = List<Episode> where it.size <= 6
+
+fn act_out(mishap: Mishap, connection: Str, port: net.Port) {
+  emit(connection, line("depth", 0))
+  if mishap is :junk { emit(connection, "junk\n") }
+  if mishap is :hang_up { listen_at(connection, port) }
+}
+
+// The feed's entries divide these times among them, and each runs from its first to its last.
+fn expect_reported(kind: Str, feed: Str, times: [Moment]) {
+  var done = 0
+  for entry in Peers.incidents(kind).filter(incident => incident.feed == feed) {
+    expect 0 < entry.count <= times.size - done
+    expect_span(entry, times[done], times[done + entry.count - 1])
+    done += entry.count
+  }
+
+  expect done == times.size
+}
+
+test "whatever two feeds do at once, each one's trouble is reported once, as its own" (
+  episodes: Episodes,
+) {
+  on_rig(() => {
+    var forwarding = start_with_room(), history = List<(Moment, Episode)>()
+    for episode in episodes {
+      set_peer("office", if episode.is_link_up { :ok } else { :status(503) }, optional: true)
+      wait(10s)
+      history.push((Clock.now(), episode))
+      _ = tasks.all(
+        () => act_out(episode.floor, "floor", 7001),
+        () => act_out(episode.pumps, "pumps", 7002),
+      )
+
+      wait(100ms)
+      if episode.ends_in_restart {
+        forwarding.signal(:term)
+        expect forwarding.wait_for_exit(1s) == 0
+        open_feeds()
+        forwarding = start_with_room()
+      }
+    }
+
+    set_peer("office", :ok, optional: true)
+    wait(65s)
+    for (kind, mishap) in [("unreadable_line", Mishap.junk), ("feed_lost", Mishap.hang_up)] {
+      expect_reported(
+        kind,
+        feed_a,
+        history.filter(past => past.1.floor == mishap).map(past => past.0),
+      )
+      expect_reported(
+        kind,
+        feed_b,
+        history.filter(past => past.1.pumps == mishap).map(past => past.0),
+      )
+      expect Peers.incidents(kind).all(entry => entry.feed == feed_a or entry.feed == feed_b)
+    }
   })
 }
 
