@@ -23,6 +23,13 @@ pub fn name_of(feed: settings.Peer) -> Text {
 // Follows the feed until the task is canceled, and connects again whenever it's lost. A feed that
 // hangs may never close its connection, so one that sends no line for `timeout` counts as lost.
 pub fn follow(feed: settings.Peer, timeout: Duration, marks: Marks) {
+  // This feed's trouble is never put down to another, or to none.
+  claim before events.send(event) {
+    if event is :incident(incident, _, _) {
+      incident is :of_feed(_, named) and named == name_of(feed)
+    }
+  }
+
   name = name_of(feed)
   label: LogLine = "feed {system.unquoted_line(name)}"  // The log would quote or cut some names.
   var pauses = backoff.Backoff.new(Int.max_value(), first_pause, longest_pause)

@@ -161,6 +161,20 @@ pub fn Report.is_empty(self) -> Bool {
 }
 
 pub fn Report.note(edit self, incident: Incident, from: Moment, to: Moment, count: Int = 1) {
+  claim @incidents.get(incident) is some(span)
+    and if (old @incidents).get(incident) is some(was) {
+      span.count == was.count + count
+        and span.from == min(was.from, from)
+        and span.to == max(was.to, to)
+    } else {
+      span == Span { from, to, count }
+    }
+
+  // One feed's trouble never adds to another's count, or widens its time range.
+  claim every other: Incident {
+    other == incident or @incidents.get(other) == (old @incidents).get(other)
+  }
+
   @incidents[incident] = widen(@incidents.get(incident), Span { from, to, count })
 }
 

@@ -2,7 +2,7 @@
 // it's the same at every try. Don't add the time of sending, or anything from the options.
 import json { Json }
 import ./outbox { Batch, Contents }
-import ./reports { Gaps, Incident }
+import ./reports { Gaps, Incident, Span }
 import ./samples { Sample }
 
 data Body is Json {
@@ -39,7 +39,7 @@ fn kind_of(incident: Incident) -> IncidentKind {
   }
 }
 
-// The body has all of the contents, and no other samples or gaps.
+// The body has all of the contents, and no other samples, gaps or incidents.
 spec fn Body.tells(self, contents: Contents) -> Bool {
   match contents {
     :samples(_, held) => @samples == held and @gaps.is_empty() and @incidents.is_empty()
@@ -48,15 +48,24 @@ spec fn Body.tells(self, contents: Contents) -> Bool {
         == report.withdrawn.flat_map(gone => {
           listed(gone.gaps, gone.batch, if gone.stream == @stream { none } else { gone.stream })
         }) + listed(report.gaps, none, none)
+      and @incidents.size == report.incidents.size
       and every incident, span in report.incidents {
-        @incidents.has(IncidentEntry {
-          kind: kind_of(incident),
-          feed: incident.feed(),
-          from: span.from,
-          to: span.to,
-          count: span.count,
-        })
+        any entry in @incidents {
+          entry.is_about(incident)
+            and span == Span { from: entry.from, to: entry.to, count: entry.count }
+        }
       }
+  }
+}
+
+spec fn IncidentEntry.is_about(self, incident: Incident) -> Bool {
+  match incident {
+    :of_feed(trouble, feed) => @kind.name == trouble.name and @feed == feed
+    :restarted => @kind is :restarted and @feed is none
+    :damaged_file => @kind is :damaged_file and @feed is none
+    :disk_stalled => @kind is :disk_stalled and @feed is none
+    :feed_lost => @kind is :feed_lost and @feed is none
+    :unreadable_line => @kind is :unreadable_line and @feed is none
   }
 }
 
