@@ -32,7 +32,7 @@ None.
 - In an allowance, K is 1,024 bytes. With three channels, 268K of it is set aside for gaps and for a full disk, and the least allowance is 333K. Each further channel adds about 2K.
 - That has room for the incidents of four feeds with names like 192.168.0.9:7001. Each further one adds about 1K, and a long name more, in steps of 16K. A feed that's no longer given counts too, if a start finds its incidents unconfirmed.
 - The allowance supposes blocks of 4 KB, and 128 bytes of the folder's index for each segment. It leaves out other people's files in the folder, and the size that the folder's own index keeps from a larger allowance.
-- Lowering the allowance drops the excess at the next start, by the usual rules.
+- Lowering the allowance, or needing more of it for channels or feeds, drops the excess at the next start, by the usual rules.
 - If the disk, its count of files or a quota runs short before the allowance does, the buffer stops growing and drops by the usual rules. If something else fills the disk, routine segments are dropped until the spare room is back, or the buffer is down to four slots. Critical ones don't give way for that, so the forwarder may then stall until somebody frees some room.
 - If the disk fails, or is full with no spare room left, reading and sending wait until it works again. A stop that can't save within 30 s ends by its signal.
 - If nothing reads the forwarder's log, as in a paused terminal, all of its work waits.
@@ -44,4 +44,4 @@ None.
 - A routine batch that has failed, or that an earlier run left, holds up all the other routine samples, live or not. It has pauses of its own, and is tried again once its pause is over and the report and the live critical samples have caught up. With `--live 0s` it waits for all the critical samples. An alarm that comes while the last of those are on their way waits for the one try.
 - `--timeout` covers silence, so a try goes on while the link is taking the batch, for up to an hour. A proxy or a modem that takes a whole batch at once, usually under 70 KB of JSON, seems silent while it passes it on.
 - A file is damaged if its checksum is wrong, or if five reads of it fail while the disk still takes writes. A damaged segment is reported and skipped, and one that went missing while the forwarder was off is reported at the start. A damaged ledger stops the forwarder from starting. Removing it starts the numbers again, and loses the unconfirmed batches and unreported gaps.
-- A folder from any earlier program still opens, and its unconfirmed batches have no `backlog` field. The incidents that it recorded have no `feed`, and stay apart from those that do. After that, the earlier program takes its ledger for damaged.
+- A folder from any earlier program still opens, and its unconfirmed batches have no `backlog` field. The incidents that it recorded have no `feed`, and stay apart from those that do. After that, the earlier program may take its ledger for damaged.

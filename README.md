@@ -67,6 +67,12 @@ The proofs are about one run's bookkeeping, and the order of its calls. They don
 - The waiting report goes into its batch whole.
 - A ledger that's read at a start gains a `restarted` that begins no later than its record of how far reading had got. A save writes the samples that it has before that record. That the record is recent, and never ahead of a sample that's still on its way, is only tested.
 
+**Which feed had the trouble**
+- Every incident that a feed's reader passes on has that feed's name. How the name is spelled is only tested.
+- Adding an incident to a report raises just its own entry's count, and widens that entry's range by no more than it needs. No other feed's or kind's entry changes.
+- The JSON that's posted has one entry for each of the report's, with its kind, feed, times and count, and no others. `restarted`, `damaged_file` and `disk_stalled` never have a feed.
+- That each loss and each unreadable line gets from the reader into a report, once, and keeps its feed through a restart, is only tested.
+
 **Batches**
 - A batch of samples has exactly what was read from the one segment that it replaces. Adding to a segment keeps what was read from it. That every sample from a feed gets into a segment's file is only tested.
 - No method of the outbox, the ledger or the store changes a numbered batch or its stream, or gives out a number twice. A run carries on from the ledger that it reads, and starts the numbers again only if there's none.
@@ -84,18 +90,19 @@ The proofs are about one run's bookkeeping, and the order of its calls. They don
 **The allowance**
 - For an allowance of any size, the slots, the spare room and two ledgers add up to no more than it, and one more slot wouldn't fit. Once it has started, the store never uses more slots than that.
 - No segment is given more samples than its size estimate allows, and no list of gaps outgrows the number that room was kept for. A ledger that starts empty never has more than one batch of each priority, two reports and two withdrawals.
-- The sizes in those sums are estimates. That a sample, a gap and a folder's entry take no more than theirs is only tested. So is that a ledger's second batch of samples fits in the slots that the two keep, and so is the removal of files that are no longer needed.
+- The sizes in those sums are estimates. That a sample, a gap, the feeds' incidents and a folder's entry take no more than theirs is only tested. So is that a ledger's second batch of samples fits in the slots that the two keep, and so is the removal of files that are no longer needed.
 
 ## What's checked as it runs
 Each file's checksum is checked whenever it's read, and so is the order of a saved ledger's batch numbers.
 
 ## What's only tested
 Everything else, including the feeds, odd values, the options, timeouts and pauses, how soon it catches up, the log, stopping and https.
-- src/main.tests runs the whole program against a fake office, with kills, power cuts, disk faults, lost replies, refused batches and bad certificates. It also times a forty-channel rig's catch-up after an hour's outage.
+- src/main.tests runs the whole program against a fake office, with kills, power cuts, disk faults, lost replies, refused batches and bad certificates. It also times a forty-channel rig's catch-up after an hour's outage, accounts for two feeds' trouble in generated histories, and opens folders whose incidents name no feed.
 - src/ledger_v1.tests opens ledgers that the earlier program wrote.
 - src/store.tests accounts for every sample in generated histories. In others it checks each batch's label and turn against its samples' ages, or copies and restores the folder. It also tries a kill at each step of adding to a full buffer or of sending a live segment early, followed by a power cut at each step of the next start. It has a disk fail from each of its calls on, and run short of bytes, of files and of quota. All of those disks are simulated.
 - test/outage.py runs the built program through an outage and a catch-up. A larger run of it, with 31 million samples and a 500M allowance, took 75 s to buffer, 92 s to catch up, and 9 MB of memory.
 - test/catch_up.py sends live samples past a backlog, and kills the built program halfway.
+- test/many_feeds.py has 200 feeds send junk at once, and checks each one's counts after a restart. A larger run, with 1,000 feeds and 20 million lines, took 19 s.
 - test/slow_link.py runs it over a link that needs longer than `--timeout` for one batch.
 - test/https.py runs it with a token and real TLS. It's skipped if `openssl` is missing.
 - test/allowance.py overfills a 32M buffer and measures its real disk use. slow/allowance_500m.sh does the same at 500M, and has to be run by hand.
