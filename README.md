@@ -52,11 +52,17 @@ It takes `POST /batches` below the `--office` address, so give each rig a path o
 - `restarted` runs from when the last run stopped reading to the new start. After a kill or a power cut, `from` may be up to a minute early, or more if the disk wasn't working, but is never later than the reading of a sample that was lost. If the buffer has no such time, or the clock now shows an earlier one, `from` equals `to`.
 
 ## What's proved
-The proofs are about one run's bookkeeping, and the order of its calls. They don't say what a disk holds after a kill or a power cut, or that a call ends or doesn't panic.
+The proofs are about one run's bookkeeping, and the order of its steps. These things are only tested, for all of the rules below:
+- that each sample from a feed gets into a file, and that waiting samples and reports do get sent
+- what the disk holds after a kill or a power cut
+- that a start keeps all of the last run's waiting samples, unconfirmed batches, gaps and incidents, and whose turn it was
+- that the program doesn't hang or crash
+
+Samples wait in **segments**, which are files of up to 16 KB and one priority, routine or critical. Each takes one **slot** of the allowance, until its batch is confirmed or it's dropped. A **report** is the gaps and incidents that go in one batch. The **ledger** is the file that has the unconfirmed batches and the next report. The **spare room** is disk space that's held back, so that work can go on if the disk fills.
 
 **What's dropped**
 - Making room drops no critical sample while the buffer holds a routine one, or for the sake of a routine one. It never drops a numbered batch of critical samples or of gaps.
-- Each sample is filed under its channel's priority. That routine arrivals go in before the critical ones that came with them is only tested.
+- Arriving samples are sorted into routine and critical by this run's marks, so marking a channel later doesn't protect what's already buffered. That each lot then goes into a segment of its own priority, the routine lot first, is only tested.
 - A new segment causes one drop at most, and only if every slot is in use or the disk is short. A start drops only what's over the allowance, or what a short disk needs.
 - If a full disk has used up the spare room, routine segments go until it's back, none is left or the buffer is down to four slots. No critical sample or numbered batch goes for that.
 - Telling that a disk is short, or that a file is damaged, is only tested.
@@ -65,32 +71,32 @@ The proofs are about one run's bookkeeping, and the order of its calls. They don
 - A drop lets go of one segment, one batch or the arriving samples, and records just those samples. A segment that can't be read is recorded as a `damaged_file` incident instead.
 - Each gap's count rises by exactly the number of its own channel's dropped samples. Its range includes them all, never narrows, and begins and ends at one of them. Only an unmarked channel goes under `*`, and only in a list of 64 gaps or more.
 - The waiting report goes into its batch whole.
-- A ledger that's read at a start gains a `restarted` that begins no later than its record of how far reading had got. A save writes the samples that it has before that record. That the record is recent, and never ahead of a sample that's still on its way, is only tested.
+- The ledger records the time up to which the feeds have been read, and the samples in hand are saved before that time is. A start that finds such a ledger adds a `restarted` that begins no later than that time. That the time is recent, and never ahead of a sample that's still unsaved, is only tested.
 
 **Which feed had the trouble**
-- Every incident that a feed's reader passes on has that feed's name. How the name is spelled is only tested.
+- Every incident that a feed's reader passes on has that feed's name. How the name is spelled is only tested, and so is that two different feeds never share one.
 - Adding an incident to a report raises just its own entry's count, and widens that entry's range by no more than it needs. No other feed's or kind's entry changes.
 - The JSON that's posted has one entry for each of the report's, with its kind, feed, times and count, and no others. `restarted`, `damaged_file` and `disk_stalled` never have a feed.
-- That each loss and each unreadable line gets from the reader into a report, once, and keeps its feed through a restart, is only tested.
+- That each loss and each unreadable line is noticed, and gets from the reader into a report once, with the right kind, feed and times, is only tested.
 
 **Batches**
-- A batch of samples has exactly what was read from the one segment that it replaces. Adding to a segment keeps what was read from it. That every sample from a feed gets into a segment's file is only tested.
-- No method of the outbox, the ledger or the store changes a numbered batch or its stream, or gives out a number twice. A run carries on from the ledger that it reads, and starts the numbers again only if there's none.
+- A batch of samples has exactly what was read from the one segment that it replaces. Adding to a segment keeps what was read from it.
+- A numbered batch never changes its contents or its stream, and no number is given out twice. A run's numbers carry on from the ledger that it reads, and start again only if there's none.
 - A run numbers batches only in the stream that it drew at its start, and a withdrawal names its own batch's stream. That the draws differ, being random UUIDs, is only tested, and so is converting an older folder's ledger.
-- While a routine batch is unconfirmed, only critical samples are numbered. The outbox never offers a routine batch ahead of a report or a critical batch. That alarms are numbered and sent without waiting for its pauses, and that it gets its own turn, is only tested.
-- The store saves the ledger before it hands out a new batch, and before it removes a segment's file. That those saves outlast a power cut is only tested.
-- The JSON that's posted has the batch's stream, number, label, samples, gaps and incidents. The sender takes a batch as confirmed only after a 2xx with that batch's receipt, and the store confirms only the batch that it's told to. Passing the batch and that news between them is only tested.
+- While a routine batch is unconfirmed, no other routine samples are numbered. It's never chosen ahead of a numbered report or critical batch. That alarms don't wait for its pauses, and that it gets its own turn, is only tested.
+- The ledger is saved before a new batch can be sent, and before a segment's file is removed.
+- The JSON that's posted has the batch's stream, number, label, samples, gaps and incidents. A batch counts as confirmed only after a 2xx with its own receipt, and confirming it removes no other. Passing the batch from the buffer to the sender, and the confirmation back, is only tested.
 
 **Live samples and the backlog**
-- After a live batch, the next new batch of samples is backlog if any backlog segment can be sent, and the reverse. A report, a drop or a damaged segment doesn't change whose turn it is. That the turn outlasts a restart is only tested.
-- Something is chosen whenever anything can be sent, and it's the oldest segment of its kind and priority. The order of the two priorities within a kind is only tested.
-- A batch is labeled as backlog just if its segment's time as live was over when it was chosen, and a report never is. Nothing that a start finds is live. That a segment's time ends `--live` after its newest sample was buffered is only tested.
-- When the file of a segment that went ahead of older ones is removed, the folder is synced. That the next start finds just the segments that were waiting, and reports any that are missing, is only tested.
+- After a live batch, the next new batch of samples is backlog if any backlog segment can be sent, and the reverse. A report, a drop or a damaged segment doesn't change whose turn it is.
+- Choosing the next segment finds one if any can be sent, and it's the oldest of its kind (live or backlog) and priority. That critical ones go ahead of routine ones within a kind is only tested.
+- A batch is labeled as backlog exactly when its segment was no longer live as it was chosen, and a report never is. Every segment that a start finds begins as backlog. That a segment is live for `--live` after its newest sample was buffered is only tested.
+- When a segment goes ahead of older ones, the removal of its file is flushed to the disk. That the next start doesn't send it again, and reports just the segments that are really missing, is only tested.
 
 **The allowance**
-- For an allowance of any size, the slots, the spare room and two ledgers add up to no more than it, and one more slot wouldn't fit. Once it has started, the store never uses more slots than that.
+- For any allowance that's accepted, the slots, the spare room and two copies of the ledger add up to no more than it, and one more slot wouldn't fit. After its start, a run never uses more slots than that.
 - No segment is given more samples than its size estimate allows, and no list of gaps outgrows the number that room was kept for. A ledger that starts empty never has more than one batch of each priority, two reports and two withdrawals.
-- The sizes in those sums are estimates. That a sample, a gap, the feeds' incidents and a folder's entry take no more than theirs is only tested. So is that a ledger's second batch of samples fits in the slots that the two keep, and so is the removal of files that are no longer needed.
+- The sizes in those sums are estimates. That samples, gaps, incidents and the ledger's batches really fit in them, and that files are removed when they're no longer needed, is only tested. So the folder's real size on the disk isn't proved.
 
 ## What's checked as it runs
 Each file's checksum is checked whenever it's read, and so is the order of a saved ledger's batch numbers.
