@@ -33,7 +33,8 @@ It takes `POST /batches` below the `--office` address, so give each rig a path o
      "gaps":[{"channel":"depth","from":"2027-03-01T09:00:01.000Z","to":"2027-03-01T10:00:00.000Z","count":3600}],
      "incidents":[{"kind":"restarted","from":"2027-03-01T10:30:00.000Z","to":"2027-03-01T11:00:00.000Z","count":1}]}
 
-- It stores each `stream` and `batch` once, and then answers 2xx with `{"stored": 7}`, also to a repeat. After anything else, the same batch is tried again, with pauses that grow from a second to a minute.
+- It reads each post whole before it answers, even a repeat. An answer that comes sooner may not be taken.
+- It stores each `stream` and `batch` once, and then answers 2xx with `{"stored": 7}`, also to a repeat. That reply needs no Content-Length if it ends by closing the connection, but a receipt that's cut short confirms nothing. After anything else, the same batch is tried again, with pauses that grow from a second to a minute.
 - A batch of samples has `"backlog": true` if none of them was live when it was numbered, so the office can file it as history. Live batches and reports have no such field. A live batch may have older samples too, and a batch keeps what it was given, however late it arrives.
 - Samples don't arrive in the order of their times. While live samples and backlog can both be sent, new batches take turns between them, so live routine samples may come before old critical ones. Within each kind, the oldest go first and critical ones go ahead of routine ones, which get a turn whenever that kind's critical ones have caught up.
 - Batches can arrive out of their numbers' order too, since critical samples and reports go past a routine batch that has failed.

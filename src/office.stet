@@ -42,6 +42,7 @@ pub fn Office.post(self, batch: Batch) {
     headers: [("idempotency-key", key)],
     body: :json(body),
     max_body: max_reply_bytes,
+    allow_close_delimited: true,  // A receipt that's cut short isn't JSON, so it confirms nothing.
   }
 
   // Unlike `send`, this times out only on silence, so a slow link may take as long as it needs.
