@@ -10,6 +10,8 @@ Reads a drilling rig's samples from several local feeds, buffers them on disk, a
 
 `--help` also lists the two timeouts. If the office wants a bearer token, put it in OFFICE_TOKEN and use an https address. If its certificate is from a private authority, put the path of that authority's PEM file in SSL_CERT_FILE. Ctrl-C, SIGTERM or SIGHUP saves what has been read, and exits with 0. If the forwarder can't start, it says why and exits with 2.
 
+Setting up an https connection gets at least as long as `--timeout`, up to a ceiling of **25 seconds**. It passes about 2 KB and the office's certificates, so with 2.5 KB of those the link has to carry some 250 bytes a second. Plain http has no such ceiling.
+
 A sample is **live** for two minutes after it's buffered, by elapsed time, and is **backlog** from then on. So is all that an earlier run left. The two kinds take turns on the link, so catching up may take about twice as long as it would with the link to itself. The log says `catching up on the backlog`, and then `no backlog is left`.
 
 `--live DURATION` changes the two minutes. It has to be longer than one batch takes on the link, or samples become backlog while they wait for their turn. `--live 0s` makes every sample backlog, so the past goes first, and the log has neither line.
@@ -112,4 +114,5 @@ Everything else, including the feeds, odd values, the options, timeouts and paus
 - test/many_feeds.py has 200 feeds send junk at once, and checks each one's counts after a restart. A larger run, with 1,000 feeds and 20 million lines, took 19 s.
 - test/slow_link.py runs it over a link that needs longer than `--timeout` for one batch.
 - test/https.py runs it with a token and real TLS. It's skipped if `openssl` is missing.
+- test/https_links.py has https offices that give no length for their receipts or cut them short, and links that carry 300 bytes a second or are silent. It needs `openssl` too.
 - test/allowance.py overfills a 32M buffer and measures its real disk use. slow/allowance_500m.sh does the same at 500M, and has to be run by hand.

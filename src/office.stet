@@ -13,7 +13,9 @@ const longest_try = 1h
 pub type Office { api: web.Client }
 
 pub fn Office.new(url: Url, timeout: Duration) -> Office {
-  var api = web.Client { site: web.site(url), timeout }
+  // Without this, a TLS handshake gets 10 s at most. The client never gives one more than 25 s.
+  network = web.Network { connect_timeout: timeout }
+  var api = web.Client { site: web.site(url), timeout, network }
   if settings.has("OFFICE_TOKEN") { api.auth = web.bearer_from_env("OFFICE_TOKEN", url) }
   Office { api }
 }
