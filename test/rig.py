@@ -71,6 +71,9 @@ class Office(http.server.ThreadingHTTPServer):
     def values(self, channel):
         return [each["value"] for each in self.entries("samples") if each["channel"] == channel]
 
+    def count(self, kind):
+        return sum(each["count"] for each in self.entries("incidents") if each["kind"] == kind)
+
 
 class Rig:
     """A buffer folder and a feed, on which `alarm` is critical and `depth` is routine."""
