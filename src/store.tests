@@ -2,6 +2,7 @@ import clock { FakeRandom }
 import io
 import system { FakeDisk, FakeLog }
 import tasks
+import ./bad_files { BadFiles, Flaw }
 import ./blind_disk { BlindDisk }
 import ./fixtures { reading, rig_feeds, rig_marks, second }
 import ./outbox { Batch }
@@ -731,6 +732,104 @@ test "a long spell of failure changes nothing that's sent, at whichever call it 
 }
 
 test "nor does a disk that comes and goes" (spells: Spells) { expect_no_harm_from(spells) }
+
+// ## Files that go bad
+
+type Ordeal =
+  | arrive(depth: Burst, alarm: Burst)
+  | spoil(from_newest: u8, Flaw)
+  | mend_and_restart  // The files that can be read can be removed again.
+  | wait
+  | number
+  | deliver(count: Deliveries)
+  | cut_power
+
+type Ordeals = List<Ordeal> where it.size <= 16
+
+// What has been done to the files, and so what the office has to get.
+type Harm { bad: BadFiles = BadFiles {}, lost: List<Sample> = [], lost_files: Int = 0 }
+
+fn Harm.spoil(edit self, from_newest: Int, flaw: Flaw) {
+  names = Fs.files.keys().map(path => copy path.trim_prefix("buffer/")).sorted().reversed()
+  sound = names.filter(name => segments.from_name(name) is not none and not @bad.flaws.has(name))
+  if sound.is_empty() { return }
+  name = sound[from_newest % sound.size]
+  if not flaw.can_read {
+    saved = Fs.files["buffer/{name}"]
+    @lost.append(bytes.try_decode<List<Sample>>(saved[..saved.size - 4]) else panic("it's sound"))
+    @lost_files += 1
+  }
+
+  @bad.flaws[name] = flaw
+}
+
+fn Harm.expect_explained(self, added: [Sample], delivered: [Batch]) {
+  expect damaged_files_in(delivered) == @lost_files
+  known = (samples_in(delivered) + @lost).map(sample => sample.time)
+  expect Set.of(known).size == known.size
+  for channel in ["depth", "alarm"] {
+    gaps = gaps_in(delivered).filter(gap => gap.0 == channel).map(gap => gap.1)
+    lacking = added.filter(sample => sample.channel == channel and not known.has(sample.time))
+    expect gaps.sum(gap => gap.count) == lacking.size
+    expect lacking.all(sample => gaps.any(gap => gap.from <= sample.time <= gap.to))
+  }
+}
+
+// It starts with a backlog of each priority, so that live segments go ahead of older ones.
+fn expect_to_endure(ordeals: [Ordeal], allowed_bytes: Int) {
+  var store = open(allowed_bytes, live_for: 2m), harm = Harm {}, delivered = List<Batch>()
+  var added = bulky("depth", 0, 45) + bulky("alarm", 45, 90)
+  store.add(added)
+  _ = tasks.sleep(2m)
+  for ordeal in ordeals + [Ordeal.deliver(4), Ordeal.cut_power] {
+    if ordeal is :mend_and_restart { harm.bad.flaws.retain((_, flaw) => not flaw.can_read) }
+    if ordeal is :cut_power | :mend_and_restart {
+      _ = take store
+      Disk.restart(added.size)
+      store = with Fs, Disk, FileControl = copy harm.bad {
+        tasks.limit_waits(1m, () => open(allowed_bytes, 2m))
+      }
+    }
+
+    start = added.size
+    match ordeal {
+      :arrive(depth, alarm) => {
+        added.append(bulky("depth", start, start + depth))
+        added.append(bulky("alarm", start + depth, start + depth + alarm))
+      }
+      :spoil(from_newest, flaw) => harm.spoil(from_newest, flaw)
+      :wait => _ = tasks.sleep(2m)
+      else => {}
+    }
+
+    with Fs, Disk, FileControl = copy harm.bad {
+      without_stalling(() => {
+        store.add(added[start..])
+        if ordeal is :number { store.fill_outbox() }
+        for _ in 0..if ordeal is :deliver(count) { count } else { 0 } {
+          if store.deliver_one() is some(batch) { delivered.push(batch) }
+        }
+      })
+    }
+
+    expect bytes_on_disk() <= allowed_bytes + harm.bad.flaws.size * segments.max_bytes
+  }
+
+  with Fs, Disk, FileControl = copy harm.bad {
+    without_stalling(() => delivered.append(store.deliver_all()))
+  }
+
+  harm.expect_explained(added, delivered)
+  expect Fs.files.size == files_when_empty.size + harm.bad.flaws.size
+}
+
+test "whichever files go bad, work goes on, and each sample arrives once or is explained" (
+  ordeals: Ordeals,
+  is_room_short: Bool,
+) {
+  set_time_limit(120s)
+  expect_to_endure(ordeals, if is_room_short { four_slots + 80_000 } else { 10_000_000 })
+}
 
 // ## Kills and power cuts
 
