@@ -25,6 +25,11 @@ A channel is up to 64 ASCII letters, digits or `_-.:/`, and is routine if it isn
 
 A line whose value is missing, too long or not UTF-8 counts as an `unreadable_line`. On a critical channel it's forwarded all the same: bytes that aren't UTF-8 become U+FFFD, the value is then cut to 1,024 bytes at most, at a whole character, and a missing one is sent as empty text. A line of over 4,096 bytes, counting its end, isn't read at all.
 
+## Looking after the buffer
+Stop the forwarder before you delete its folder. If the folder goes during a run, nothing more is saved or sent.
+
+A damaged file of samples is skipped, and the office gets a `damaged_file`. A file that can't be removed is named in the log and left where it is, and its samples are never sent or counted again. Up to **16** such files are left out of the allowance, at 16 KB each, and each start tries to remove them. With more, all work waits until one of them can be removed, as it does for a failing disk.
+
 ## What the office has to do
 It takes `POST /batches` below the `--office` address, so give each rig a path of its own. A batch has either samples, or gaps and incidents:
 
@@ -108,9 +113,10 @@ Each file's checksum is checked whenever it's read, and so is the order of a sav
 Everything else, including the feeds, odd values, the options, timeouts and pauses, how soon it catches up, the log, stopping and https.
 - src/main.tests runs the whole program against a fake office, with kills, power cuts, disk faults, lost replies, refused batches and bad certificates. It also times a forty-channel rig's catch-up after an hour's outage, accounts for two feeds' trouble in generated histories, and opens folders whose incidents name no feed.
 - src/ledger_v1.tests opens ledgers that the earlier program wrote.
-- src/store.tests accounts for every sample in generated histories. In others it checks each batch's label and turn against its samples' ages, or copies and restores the folder. It also tries a kill at each step of adding to a full buffer or of sending a live segment early, followed by a power cut at each step of the next start. It has a disk fail from each of its calls on, and run short of bytes, of files and of quota. All of those disks are simulated.
+- src/store.tests accounts for every sample in generated histories. In others it checks each batch's label and turn against its samples' ages, or copies and restores the folder. It also tries a kill at each step of adding to a full buffer or of sending a live segment early, followed by a power cut at each step of the next start. It has a disk fail from each of its calls on, and run short of bytes, of files and of quota. Further histories have files that can't be read, changed or removed. All of those disks are simulated.
 - test/outage.py runs the built program through an outage and a catch-up. A larger run of it, with 31 million samples and a 500M allowance, took 75 s to buffer, 92 s to catch up, and 9 MB of memory.
 - test/catch_up.py sends live samples past a backlog, and kills the built program halfway.
+- test/bad_files.py makes one segment's system calls fail in the built program, through a restart. It's skipped if `strace` is missing or can't attach.
 - test/many_feeds.py has 200 feeds send junk at once, and checks each one's counts after a restart. A larger run, with 1,000 feeds and 20 million lines, took 19 s.
 - test/slow_link.py runs it over a link that needs longer than `--timeout` for one batch.
 - test/https.py runs it with a token and real TLS. It's skipped if `openssl` is missing.

@@ -6,6 +6,10 @@ import ./segments
 // With this many, a full buffer always holds something older than the samples that are arriving.
 pub const min_slots = 4
 
+// This many files that can't be removed are left out of the allowance. It's as many as one bad
+// block of ext4's inodes would spoil.
+pub const max_stuck_files = 16
+
 const block_bytes = 4096
 
 // A segment, and its entry in the folder. An entry takes 32 bytes on ext4, but the folder's blocks

@@ -1,6 +1,6 @@
 import bytes
 import ./fixtures { instant }
-import ./ledger { Ledger }
+import ./ledger { Ledger, SavedLedger, Segment }
 import ./reports { FeedTrouble, Incident }
 
 test "the smallest allowance has four slots" {
@@ -52,6 +52,12 @@ fn note_everything(edit full: Ledger, feed_names: Set<Text>, time: Moment) {
   }
 }
 
+fn saved_size(full: Ledger) -> Int {
+  stuck =
+    List.filled_by(max_stuck_files, n => Segment { priority: :critical, number: (1 << 56) - n })
+  bytes.encode(SavedLedger { ..full.saved(), stuck }).size
+}
+
 test "the fullest ledger fits in the room that's kept for it" {
   latest = Moment.from_seconds(253_402_300_799)
   names = List.filled_by(each(70, 600), i => i.zero_pad(64))
@@ -69,7 +75,7 @@ test "the fullest ledger fits in the room that's kept for it" {
   }
 
   expect full.outbox.batches[0].contents is :report(sent) and sent.withdrawn.size == 1
-  expect bytes.encode(full.saved()).size + segments.max_bytes <= limit
+  expect saved_size(full) + segments.max_bytes <= limit
   expect max_ledger_bytes(full.max_gaps(marks), full.max_feed_bytes(feed_names)) == limit
 }
 
@@ -91,7 +97,7 @@ test "the fullest ledger with two batches fits too, with the slots that they kee
   }
 
   expect full.slots_used() == 2 and full.outbox.batches.size == 3
-  ledger_bytes = (bytes.encode(full.saved()).size + 2 * segments.max_bytes).round_up(block_bytes)
+  ledger_bytes = (saved_size(full) + 2 * segments.max_bytes).round_up(block_bytes)
   left_by_a_kill = segments.max_bytes
   expect 2 * ledger_bytes + left_by_a_kill <= 2 * limit + 2 * segments.max_bytes
 }

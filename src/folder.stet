@@ -1,7 +1,8 @@
 // The buffer's folder. Each file in it is saved whole, with a checksum.
 //
 // Nobody may be watching the rig, so a disk that fails is tried again until it works. These calls
-// fail only if their task is canceled meanwhile.
+// fail only if their task is canceled meanwhile. One bad file isn't a failing disk, so the calls on
+// a file that's already there can give up on it.
 import backoff
 import crc
 import file_changes
@@ -15,7 +16,7 @@ const probe_file = "probe"
 const spare_entries = ["spare-1", "spare-2", "spare-3", "spare-4"]
 
 // A bad sector never gets better, and mustn't hold up the samples behind it.
-const max_bad_reads = 5
+const max_bad_tries = 5
 
 pub type Folder { files: io.Folder, lock: io.Lock }
 
@@ -46,6 +47,16 @@ pub fn Folder.names(self) -> List<Text> { keep_trying(() => @files.list_names())
 pub fn Folder.save(self, name: Str, take contents: List<u8>) {
   contents.put_be32(crc.crc32c(0, contents))
   keep_trying(() => @try_save(name, contents))
+}
+
+// Like `save`, but returns false if the file that's there is bad. It may have been replaced even
+// so.
+pub fn Folder.replace(self, name: Str, take contents: List<u8>) -> Bool {
+  contents.put_be32(crc.crc32c(0, contents))
+  @unless_bad(() => {
+    @try_save(name, contents)
+    true
+  }) else false
 }
 
 fn Folder.try_save(self, name: Str, contents: [u8]) {
@@ -81,13 +92,27 @@ pub fn Folder.hold_spare_room(self, size: Size) -> Bool {
 
 pub type Loaded = intact(List<u8>) | missing | damaged
 
-pub fn Folder.load(self, name: Str) -> Loaded {
-  var bad_reads = 0
-  keep_trying(() => verify(@files.read(name)) catch e {
-    if e.reason is :missing { return Loaded.missing }
-    if e.reason is :other and @is_disk_working() { bad_reads += 1 }
-    if bad_reads < max_bad_reads { fail e }
-    Loaded.damaged
+// A file that's too precious to give up on for its permissions is waited for, if they're the
+// trouble.
+pub fn Folder.load(self, name: Str, waits_if_denied: Bool = false) -> Loaded {
+  @unless_bad(waits_if_denied, () => {
+    verify(@files.read(name)) catch io.Error { reason: :missing, .. } { Loaded.missing }
+  }) else :damaged
+}
+
+// Returns none if the attempt keeps failing on account of its own file.
+fn Folder.unless_bad<T>(
+  self,
+  waits_if_denied: Bool = false,
+  attempt: fn() -> T fails io.Error,
+) -> T? {
+  var bad_tries = 0
+  keep_trying(() => some(attempt()) catch e {
+    may_be_bad = e.reason is :other | :is_folder | :link | :not_file
+      or (e.reason is :denied and not waits_if_denied)
+    if may_be_bad and @is_disk_working() { bad_tries += 1 }
+    if bad_tries < max_bad_tries { fail e }
+    none
   })
 }
 
@@ -111,8 +136,29 @@ fn verify(take saved: List<u8>) -> Loaded {
   :intact(saved)
 }
 
-// After a power cut the file may be back, unless something has been saved since.
-pub fn Folder.remove(self, name: Str) { keep_trying(() => @files.remove(name, durable: false)) }
+// Returns false if the file won't go, though the disk works. That harms no sample, so it's decided
+// with no pause. After a power cut a removed file may be back, unless something has been saved
+// since.
+pub fn Folder.remove(self, name: Str) -> Bool {
+  keep_trying(() => {
+    @files.remove(name, durable: false) catch e {
+      if not @is_disk_working() { fail e }
+      return @try_remove(name)
+    }
+
+    true
+  })
+}
+
+fn Folder.try_remove(self, name: Str) -> Bool {
+  @files.remove(name, durable: false) catch _ { return false }
+  true
+}
+
+// Waits until one of these files can be removed, and returns its position.
+pub fn Folder.remove_one_of(self, names: [Text]) -> Int {
+  keep_trying(() => names.find_where(name => @try_remove(name)) else fail @files.error("", :other))
+}
 
 // Makes the removals so far outlast a power cut.
 pub fn Folder.sync(self) {

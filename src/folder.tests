@@ -13,8 +13,7 @@ test "a file reads back, even if the disk failed at first" {
   folder.save("a", [1, 2, 3])
   expect folder.load("a") == :intact([1, 2, 3]) and Log.lines.size == 3
 
-  folder.remove("a")
-  expect folder.names().is_empty()
+  expect folder.remove("a") and folder.names().is_empty()
 }
 
 test "a file that has been changed or cut short is damaged" {
@@ -55,7 +54,7 @@ test "spare room that has lost one of its files is made whole again" {
   folder = Folder.open("buffer")
   expect folder.hold_spare_room(8192)
   whole = folder.names()
-  folder.remove(whole[each(0..whole.size)])
+  expect folder.remove(whole[each(0..whole.size)])
   expect folder.hold_spare_room(8192) and folder.names() == whole
 }
 

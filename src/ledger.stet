@@ -30,7 +30,7 @@ pub type Ledger {
     if (old self).is_compact() { @is_compact() }
   }
   // Samples and gaps leave only by the methods that account for them.
-  claim every pub method except [seal, skip_damaged, drop_next] {
+  claim every pub method except [seal, write_off, drop_next] {
     every segment: Segment {
       if (old self).is_waiting(segment) { @is_waiting(segment) }
     }
@@ -133,6 +133,19 @@ pub fn Ledger.note(edit self, incident: Incident, from: Moment, to: Moment, coun
   @report.note(incident, from, to, count)
 }
 
+// Lets go of a segment that couldn't be read, and counts it in the same step, so that no saved
+// ledger has one without the other. It makes no batch, so it takes no turn.
+pub fn Ledger.write_off(edit self, segment: Segment, now: Moment) {
+  proved require @is_waiting(segment)
+  claim @has_let_go_of(old self, segment)
+  claim @report.incidents.get(:damaged_file)?.count
+    == ((old @report).incidents.get(:damaged_file)?.count else 0) + 1
+  claim identical(@report, Report { ..old @report, incidents: @report.incidents })
+
+  @remove(segment)
+  @note(:damaged_file, now, now)
+}
+
 pub fn Ledger.set_read_until(edit self, time: Moment) { @read_until = time }
 
 pub fn Ledger.note_restart(edit self, now: Moment) {
@@ -157,6 +170,8 @@ pub data SavedLedger {
   has_critical_caught_up: Bool = false,
   read_until: Moment? = none,
   is_backlog_turn: Bool = false,
+  // Segments that have been let go, and whose files can't be removed. The store keeps this list.
+  stuck: List<Segment> = [],
 }
 
 pub SavedLedger is Bytes {
@@ -276,14 +291,6 @@ fn Ledger.take_next(edit self, now: MonotonicTime) -> (Kind, Priority)? {
   }
 
   (kind, segment.priority)
-}
-
-// Lets go of `next_to_send`, which couldn't be read. It makes no batch, so it takes no turn.
-pub fn Ledger.skip_damaged(edit self, now: MonotonicTime) {
-  claim @has_let_go_of(old self, (old self).next_to_send(now))
-  claim identical(@report, old @report)
-
-  _ = @take_next(now)
 }
 
 // Adds the report to the outbox, and `samples`, which are those of `next_to_send`. A routine batch

@@ -5,7 +5,7 @@
 // new segment needs no such save, since the next run finds it by its name.
 import bytes
 import uuid
-import ./allowance { Allowance, min_slots }
+import ./allowance { Allowance, max_stuck_files, min_slots }
 import ./folder { Folder }
 import ./ledger { Ledger, SavedLedger, Segment, Victim }
 import ./reports { Incident }
@@ -25,6 +25,9 @@ pub type Store {
   pub readonly live_for: Duration,
   pub readonly marks: Marks,
   pub readonly ledger: Ledger,
+  // Segments that the ledger has let go, and whose files can't be removed. They're saved with it,
+  // or the next start would take one that went early for a waiting one.
+  stuck: List<Segment>,
 }
   claim @ledger.keeps_to(@allowance.max_gaps, @marks)
   claim every method { @ledger.outbox.continues(old @ledger.outbox) }
@@ -74,7 +77,7 @@ pub fn Store.open(
   live_for: Duration,
 ) -> Store {
   claim if succeeds {
-    any load_ledger(_, _) returned saved { result.ledger.outbox.continues(saved.outbox) }
+    any load_ledger(_, _) returned saved { result.ledger.outbox.continues(saved.0.outbox) }
   }
 
   // The stream is drawn in this run, so no copy of the folder can have used it.
@@ -97,7 +100,7 @@ pub fn Store.open(
 
   files = Folder.open(path)
   found = files.names().filter_map(name => segments.from_name(name))
-  saved = load_ledger(files, found)
+  (saved, stuck) = load_ledger(files, found)
   room = Allowance.new(allowed_bytes, saved.max_gaps(marks), saved.max_feed_bytes(feed_names))
   var store = Store {
     folder: files,
@@ -106,6 +109,7 @@ pub fn Store.open(
     live_for,
     marks,
     ledger: saved,
+    stuck: still_stuck(files, stuck),
   }
 
   // The allowance may have been lowered since the last run.
@@ -119,12 +123,20 @@ pub fn Store.open(
 
 fn new_stream() -> Text { "{uuid.v4(Random.bytes(16))}" }
 
-fn load_ledger(files: Folder, segments_found: [Segment]) -> Ledger {
+// Gives the files that an earlier run couldn't remove another try.
+fn still_stuck(files: Folder, stuck: [Segment]) -> List<Segment> {
+  left = stuck.filter(segment => not files.remove(segments.name(segment)))
+  if left.size < stuck.size { files.sync() }
+  left
+}
+
+// Also returns the segments that were stuck.
+fn load_ledger(files: Folder, segments_found: [Segment]) -> (Ledger, List<Segment>) {
   // The numbers start again only if there's no ledger, and never because it couldn't be read.
   claim if succeeds {
     last Folder.load(_, name) returned found and name == ledger_file and match found {
       :intact(saved) =>
-        bytes.try_decode<SavedLedger>(saved) is some(was) and result.outbox.continues(was.outbox)
+        bytes.try_decode<SavedLedger>(saved) is some(was) and result.0.outbox.continues(was.outbox)
       :missing => true
       :damaged => false
     }
@@ -135,18 +147,18 @@ fn load_ledger(files: Folder, segments_found: [Segment]) -> Ledger {
     last Folder.load(_, _) returned found
       and if found is :intact(saved)
           and bytes.try_decode<SavedLedger>(saved)?.read_until is some(stopped) {
-            result.report.incidents.get(:restarted) is some(off) and off.from <= stopped
+            result.0.report.incidents.get(:restarted) is some(off) and off.from <= stopped
           }
   }
 
-  contents = match files.load(ledger_file) {
+  contents = match files.load(ledger_file, waits_if_denied: true) {
     :intact(saved) => saved
-    :missing => return Ledger.restore(Ledger.new().saved(), segments_found)
+    :missing => return (Ledger.restore(Ledger.new().saved(), segments_found), [])
     :damaged => fail DamagedLedger {}
   }
 
   saved = bytes.try_decode<SavedLedger>(contents) else fail DamagedLedger {}
-  var loaded = Ledger.restore(saved, segments_found)
+  var loaded = Ledger.restore(saved, segments_found.filter(segment => not saved.stuck.has(segment)))
   now = Clock.now()
   missing = loaded.missing_since(saved)
   if missing > 0 {
@@ -155,24 +167,28 @@ fn load_ledger(files: Folder, segments_found: [Segment]) -> Ledger {
   }
 
   loaded.note_restart(now)
-  loaded
+  (loaded, saved.stuck)
 }
 
 // Saves the ledger, and then removes the files of any of these segments that it has let go.
-fn Store.commit(self, touched: [Segment] = []) {
+fn Store.commit(edit self, touched: [Segment] = []) {
+  claim identical(self, Store { ..old self, stuck: @stuck })
   claim if succeeds {
-    Folder.save(name: ledger_file, contents: bytes.encode(@ledger.saved())) returned _
+    Folder.save(name: ledger_file, contents: bytes.encode(SavedLedger {
+      ..@ledger.saved(),
+      stuck: old @stuck,
+    })) returned _
   }
 
   claim before Folder.remove(_, name) {
     Folder.save(name: ledger_file) returned _ and any segment in touched {
-      name == segments.name(segment) and not @ledger.is_waiting(segment)
+      name == segments.name(segment) and not (old @ledger).is_waiting(segment)
     }
   }
 
   // A removal that the ledger's range doesn't imply is made to outlast a power cut.
   claim if succeeds {
-    after Folder.remove(_, name) returned _ {
+    after Folder.remove(_, name) returned true {
       Folder.sync returned _ or any segment in touched {
         name == segments.name(segment)
           and segment.number < @ledger.saved().extent(segment.priority).first
@@ -180,17 +196,28 @@ fn Store.commit(self, touched: [Segment] = []) {
     }
   }
 
-  saved = @ledger.saved()
+  saved = SavedLedger { ..@ledger.saved(), stuck: @stuck }
   @folder.save(ledger_file, bytes.encode(saved))
   for segment in touched {
     extent = saved.extent(segment.priority)
-    if not extent.has_let_go_of(segment.number) { continue }
-    @folder.remove(segments.name(segment))
+    if not extent.has_let_go_of(segment.number) or @stuck.has(segment) { continue }
+    if not @folder.remove(segments.name(segment)) { @leave_stuck(segment) }
 
     // A later ledger won't name one that went early, so its file would be sent again if it was
     // back.
     if segment.number >= extent.first { @folder.sync() }
   }
+}
+
+// If that's one too many for the allowance to leave out, this waits until any of them will go.
+fn Store.leave_stuck(edit self, segment: Segment) {
+  Log.line("{segments.name(segment)} can't be removed, so it's left where it is")
+  @stuck.push(segment)
+  if @stuck.size <= max_stuck_files { return }
+
+  Log.line("over {max_stuck_files} files can't be removed, so all work waits until one can")
+  _ = @stuck.remove(@folder.remove_one_of(@stuck.map(each => segments.name(each))))
+  @folder.sync()
 }
 
 // A save that finds the disk full spends the spare room, and the next one would find none. So
@@ -233,15 +260,16 @@ pub fn Store.note(edit self, incidents: [(Incident, Moment, Moment)], read_until
   @win_back_spare_room()
 }
 
-// A segment that can't be read is reported, and has no samples.
-fn Store.read(edit self, segment: Segment) -> List<Sample> {
+// A segment that can't be read is reported and let go.
+fn Store.read(edit self, segment: Segment) -> List<Sample>? {
+  proved require @ledger.is_waiting(segment)
   claim if succeeds {
     last Folder.load(_, name) returned found
       and name == segments.name(segment)
       and if found is :intact(saved) and bytes.try_decode<List<Sample>>(saved) is some(held) {
         result == held
       } else {
-        result.is_empty() and @ledger.report.incidents.has(:damaged_file)
+        result is none and @ledger.report.incidents.has(:damaged_file)
       }
   }
 
@@ -251,16 +279,21 @@ fn Store.read(edit self, segment: Segment) -> List<Sample> {
   }
 
   Log.line("{segments.name(segment)} is damaged or missing, so its samples are lost")
-  now = Clock.now()
-  @ledger.note(:damaged_file, now, now)
-  @commit()
-  []
+  @ledger.write_off(segment, Clock.now())
+  @commit([segment])
+  none
 }
 
 fn Store.write(self, segment: Segment, held: [Sample]) {
   proved require segments.fit(held)
 
   @folder.save(segments.name(segment), bytes.encode(held))
+}
+
+fn Store.rewrite(self, segment: Segment, held: [Sample]) -> Bool {
+  proved require segments.fit(held)
+
+  @folder.replace(segments.name(segment), bytes.encode(held))
 }
 
 // ## Adding samples
@@ -295,8 +328,8 @@ pub fn Store.add(edit self, arrivals: [Sample]) {
 // Adds as many as fit to the newest segment, and returns how many that was.
 fn Store.top_up(edit self, priority: Priority, arrivals: [Sample]) -> Int {
   // The file keeps all that it held, and gains the first of the arrivals.
-  claim before Store.write(_, written, contents) {
-    last Store.read(_, segment) returned held
+  claim before Store.rewrite(_, written, contents) {
+    last Store.read(_, segment) returned some(held)
       and segment == written
       and held.size < contents.size <= held.size + arrivals.size
       and contents == held + arrivals[..contents.size - held.size]
@@ -304,13 +337,14 @@ fn Store.top_up(edit self, priority: Priority, arrivals: [Sample]) -> Int {
 
   number = @ledger.waiting(priority).unfinished() else return 0
   newest = Segment { priority, number }
-  var joined = @read(newest)
+  var joined = @read(newest) else return 0
   already_held = joined.size
   joined.extend(arrivals)
   count = segments.count_that_fit(joined)
   if count <= already_held { return 0 }
 
-  @write(newest, joined[..count])
+  // A save that failed may have taken effect, and only the file can tell.
+  if not @rewrite(newest, joined[..count]) and @read(newest)?.size != count { return 0 }
   @ledger.top_up(priority, Clock.monotonic() + @live_for)
   count - already_held
 }
@@ -348,7 +382,7 @@ fn Store.drop_next(edit self, arriving: Priority, arrivals: [Sample]) -> Victim 
   claim before Ledger.drop_next(ledger, priority, lost, marks) {
     priority == arriving and identical(marks, old @marks) and match ledger.next_to_drop(priority) {
       :segment(victim) =>
-        last Store.read(_, segment) returned held and segment == victim and held == lost
+        last Store.read(_, segment) returned some(held) and segment == victim and held == lost
       :batch(_) => true
       :arrivals => lost == arrivals
     }
@@ -360,7 +394,7 @@ fn Store.drop_next(edit self, arriving: Priority, arrivals: [Sample]) -> Victim 
 
   victim = @ledger.next_to_drop(arriving)
   lost: List<Sample> = match victim {
-    :segment(segment) => @read(segment)
+    :segment(segment) => @read(segment) else return victim
     :batch(_) => []
     :arrivals => copy arrivals
   }
@@ -376,14 +410,15 @@ pub fn Store.fill_outbox(edit self) {
   // A batch is made from the segment that it replaces.
   claim before Ledger.seal(ledger, _, sealed, now) {
     if ledger.next_to_send(now) is some(next) {
-      last Store.read(_, segment) returned held and segment == next and held == sealed
+      last Store.read(_, segment) returned some(held) and segment == next and held == sealed
     }
   }
 
-  claim before Ledger.skip_damaged(ledger, now) {
-    last Store.read(_, segment) returned held
-      and segment == ledger.next_to_send(now)
-      and held.is_empty()
+  // A segment is written off only when its own file has just been found wanting.
+  claim before Ledger.write_off(_, segment, _) {
+    last Folder.load(_, name) returned found
+      and name == segments.name(segment)
+      and not (found is :intact(saved) and bytes.try_decode<List<Sample>>(saved) is not none)
   }
 
   if @ledger.outbox.batches.any(batch => not batch.holds(:routine)) { return }
@@ -406,11 +441,10 @@ fn Store.try_to_seal(edit self) -> Bool {
     return true
   }
 
-  held = @read(segment)
-  is_damaged = held.is_empty()
-  if is_damaged { @ledger.skip_damaged(now) } else { @ledger.seal(@stream, held, now) }
+  held = @read(segment) else return false
+  @ledger.seal(@stream, held, now)
   @commit([segment])
-  not is_damaged
+  true
 }
 
 // Whether samples are waiting that go ahead of another try of a routine batch. The critical

@@ -1,5 +1,6 @@
 import clock { FakeRandom }
 import io
+import sim
 import system { FakeDisk, FakeLog }
 import tasks
 import ./bad_files { BadFiles, Flaw }
@@ -829,6 +830,69 @@ test "whichever files go bad, work goes on, and each sample arrives once or is e
 ) {
   set_time_limit(120s)
   expect_to_endure(ordeals, if is_room_short { four_slots + 80_000 } else { 10_000_000 })
+}
+
+// The first segment is backlog, and the rest are live, and can't be removed.
+fn open_with_stuck(count: Int) -> (Store, BadFiles) {
+  var store = open(live_for: 2m), bad = BadFiles {}
+  store.add(bulky("depth", 0, 15))
+  _ = tasks.sleep(2m)
+  store.add(bulky("depth", 15, 15 + 15 * count))
+  for number in 1..=count {
+    bad.flaws[segments.name(Segment { priority: :routine, number })] = :stays
+  }
+
+  (store, bad)
+}
+
+test "sixteen files that can't be removed hold up neither this run nor the next" {
+  sim.set_max_delay(0ms)  // Then only a pause takes any time.
+  (opened, bad) = open_with_stuck(16)
+  with Fs, Disk, FileControl = take bad {
+    var before = opened
+    delivered = tasks.limit_waits(1ms, () => before.deliver_all())
+    expect samples_in(delivered).sorted_by(sample => sample.time) == bulky("depth", 0, 255)
+    _ = take before
+
+    var after = tasks.limit_waits(1ms, () => open())
+    expect samples_in(after.deliver_all()).is_empty()
+  }
+}
+
+test "with a seventeenth, work waits until any one of them has gone, and nothing is sent twice" {
+  (opened, spoiled) = open_with_stuck(17)
+  var before = opened, bad = spoiled, delivered = List<Batch>()
+  with Fs, Disk, FileControl = copy bad {
+    for _ in 0..17 {
+      delivered.push(before.deliver_one() else panic("there are eighteen"))
+    }
+
+    expect without_stalling(() => before.fill_outbox()) fails io.Error { .. }
+    _ = take before
+    expect tasks.limit_waits(1m, () => open()) fails io.Error { .. }
+  }
+
+  _ = bad.flaws.swap_remove(segments.name(Segment { priority: :routine, number: each(1, 9, 17) }))
+  with Fs, Disk, FileControl = take bad {
+    var after = open()
+    delivered.append(after.deliver_all())
+  }
+
+  expect samples_in(delivered).sorted_by(sample => sample.time) == bulky("depth", 0, 270)
+}
+
+test "a segment that's denied, or has become a folder, is damaged, but a denied ledger isn't" {
+  var store = open()
+  store.add(bulky("depth", 0, 45))
+  Fs.denied = ["buffer/routine-000000000000"]
+  _ = Fs.files.swap_remove("buffer/routine-000000000001")
+  Fs.files["buffer/routine-000000000001/junk"] = []
+  delivered = tasks.limit_waits(1m, () => store.deliver_all())
+  expect damaged_files_in(delivered) == 2 and samples_in(delivered) == bulky("depth", 30, 45)
+
+  _ = take store
+  Fs.denied.push("buffer/ledger")
+  expect tasks.limit_waits(1m, () => open()) fails io.Error { reason: :denied, .. }
 }
 
 // ## Kills and power cuts
