@@ -10,8 +10,8 @@ import unix
 import server/scenarios {
   DiskFault, FakeResponse, HostProcess, Peers, becomes_true, checkpoint, close, kill, listen_at,
   peer_address, power_loss, count_files_containing, set_certificate_problem, read_file_bytes,
-  run_command, main_host, move_clock, set_disk_fault, set_peer, start_command, wait, write,
-  write_bytes, write_file,
+  run_command, main_host, move_clock, remove_file, set_disk_fault, set_peer, start_command, wait,
+  write, write_bytes, write_file,
 }
 import ./fake_office { FakeOffice, Gap, Incident, Posted }
 import ./fixtures { reading, second }
@@ -1318,6 +1318,63 @@ test "a damaged ledger stops the start, and is left as it is" {
     write_file("buffer/ledger", "not a ledger")
     expect_refused(arguments(), "is damaged")
     expect read_file_bytes("buffer/ledger") == "not a ledger".bytes
+  })
+}
+
+// The office is told of the lost ledger once, at the time of the start that misses it.
+fn expect_lost_ledger_reported() {
+  remove_file("buffer/ledger")
+  set_peer("office", :ok)
+  started = Clock.now()
+  forwarding = start_with_room()
+  wait(5s)
+  expect forwarding.stderr().contains("ledger is missing")
+  for kind in ["damaged_file", "restarted"] {
+    expect Peers.incidents(kind) is [lost]
+      and lost.count == 1
+      and lost.from == lost.to
+      and started <= lost.from <= started + 100ms
+  }
+
+  stop(forwarding)
+  _ = start_with_room()
+  wait(5s)
+  expect incident_count("damaged_file") == 1 and incident_count("restarted") == 2
+}
+
+test "the refusal of a damaged ledger warns of what removing it loses, and the office is told" {
+  on_rig(() => {
+    break_link()
+    since = checkpoint()
+    first = start_with_room()
+    emit("pumps", lines("alarm", 3000))
+    wait(2s)
+    stop(first)
+    unconfirmed = json.decode<Posted>(since.outgoing_calls("POST")[0].body)
+    write_file("buffer/ledger", (read_file_bytes("buffer/ledger") else panic("it's saved"))[..100])
+    expect_refused(arguments(), "loses the unconfirmed batches and the unreported gaps")
+
+    expect_lost_ledger_reported()
+    expect contents([unconfirmed] + Peers.stored) == counted("alarm", 3000)
+  })
+}
+
+test "a lost ledger is reported even if no segment is left, and a first start reports nothing" {
+  has_folder = each(true, false)
+  on_rig(() => {
+    if has_folder {
+      main_host().edit_disk(disk => { disk.folders["buffer"] = true })
+    }
+
+    since = checkpoint()
+    first = start_with_room()
+    wait(5s)
+    expect since.outgoing_calls("POST").is_empty() and first.stderr() == ""
+
+    fail_an_alarm_as_batch_1()
+    stop(first)
+    expect_lost_ledger_reported()
+    expect Peers.samples().is_empty()
   })
 }
 
