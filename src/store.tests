@@ -137,6 +137,26 @@ test "a damaged ledger is refused, and without it the samples are sent as a new 
   expect samples_in(after.deliver_all()) == [reading("depth", 2)]
 }
 
+test "whichever files go between runs, the office hears of each loss, unless nothing is left" {
+  var before = open()
+  before.add(bulky("alarm", 0, 30) + bulky("depth", 30, 45))
+  before.fill_outbox()
+  _ = take before
+
+  gone = Fs.files.keys().filter(_ => each(false, true))
+  for path in gone { _ = Fs.files.swap_remove(path) }
+  is_new = Fs.files.is_empty()
+  lost_files = if gone.has("buffer/ledger") {
+    Int(not is_new)
+  } else {
+    gone.count(path => not files_when_empty.has(path))
+  }
+
+  var after = open()
+  expect after.ledger.report.incidents.get(:restarted)?.count == if is_new { none } else { 1 }
+  expect damaged_files_in(after.deliver_all()) == lost_files
+}
+
 // ## Live samples and the backlog
 
 test "a batch is live for as long as its newest sample is" {
