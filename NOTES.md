@@ -4,7 +4,7 @@
 None.
 
 ## Rules that always hold
-1. No gap goes unexplained: every buffered sample reaches the office once, or is counted in a gap with its channel and a time range that includes it. That holds with the buffer full, and through outages, restarts and power cuts.
+1. No gap goes unexplained: every buffered sample reaches the office once, is counted in a gap with its channel and a time range that includes it, or was in a file whose loss the office is told of. That holds with the buffer full, and through outages, restarts and power cuts.
 2. A critical sample is dropped only when no routine one remains.
 3. A stream and batch number always mean the same contents, across retries, restarts and power cuts, and even after a folder is restored or cloned.
 4. The buffer never takes more disk than its allowance, apart from 16 files at most that can't be removed, and nothing is dropped while there's room.
@@ -43,6 +43,6 @@ None.
 - No reply makes the forwarder give up on a batch, not even a 4xx. A failing critical batch or report holds up all the rest. Redirects and Retry-After aren't followed.
 - A routine batch that has failed, or that an earlier run left, holds up all the other routine samples, live or not. It has pauses of its own, and is tried again once its pause is over and the report and the live critical samples have caught up. With `--live 0s` it waits for all the critical samples. An alarm that comes while the last of those are on their way waits for the one try.
 - `--timeout` covers silence, so a try goes on while the link is taking the batch, for up to an hour. A proxy or a modem that takes a whole batch at once, usually under 70 KB of JSON, seems silent while it passes it on.
-- A file is damaged if its checksum is wrong, or if five reads of it fail while the disk still takes writes. That includes a segment that's denied or is no longer a plain file, but a ledger that's denied is waited for. A damaged segment is counted once and skipped, and one that went missing while the forwarder was off is reported at the start. A damaged ledger stops the forwarder from starting. Removing it starts the numbers again, and loses the unconfirmed batches and unreported gaps.
+- A file is damaged if its checksum is wrong, or if five reads of it fail while the disk still takes writes. That includes a segment that's denied or is no longer a plain file, but a ledger that's denied is waited for. A damaged segment is counted once and skipped, and one that went missing while the forwarder was off is reported at the start. A damaged ledger stops the forwarder from starting. Removing it starts the numbers again.
 - A file can't be removed if that fails again just after the disk has taken a write. If the newest segment is damaged or can't be saved again, arriving samples begin a new one.
 - A folder from any earlier program still opens, and its unconfirmed batches have no `backlog` field. The incidents that it recorded have no `feed`, and stay apart from those that do. After that, the earlier program may take its ledger for damaged.

@@ -30,6 +30,8 @@ Stop the forwarder before you delete its folder. If the folder goes during a run
 
 A damaged file of samples is skipped, and the office gets a `damaged_file`. A file that can't be removed is named in the log and left where it is, and its samples are never sent or counted again. Up to **16** such files are left out of the allowance, at 16 KB each, and each start tries to remove them. With more, all work waits until one of them can be removed, as it does for a failing disk.
 
+A damaged file named `ledger` stops the forwarder from starting. Removing it lets the waiting samples go, but loses the unconfirmed batches and the unreported gaps. It also loses the list of files that couldn't be removed, so their samples may be sent or counted again. A start that finds no ledger logs that, and reports one `damaged_file` and one `restarted`, both at the time of that start, if the folder still has a file of samples or any of the `spare` files. A folder with neither counts as new, and nothing is reported.
+
 ## What the office has to do
 It takes `POST /batches` below the `--office` address, so give each rig a path of its own. A batch has either samples, or gaps and incidents:
 
@@ -80,6 +82,7 @@ Samples wait in **segments**, which are files of up to 16 KB and one priority, r
 - Each gap's count rises by exactly the number of its own channel's dropped samples. Its range includes them all, never narrows, and begins and ends at one of them. Only an unmarked channel goes under `*`, and only in a list of 64 gaps or more.
 - The waiting report goes into its batch whole.
 - The ledger records the time up to which the feeds have been read, and the samples in hand are saved before that time is. A start that finds such a ledger adds a `restarted` that begins no later than that time. That the time is recent, and never ahead of a sample that's still unsaved, is only tested.
+- A start that finds no ledger adds one `damaged_file` and one `restarted`, at the same instant, just if it found a segment or some of the spare room. Finding those, and the time, are only tested.
 
 **Which feed had the trouble**
 - Every incident that a feed's reader passes on has that feed's name. How the name is spelled is only tested, and so is that two different feeds never share one.

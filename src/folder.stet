@@ -90,6 +90,8 @@ pub fn Folder.hold_spare_room(self, size: Size) -> Bool {
   })
 }
 
+pub fn is_spare_room(name: Str) -> Bool { name == spare_file or spare_entries.has(name) }
+
 pub type Loaded = intact(List<u8>) | missing | damaged
 
 // A file that's too precious to give up on for its permissions is waited for, if they're the

@@ -64,7 +64,9 @@ pub data DamagedLedger {}
 
 DamagedLedger is Shown {
   fn text(self) -> LogLine {
-    "the buffer's file \"ledger\" is damaged. Remove it to send the waiting samples as a new stream"
+    advice: LogLine = "Remove it to send the waiting samples as a new stream"
+    cost: LogLine = "That loses the unconfirmed batches and the unreported gaps"
+    "the buffer's file \"ledger\" is damaged. {advice}. {cost}"
   }
 }
 
@@ -99,8 +101,9 @@ pub fn Store.open(
   }
 
   files = Folder.open(path)
-  found = files.names().filter_map(name => segments.from_name(name))
-  (saved, stuck) = load_ledger(files, found)
+  names = files.names()
+  found = names.filter_map(name => segments.from_name(name))
+  (saved, stuck) = load_ledger(files, found, names.any(name => folder.is_spare_room(name)))
   room = Allowance.new(allowed_bytes, saved.max_gaps(marks), saved.max_feed_bytes(feed_names))
   var store = Store {
     folder: files,
@@ -131,7 +134,11 @@ fn still_stuck(files: Folder, stuck: [Segment]) -> List<Segment> {
 }
 
 // Also returns the segments that were stuck.
-fn load_ledger(files: Folder, segments_found: [Segment]) -> (Ledger, List<Segment>) {
+fn load_ledger(
+  files: Folder,
+  segments_found: [Segment],
+  has_spare_room: Bool,
+) -> (Ledger, List<Segment>) {
   // The numbers start again only if there's no ledger, and never because it couldn't be read.
   claim if succeeds {
     last Folder.load(_, name) returned found and name == ledger_file and match found {
@@ -151,9 +158,24 @@ fn load_ledger(files: Folder, segments_found: [Segment]) -> (Ledger, List<Segmen
           }
   }
 
+  // A start that finds no ledger reports that, and itself, just if the folder has been used.
+  claim if succeeds {
+    last Folder.load(_, _) returned found
+      and if found is :missing {
+        if segments_found.size > 0 or has_spare_room {
+          result.0.report.incidents.get(:damaged_file) is some(lost)
+            and lost.count == 1
+            and lost.from == lost.to
+            and result.0.report.incidents.get(:restarted) == lost
+        } else {
+          result.0.report.is_empty()
+        }
+      }
+  }
+
   contents = match files.load(ledger_file, waits_if_denied: true) {
     :intact(saved) => saved
-    :missing => return (Ledger.restore(Ledger.new().saved(), segments_found), [])
+    :missing => return (start_ledger(segments_found, has_spare_room), [])
     :damaged => fail DamagedLedger {}
   }
 
@@ -168,6 +190,18 @@ fn load_ledger(files: Folder, segments_found: [Segment]) -> (Ledger, List<Segmen
 
   loaded.note_restart(now)
   (loaded, saved.stuck)
+}
+
+// A run saves its ledger before any other file, so those show that there was one.
+fn start_ledger(segments_found: [Segment], has_spare_room: Bool) -> Ledger {
+  var started = Ledger.restore(Ledger.new().saved(), segments_found)
+  if segments_found.is_empty() and not has_spare_room { return started }
+
+  Log.line("the ledger is missing, so any unconfirmed batches and unreported gaps are lost")
+  now = Clock.now()
+  started.note(:damaged_file, now, now)
+  started.note_restart(now)
+  started
 }
 
 // Saves the ledger, and then removes the files of any of these segments that it has let go.

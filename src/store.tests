@@ -213,7 +213,7 @@ test "a segment that was sent early isn't missed at the next start, and one that
   var after = open()
   delivered = after.deliver_all()
   is_segment_lost = lost.starts_with("routine")
-  expect damaged_files_in(delivered) == Int(is_segment_lost)
+  expect damaged_files_in(delivered) == Int(lost != "nothing")
   expect samples_in(delivered)
     == bulky("depth", 0, if is_segment_lost { 15 } else { 30 }) + bulky("depth", 45, 60)
 }
