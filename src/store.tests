@@ -759,6 +759,7 @@ test "nor does a disk that comes and goes" (spells: Spells) { expect_no_harm_fro
 type Ordeal =
   | arrive(depth: Burst, alarm: Burst)
   | spoil(from_newest: u8, Flaw)
+  | wreck(from_newest: u8, count: Deliveries, is_deleted: Bool)
   | mend_and_restart  // The files that can be read can be removed again.
   | wait
   | number
@@ -768,20 +769,40 @@ type Ordeal =
 type Ordeals = List<Ordeal> where it.size <= 16
 
 // What has been done to the files, and so what the office has to get.
-type Harm { bad: BadFiles = BadFiles {}, lost: List<Sample> = [], lost_files: Int = 0 }
+type Harm {
+  touched: List<Text> = [],
+  bad: BadFiles = BadFiles {},
+  lost: List<Sample> = [],
+  lost_files: Int = 0,
+}
+
+// The segments' files that nothing has been done to, from one of them on.
+fn Harm.sound_files(self, from_newest: Int) -> List<Text> {
+  names = Fs.files.keys().map(path => copy path.trim_prefix("buffer/")).sorted()
+  sound = names.filter(name => segments.from_name(name) is not none and not @touched.has(name))
+  if sound.is_empty() { sound } else { copy sound[sound.size - 1 - from_newest % sound.size..] }
+}
+
+fn Harm.lose(edit self, name: Str) {
+  saved = Fs.files["buffer/{name}"]
+  @lost.append(bytes.try_decode<List<Sample>>(saved[..saved.size - 4]) else panic("it's sound"))
+  @lost_files += 1
+}
 
 fn Harm.spoil(edit self, from_newest: Int, flaw: Flaw) {
-  names = Fs.files.keys().map(path => copy path.trim_prefix("buffer/")).sorted().reversed()
-  sound = names.filter(name => segments.from_name(name) is not none and not @bad.flaws.has(name))
-  if sound.is_empty() { return }
-  name = sound[from_newest % sound.size]
-  if not flaw.can_read {
-    saved = Fs.files["buffer/{name}"]
-    @lost.append(bytes.try_decode<List<Sample>>(saved[..saved.size - 4]) else panic("it's sound"))
-    @lost_files += 1
+  for name in @sound_files(from_newest).first_items(1) {
+    if not flaw.can_read { @lose(name) }
+    @bad.flaws[name] = flaw
+    @touched.push(name)
   }
+}
 
-  @bad.flaws[name] = flaw
+fn Harm.wreck(edit self, from_newest: Int, count: Int, is_deleted: Bool) {
+  for name in @sound_files(from_newest).first_items(count) {
+    @lose(name)
+    if is_deleted { io.remove("buffer/{name}") } else { io.save("buffer/{name}", "junk") }
+    @touched.push(name)
+  }
 }
 
 fn Harm.expect_explained(self, added: [Sample], delivered: [Batch]) {
@@ -819,6 +840,11 @@ fn expect_to_endure(ordeals: [Ordeal], allowed_bytes: Int) {
         added.append(bulky("alarm", start + depth, start + depth + alarm))
       }
       :spoil(from_newest, flaw) => harm.spoil(from_newest, flaw)
+      :wreck(from_newest, count, is_deleted) => {
+        // Until the ledger knows of a segment, only `restarted` would cover its loss.
+        with Fs, Disk, FileControl = copy harm.bad { store.note([], Clock.now()) }
+        harm.wreck(from_newest, count, is_deleted)
+      }
       :wait => _ = tasks.sleep(2m)
       else => {}
     }
