@@ -11,8 +11,9 @@ None.
 5. When the link returns, the office catches up without anybody's help.
 6. Asking the forwarder to stop loses no sample that it has read.
 7. Routine samples that the office won't take never stop the alarms. A live alarm waits for one try of them at most, which may not quite have begun when it came. The critical backlog goes between their tries.
-8. Neither the present nor the past starves the other. While live samples and backlog can both be sent, neither gets two new batches in a row, however large the backlog is.
+8. Neither the present nor the past starves the other. While live samples and backlog can both be sent, neither gets two new batches in a row, however large the backlog is. Backlog that's behind a long search past damaged segments can't be sent until it's found.
 9. One feed's trouble is never put down to another, and never widens another's time range. Each loss of a feed and each unreadable line is counted once.
+10. Segments that are damaged or missing never stop the alarms, or make a stop lose one, unless more than 16 can't be removed.
 
 ## Other rules
 - A feed is a TCP address that the forwarder connects to, and that sends a sample on each line.
@@ -24,7 +25,7 @@ None.
 - Room is counted, and samples are dropped, in segments of up to 16 KB and one priority. The oldest goes first, live or not, except that a numbered routine batch goes after the other routine samples, and a numbered critical one stays.
 - Routine samples that arrive when the buffer is full of critical ones go straight into a gap.
 - A sample is live for `--live` after it's buffered, by elapsed time, and then is backlog. All that an earlier run left is backlog. A batch is live if any of its samples is when it's numbered, and keeps that label.
-- New batches of samples take turns between live and backlog, even across a restart. Reports, repeated tries and damaged segments take nobody's turn.
+- New batches of samples take turns between live and backlog, even across a restart. Reports, repeated tries and damaged segments take nobody's turn. But if damaged ones take over a quarter of a second to get past, the backlog's turn goes to live samples, and routine samples' turn to critical ones.
 - Within each of those kinds, the oldest critical samples are sent first. Routine ones get a turn whenever that kind's critical ones have caught up.
 - The log says that it's catching up at the first confirmed backlog batch that leaves more waiting, and then says when none is left. A routine batch that's still unconfirmed counts as waiting, whatever its label. It says neither with `--live 0s`.
 - A sample keeps the priority that its channel had when it was buffered, even if a later run marks it differently.
@@ -44,5 +45,6 @@ None.
 - A routine batch that has failed, or that an earlier run left, holds up all the other routine samples, live or not. It has pauses of its own, and is tried again once its pause is over and the report and the live critical samples have caught up. With `--live 0s` it waits for all the critical samples. An alarm that comes while the last of those are on their way waits for the one try.
 - `--timeout` covers silence, so a try goes on while the link is taking the batch, for up to an hour. A proxy or a modem that takes a whole batch at once, usually under 70 KB of JSON, seems silent while it passes it on.
 - A file is damaged if its checksum is wrong, or if five reads of it fail while the disk still takes writes. That includes a segment that's denied or is no longer a plain file, but a ledger that's denied is waited for. A damaged segment is counted once and skipped, and one that went missing while the forwarder was off is reported at the start. A damaged ledger stops the forwarder from starting. Removing it starts the numbers again.
+- Damaged segments that follow one another share a line in the log, up to 512 of them.
 - A file can't be removed if that fails again just after the disk has taken a write. If the newest segment is damaged or can't be saved again, arriving samples begin a new one.
 - A folder from any earlier program still opens, and its unconfirmed batches have no `backlog` field. The incidents that it recorded have no `feed`, and stay apart from those that do. After that, the earlier program may take its ledger for damaged.

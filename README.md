@@ -28,7 +28,7 @@ A line whose value is missing, too long or not UTF-8 counts as an `unreadable_li
 ## Looking after the buffer
 Stop the forwarder before you delete its folder. If the folder goes during a run, nothing more is saved or sent.
 
-A damaged file of samples is skipped, and the office gets a `damaged_file`. A file that can't be removed is named in the log and left where it is, and its samples are never sent or counted again. Up to **16** such files are left out of the allowance, at 16 KB each, and each start tries to remove them. With more, all work waits until one of them can be removed, as it does for a failing disk.
+A damaged file of samples is skipped, and the office gets a `damaged_file`. However many are missing or have a wrong checksum, live alarms go on in seconds, and a stop doesn't wait for them. A file that can't be removed is named in the log and left where it is, and its samples are never sent or counted again. Up to **16** such files are left out of the allowance, at 16 KB each, and each start tries to remove them. With more, all work waits until one of them can be removed, as it does for a failing disk.
 
 A damaged file named `ledger` stops the forwarder from starting. Removing it lets the waiting samples go, but loses the unconfirmed batches and the unreported gaps. It also loses the list of files that couldn't be removed, so their samples may be sent or counted again. A start that finds no ledger logs that, and reports one `damaged_file` and one `restarted`, both at the time of that start, if the folder still has a file of samples or any of the `spare` files. A folder with neither counts as new, and nothing is reported.
 
@@ -120,6 +120,7 @@ Everything else, including the feeds, odd values, the options, timeouts and paus
 - test/outage.py runs the built program through an outage and a catch-up. A larger run of it, with 31 million samples and a 500M allowance, took 75 s to buffer, 92 s to catch up, and 9 MB of memory.
 - test/catch_up.py sends live samples past a backlog, and kills the built program halfway.
 - test/bad_files.py makes one segment's system calls fail in the built program, through a restart. It's skipped if `strace` is missing or can't attach.
+- test/lost_segments.py deletes or damages 4,000 segments under the built program, and times a live alarm and a stop. slow/lost_segments_500m.sh does the same with 30,000, and has to be run by hand.
 - test/many_feeds.py has 200 feeds send junk at once, and checks each one's counts after a restart. A larger run, with 1,000 feeds and 20 million lines, took 19 s.
 - test/slow_link.py runs it over a link that needs longer than `--timeout` for one batch.
 - test/https.py runs it with a token and real TLS. It's skipped if `openssl` is missing.

@@ -24,6 +24,10 @@ const reading_interval = 20s
 // A feed that isn't read for this long may have thrown samples away, so the office is told.
 const stall_threshold = 5s
 
+// How long the keeper waits for events between its searches past damaged segments. With no wait at
+// all, it wouldn't be given any.
+const search_pause = 10ms
+
 const first_pause = 1s
 const longest_pause = 1m
 
@@ -137,7 +141,9 @@ fn Keeper.take_turn(edit self, received: [Event]) {
 }
 
 fn Keeper.time_until_turn(self) -> Duration {
-  min(time_until(@save_due), if @is_sender_busy { forever } else { time_until(@routine_pause_end) })
+  if @is_sender_busy { return time_until(@save_due) }
+  if @store.can_fill_outbox() { return search_pause }
+  min(time_until(@save_due), time_until(@routine_pause_end))
 }
 
 fn time_until(due: MonotonicTime?) -> Duration {

@@ -38,7 +38,7 @@ pub type Ledger {
       and identical(@report.withdrawn, old @report.withdrawn)
   }
   claim every pub method except [seal, drop_next, confirm] { identical(@outbox, old @outbox) }
-  claim every pub method except [seal] { @is_backlog_turn == old @is_backlog_turn }
+  claim every pub method except [seal, pass_turn] { @is_backlog_turn == old @is_backlog_turn }
 
 // The allowance relies on this to keep room for the ledger. It holds one routine batch or its
 // withdrawal, one critical batch and one numbered report at most, and that has one withdrawal.
@@ -133,17 +133,28 @@ pub fn Ledger.note(edit self, incident: Incident, from: Moment, to: Moment, coun
   @report.note(incident, from, to, count)
 }
 
-// Lets go of a segment that couldn't be read, and counts it in the same step, so that no saved
-// ledger has one without the other. It makes no batch, so it takes no turn.
-pub fn Ledger.write_off(edit self, segment: Segment, now: Moment) {
-  proved require @is_waiting(segment)
-  claim @has_let_go_of(old self, segment)
+// Lets go of the segments from `first` to the one numbered `last`, which couldn't be read. They're
+// counted in the same step, so that no saved ledger has one without the other. They make no batch,
+// so they take no turn. Returns how many were waiting.
+pub fn Ledger.write_off(edit self, first: Segment, last: Int, now: Moment) -> Int {
+  proved require @is_waiting(first) and first.number <= last < @waiting(first.priority).end
+  claim every segment: Segment {
+    @is_waiting(segment)
+      == ((old self).is_waiting(segment)
+        and not (segment.priority == first.priority and first.number <= segment.number <= last))
+  }
+
+  claim result > 0 and result == (old self).slots_held() - @slots_held()
   claim @report.incidents.get(:damaged_file)?.count
-    == ((old @report).incidents.get(:damaged_file)?.count else 0) + 1
+    == ((old @report).incidents.get(:damaged_file)?.count else 0) + result
   claim identical(@report, Report { ..old @report, incidents: @report.incidents })
 
-  @remove(segment)
-  @note(:damaged_file, now, now)
+  edit queue = if first.priority is :routine { @routine } else { @critical }
+  had = queue.size()
+  queue.remove_range(first.number, last)
+  count = had - queue.size()
+  @note(:damaged_file, now, now, count)
+  count
 }
 
 pub fn Ledger.set_read_until(edit self, time: Moment) { @read_until = time }
@@ -291,6 +302,17 @@ fn Ledger.take_next(edit self, now: MonotonicTime) -> (Kind, Priority)? {
   }
 
   (kind, segment.priority)
+}
+
+// For when `next_to_send` is behind too many damaged segments to wait for. The backlog's turn goes
+// to live samples, and routine samples' turn to critical ones.
+pub fn Ledger.pass_turn(edit self, now: MonotonicTime) {
+  claim old @is_backlog_turn or not @is_backlog_turn
+
+  match @kind_to_send(now) {
+    :live => @has_live_critical_caught_up = false
+    :backlog => (@is_backlog_turn, @has_critical_backlog_caught_up) = (false, false)
+  }
 }
 
 // Adds the report to the outbox, and `samples`, which are those of `next_to_send`. A routine batch

@@ -15,6 +15,13 @@ import ./waiting { Kind }
 
 const ledger_file = "ledger"
 
+// Any number of segments may be damaged, so the search for a sound one stops this often to let
+// other work go on.
+const search_time = 250ms
+
+// Removing a file can take far longer than finding that it's damaged.
+const max_lost_at_once = 512
+
 pub type Store {
   folder: Folder,
   allowance: Allowance,
@@ -232,6 +239,7 @@ fn Store.commit(edit self, touched: [Segment] = []) {
 
   saved = SavedLedger { ..@ledger.saved(), stuck: @stuck }
   @folder.save(ledger_file, bytes.encode(saved))
+  var needs_sync = false
   for segment in touched {
     extent = saved.extent(segment.priority)
     if not extent.has_let_go_of(segment.number) or @stuck.has(segment) { continue }
@@ -239,8 +247,10 @@ fn Store.commit(edit self, touched: [Segment] = []) {
 
     // A later ledger won't name one that went early, so its file would be sent again if it was
     // back.
-    if segment.number >= extent.first { @folder.sync() }
+    if segment.number >= extent.first { needs_sync = true }
   }
+
+  if needs_sync { @folder.sync() }
 }
 
 // If that's one too many for the allowance to leave out, this waits until any of them will go.
@@ -294,27 +304,55 @@ pub fn Store.note(edit self, incidents: [(Incident, Moment, Moment)], read_until
   @win_back_spare_room()
 }
 
-// A segment that can't be read is reported and let go.
-fn Store.read(edit self, segment: Segment) -> List<Sample>? {
-  proved require @ledger.is_waiting(segment)
+// Returns none if the segment is damaged or missing.
+fn Store.load(self, segment: Segment) -> List<Sample>? {
   claim if succeeds {
     last Folder.load(_, name) returned found
       and name == segments.name(segment)
-      and if found is :intact(saved) and bytes.try_decode<List<Sample>>(saved) is some(held) {
-        result == held
-      } else {
-        result is none and @ledger.report.incidents.has(:damaged_file)
-      }
+      and result
+        == if found is :intact(saved) { bytes.try_decode<List<Sample>>(saved) } else { none }
   }
 
-  if @folder.load(segments.name(segment)) is :intact(saved)
-      and bytes.try_decode<List<Sample>>(saved) is some(held) {
-    return held
+  :intact(saved) = @folder.load(segments.name(segment)) else return none
+  bytes.try_decode<List<Sample>>(saved)
+}
+
+// A segment that can't be read is reported and let go. Saving the ledger for each of thousands
+// would take minutes, so the damaged ones that follow it go too.
+fn Store.read(edit self, segment: Segment) -> List<Sample>? {
+  proved require @ledger.is_waiting(segment)
+  claim if succeeds {
+    any Store.load(_, loaded) returned held { loaded == segment and held == result }
+      and (result is not none or @ledger.report.incidents.has(:damaged_file))
   }
 
-  Log.line("{segments.name(segment)} is damaged or missing, so its samples are lost")
-  @ledger.write_off(segment, Clock.now())
-  @commit([segment])
+  // No segment is written off unless its own file was found wanting.
+  claim before Ledger.write_off(_, first, last, _) {
+    every number in first.number..=last {
+      Store.load(segment: Segment { ..first, number }) returned none
+    }
+  }
+
+  stop_at = Clock.monotonic() + search_time
+  if @load(segment) is some(held) { return held }
+
+  // A number that has gone early has no file, so it doesn't end the search.
+  var lost: List<Segment> = [segment]
+  for number in segment.number + 1..@ledger.waiting(segment.priority).end {
+    next = Segment { ..segment, number }
+    if lost.size == max_lost_at_once or Clock.monotonic() >= stop_at { break }
+    if @load(next) is not none { break }
+    lost.push(next)
+  }
+
+  count = @ledger.write_off(segment, segment.number + lost.size - 1, Clock.now())
+  if count == 1 {
+    Log.line("{segments.name(segment)} is damaged or missing, so its samples are lost")
+  } else {
+    Log.line("{count} segments from {segments.name(segment)} on are damaged or missing, and lost")
+  }
+
+  @commit(lost)
   none
 }
 
@@ -439,7 +477,13 @@ fn Store.drop_next(edit self, arriving: Priority, arrivals: [Sample]) -> Victim 
 
 // ## Sending them
 
-// Numbers the next batches, unless the office has yet to confirm a report or a critical one.
+// Whether there's something to number, and the office has confirmed any report or critical batch.
+pub fn Store.can_fill_outbox(self) -> Bool {
+  @ledger.outbox.batches.all(batch => batch.holds(:routine))
+    and (not @ledger.report.is_empty() or @ledger.next_to_send(Clock.monotonic()) is not none)
+}
+
+// Numbers the next batches. If damaged segments use up its time, it has to be called again.
 pub fn Store.fill_outbox(edit self) {
   // A batch is made from the segment that it replaces.
   claim before Ledger.seal(ledger, _, sealed, now) {
@@ -448,21 +492,23 @@ pub fn Store.fill_outbox(edit self) {
     }
   }
 
-  // A segment is written off only when its own file has just been found wanting.
-  claim before Ledger.write_off(_, segment, _) {
-    last Folder.load(_, name) returned found
-      and name == segments.name(segment)
-      and not (found is :intact(saved) and bytes.try_decode<List<Sample>>(saved) is not none)
+  // Only damaged segments can cost anybody a turn.
+  claim before Ledger.pass_turn(_, _) { last Store.read returned none }
+
+  if not @can_fill_outbox() { return }
+
+  stop_at = Clock.monotonic() + search_time
+  while not @try_to_seal() {
+    if Clock.monotonic() >= stop_at {
+      @ledger.pass_turn(Clock.monotonic())
+      break
+    }
   }
 
-  if @ledger.outbox.batches.any(batch => not batch.holds(:routine)) { return }
-  if @ledger.report.is_empty() and @ledger.next_to_send(Clock.monotonic()) is none { return }
-
-  while not @try_to_seal() {}
   @win_back_spare_room()
 }
 
-// Returns false if it only got rid of a damaged segment.
+// Returns false if it only got rid of damaged segments.
 fn Store.try_to_seal(edit self) -> Bool {
   claim if succeeds {
     last Store.commit(saved, _) returned _ and identical(saved.ledger, @ledger)

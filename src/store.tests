@@ -28,7 +28,8 @@ fn readings(channel: Str, from: Int, to: Int) -> List<Sample> {
 }
 
 fn Store.deliver_one(edit self) -> Batch? {
-  @fill_outbox()
+  numbered = @ledger.outbox.next_number
+  while @can_fill_outbox() and @ledger.outbox.next_number == numbered { @fill_outbox() }
   batch = try @ledger.outbox.next_to_try(is_routine_turn: true)
   @confirm(batch.number)
   batch
@@ -216,6 +217,24 @@ test "a segment that was sent early isn't missed at the next start, and one that
   expect damaged_files_in(delivered) == Int(lost != "nothing")
   expect samples_in(delivered)
     == bulky("depth", 0, if is_segment_lost { 15 } else { 30 }) + bulky("depth", 45, 60)
+}
+
+// Each read of the fake disk takes 2 ms.
+test "a live alarm doesn't wait for a long search, in the backlog or in live routine samples" {
+  is_live = each(true, false)
+  var store = open(live_for: 2m)
+  store.add([reading("alarm", 0)])
+  _ = store.deliver_one()  // It's now the backlog's turn, and then that of routine samples.
+  store.add(bulky("depth", 0, 15 * 400))
+  if not is_live { _ = tasks.sleep(2m) }
+  for number in 0..399 { Fs.files["buffer/routine-{number.zero_pad(12)}"] = [] }
+  store.add([reading("alarm", 1)])
+
+  store.fill_outbox()
+  expect store.ledger.outbox.batches.is_empty() and store.can_fill_outbox()
+  delivered = store.deliver_all()
+  expect 0 < damaged_files_in(delivered[..1]) < 200 and damaged_files_in(delivered) == 399
+  expect samples_in(delivered) == [reading("alarm", 1)] + bulky("depth", 15 * 399, 15 * 400)
 }
 
 fn damaged_files_in(batches: [Batch]) -> Int {
@@ -1027,6 +1046,29 @@ test "nor do they repeat or lose a segment that was being sent ahead of older on
         expect damaged_files_in(delivered) == 0 and Fs.files.keys().sorted() == files_when_empty
       }
     }
+  }
+}
+
+// Depths 30 to 74 are three live segments, behind the backlog. Each has gone bad in its own way.
+fn killed_while_skipping(changes: Int) -> FakeDisk {
+  var store = open_with_both()
+  store.add(bulky("depth", 60, 90))
+  store.note([], second(0))
+  io.save("buffer/routine-000000000002", "junk")
+  io.remove("buffer/routine-000000000003")
+  io.save("buffer/routine-000000000004", "")
+  killed_after(changes, () => store.fill_outbox())
+}
+
+test "nor do they count a damaged segment twice, or not at all" {
+  set_time_limit(120s)
+  with Fs, Disk, FileInfo, FileControl = killed_while_skipping(each(0..=max_changes)) {
+    if each(true, false) { Disk.restart(each(0..12)) }
+    var store = open()
+    delivered = store.deliver_all()
+    expect samples_in(delivered).sorted_by(sample => sample.time)
+      == bulky("depth", 0, 30) + bulky("depth", 75, 90)
+    expect damaged_files_in(delivered) == 3 and Fs.files.keys().sorted() == files_when_empty
   }
 }
 

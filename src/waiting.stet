@@ -13,14 +13,18 @@ pub type Waiting {
   entries: Deque<Entry> = Deque(),
   // The number of the next segment to be written.
   pub readonly end: Int = 0,
-  // The last segment that went ahead of an older one.
+  // The last segment that went ahead of an older one, and the first of any that went with it.
   last_early: Int? = none,
+  first_early: Int? = none,
 }
   claim @end >= 0 and every entry in @entries { 0 <= entry.number < @end }
   claim every i in 0..@entries.size, j in 0..i {
     @entries.items()[j].number < @entries.items()[i].number
   }
-  claim if @last_early is some(early) { early < @end and not @has(early) }
+  claim if @last_early is some(early) {
+    early < @end
+      and every entry in @entries { not ((@first_early else early) <= entry.number <= early) }
+  }
 
 // All that the ledger's file says of them: they're the files from `first` up to, but not including,
 // `end`, and any that have been written since. A live segment may have gone from the middle of
@@ -30,8 +34,9 @@ pub data Extent {
   end: Int = 0,
   // How many of those numbers aren't waiting, and so aren't missed if they have no file.
   skipped: Int = 0,
-  // The only one of those whose file may still be there.
+  // Those that went last, whose files may still be there. `first_early` is none if only one did.
   last_early: Int? = none,
+  first_early: Int? = none,
 } where 0 <= first <= end
 
 pub fn Waiting.new() -> Waiting { Waiting {} }
@@ -49,18 +54,31 @@ pub fn Waiting.restore(saved: Extent, files: [Int]) -> Waiting {
   kept = files.filter(number => not saved.has_let_go_of(number))
   entries = kept.map(number => Entry { number, live_until: MonotonicTime.distant_past() })
   end = if kept.last() is some(newest) { max(saved.end, newest + 1) } else { saved.end }
-  Waiting { entries: Deque.of(entries), end, last_early: saved.last_early }
+  Waiting {
+    entries: Deque.of(entries),
+    end,
+    last_early: saved.last_early,
+    first_early: saved.first_early,
+  }
 }
 
 pub fn Waiting.extent(self) -> Extent {
   claim every entry in @entries { not result.has_let_go_of(entry.number) }
 
   first = @oldest() else @end
-  Extent { first, end: @end, skipped: @end - first - @size(), last_early: @last_early }
+  Extent {
+    first,
+    end: @end,
+    skipped: @end - first - @size(),
+    last_early: @last_early,
+    first_early: @first_early,
+  }
 }
 
 // Whether a file with this number is only a leftover.
-pub fn Extent.has_let_go_of(self, number: Int) -> Bool { number < @first or number == @last_early }
+pub fn Extent.has_let_go_of(self, number: Int) -> Bool {
+  number < @first or (@last_early is some(last) and (@first_early else last) <= number <= last)
+}
 
 // How many segments should be waiting, going by what was saved, and aren't.
 pub fn Waiting.missing_since(self, saved: Extent) -> Int {
@@ -129,5 +147,18 @@ pub fn Waiting.remove(edit self, number: Int) {
   var at = 0
   while @entries[at].number != number { at += 1 }
   @entries.remove(at)
-  if at > 0 { @last_early = number }
+  if at > 0 { (@first_early, @last_early) = (none, number) }
+}
+
+// Removes those of the segments from `first` to `last` that are waiting.
+pub fn Waiting.remove_range(edit self, first: Int, last: Int) {
+  proved require @has(first) and first <= last < @end
+  claim every other: Int {
+    @has(other) == ((old self).has(other) and not (first <= other <= last))
+  }
+
+  claim @size() < (old self).size()
+
+  if @oldest() != first { (@first_early, @last_early) = (first, last) }
+  @entries.retain(entry => not (first <= entry.number <= last))
 }
