@@ -26,7 +26,7 @@ None.
 - Routine samples that arrive when the buffer is full of critical ones go straight into a gap.
 - A sample is live for `--live` after it's buffered, by elapsed time, and then is backlog. All that an earlier run left is backlog. A batch is live if any of its samples is when it's numbered, and keeps that label.
 - New batches of samples take turns between live and backlog, even across a restart. Reports, repeated tries and damaged segments take nobody's turn. But if damaged ones take over a quarter of a second to get past, the backlog's turn goes to live samples, and routine samples' turn to critical ones.
-- Within each of those kinds, the oldest critical samples are sent first. Routine ones get a turn whenever that kind's critical ones have caught up.
+- Within each of those kinds, the oldest critical samples are sent first, unless live ones are going past many damaged segments. Routine ones get a turn whenever that kind's critical ones have caught up.
 - The log says that it's catching up at the first confirmed backlog batch that leaves more waiting, and then says when none is left. A routine batch that's still unconfirmed counts as waiting, whatever its label. It says neither with `--live 0s`.
 - A sample keeps the priority that its channel had when it was buffered, even if a later run marks it differently.
 - Once a report has 64 gaps, any further unmarked channels share one whose channel is `*`.

@@ -46,6 +46,7 @@ It takes `POST /batches` below the `--office` address, so give each rig a path o
 - It stores each `stream` and `batch` once, and then answers 2xx with `{"stored": 7}`, also to a repeat. That reply needs no Content-Length if it ends by closing the connection, but a receipt that's cut short confirms nothing. After anything else, the same batch is tried again, with pauses that grow from a second to a minute.
 - A batch of samples has `"backlog": true` if none of them was live when it was numbered, so the office can file it as history. Live batches and reports have no such field. A live batch may have older samples too, and a batch keeps what it was given, however late it arrives.
 - Samples don't arrive in the order of their times. While live samples and backlog can both be sent, new batches take turns between them, so live routine samples may come before old critical ones. Within each kind, the oldest go first and critical ones go ahead of routine ones, which get a turn whenever that kind's critical ones have caught up.
+- If damaged files among the live critical samples take over a quarter of a second to get past, the samples behind the last of them go ahead of the rest.
 - Batches can arrive out of their numbers' order too, since critical samples and reports go past a routine batch that has failed.
 - A refusal never gets rid of a batch, and other samples wait behind it. To be rid of one that it can't use, the office answers with the receipt.
 - Each run of the forwarder numbers its batches in a new `stream`, carrying on from the folder's last number. A batch that already has a number keeps its stream, number and body.

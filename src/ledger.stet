@@ -254,13 +254,14 @@ pub fn Ledger.next_to_send(self, now: MonotonicTime) -> Segment? {
   // A routine batch holds up the other routine samples, and no critical ones.
   claim if @has_routine_batch() and result is some(next) { next.priority is :critical }
 
-  // No older segment of the same kind and priority is passed over.
+  // No older segment of the same kind and priority is passed over, except by `bypass`.
   claim every kind: Kind, other: Segment {
     if result is some(next)
         and next.priority == other.priority
         and @is_of(kind, next, now)
         and @is_of(kind, other, now) {
       next.number <= other.number
+        or (kind is :live and other.number < @waiting(other.priority).clear_from <= next.number)
     }
   }
 
@@ -314,6 +315,9 @@ pub fn Ledger.pass_turn(edit self, now: MonotonicTime) {
     :backlog => (@is_backlog_turn, @has_critical_backlog_caught_up) = (false, false)
   }
 }
+
+// Lets the live critical segments after this damaged one go ahead of those up to it.
+pub fn Ledger.bypass(edit self, damaged: Int) { @critical.set_clear_from(damaged + 1) }
 
 // Adds the report to the outbox, and `samples`, which are those of `next_to_send`. A routine batch
 // may still be there from before. Taking both at once means that neither can starve the other.

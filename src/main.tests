@@ -1406,16 +1406,23 @@ fn Wreck.inflict(self) -> Int {
   count
 }
 
-// A segment whose reads fail takes up to 1.5 s to give up on. An alarm waits for all of those if
-// they're live alarms too, or if it needs their room.
+// A segment whose reads fail takes up to 1.5 s to give up on. An alarm waits for all of those if it
+// needs their room, and for four of them if they're live alarms too.
 fn Wreck.patience(self) -> Duration {
-  if @damage is :denied and ((@is_critical and @is_live) or @is_disk_full) { 29s } else { 5s }
+  if @damage is not :denied { return 5s }
+  if @is_disk_full { 29s } else if @is_critical and @is_live { 8s } else { 5s }
 }
 
-test "however segments are lost, they hold up no live alarm and no stop, and each is counted once" (
-  wreck: Wreck,
-) {
+test "however segments are lost, they hold up no live alarm and no stop, and each is counted once" {
   set_time_limit(120s)
+  wreck = Wreck {
+    damage: each(Damage.all),
+    is_critical: each(false, true),
+    is_live: each(false, true),
+    is_disk_full: each(false, true),
+    has_stop: each(false, true),
+  }
+
   on_rig(() => {
     first = start_with_room()
     count = wreck.inflict()
@@ -1426,7 +1433,7 @@ test "however segments are lost, they hold up no live alarm and no stop, and eac
     emit("pumps", line("alarm", 1))
     if wreck.has_stop {
       first.signal(:term)
-      expect first.wait_for_exit(if wreck.is_disk_full { wreck.patience() } else { 5s }) == 0
+      expect first.wait_for_exit(wreck.patience()) == 0
       open_feeds()
       _ = start_with_room()
     }

@@ -501,11 +501,30 @@ pub fn Store.fill_outbox(edit self) {
   while not @try_to_seal() {
     if Clock.monotonic() >= stop_at {
       @ledger.pass_turn(Clock.monotonic())
+      @clear_way_for_alarms()
       break
     }
   }
 
   @win_back_spare_room()
+}
+
+// The damaged segments may be live alarms too, which a new one would have to wait behind. So this
+// looks back from the newest for the last that's damaged.
+fn Store.clear_way_for_alarms(edit self) {
+  claim before Ledger.bypass(_, damaged) {
+    last Store.load(_, segment) returned none
+      and segment == Segment { priority: :critical, number: damaged }
+  }
+
+  now = Clock.monotonic()
+  next = @ledger.critical.oldest_of(:live, now) else return
+  if next < @ledger.critical.clear_from { return }
+
+  for number in reverse next..@ledger.critical.end {
+    if Clock.monotonic() >= now + search_time { return }
+    if @load(Segment { priority: :critical, number }) is none { return @ledger.bypass(number) }
+  }
 }
 
 // Returns false if it only got rid of damaged segments.

@@ -237,6 +237,21 @@ test "a live alarm doesn't wait for a long search, in the backlog or in live rou
   expect samples_in(delivered) == [reading("alarm", 1)] + bulky("depth", 15 * 399, 15 * 400)
 }
 
+test "nor for one in older live alarms, and the alarms that go past it keep their order" {
+  var store = open(live_for: 2m)
+  store.add(bulky("alarm", 0, 15 * 403))
+  for number in 0..400 {
+    if number == 390 { continue }
+    Fs.files["buffer/critical-{number.zero_pad(12)}"] = []
+  }
+
+  delivered = store.deliver_all()
+  expect 0 < damaged_files_in(delivered[..1]) < 200 and damaged_files_in(delivered) == 399
+  expect samples_in(delivered)
+    == bulky("alarm", 15 * 400, 15 * 403) + bulky("alarm", 15 * 390, 15 * 391)
+  expect delivered.all(batch => not batch.is_backlog)
+}
+
 fn damaged_files_in(batches: [Batch]) -> Int {
   batches.sum(batch => if batch.contents is :report(report) {
     report.incidents.get(:damaged_file)?.count else 0

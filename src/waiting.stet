@@ -16,6 +16,8 @@ pub type Waiting {
   // The last segment that went ahead of an older one, and the first of any that went with it.
   last_early: Int? = none,
   first_early: Int? = none,
+  // Live segments from this number on go ahead of older ones, among which many are damaged.
+  pub readonly clear_from: Int = 0,
 }
   claim @end >= 0 and every entry in @entries { 0 <= entry.number < @end }
   claim every i in 0..@entries.size, j in 0..i {
@@ -102,15 +104,30 @@ pub fn Waiting.oldest(self) -> Int? { @entries.first()?.number }
 pub fn Waiting.oldest_of(self, kind: Kind, now: MonotonicTime) -> Int? {
   claim if result is some(oldest) { @has_of(kind, oldest, now) }
   claim every number: Int {
-    if @has_of(kind, number, now) { result is some(oldest) and oldest <= number }
+    if @has_of(kind, number, now) {
+      result is some(oldest)
+        and (oldest <= number or (kind is :live and number < @clear_from <= oldest))
+    }
+  }
+
+  from = if kind is :live { @clear_from } else { 0 }
+  @oldest_from(from, kind, now) else if from > 0 { @oldest_from(0, kind, now) } else { none }
+}
+
+fn Waiting.oldest_from(self, from: Int, kind: Kind, now: MonotonicTime) -> Int? {
+  claim if result is some(oldest) { oldest >= from and @has_of(kind, oldest, now) }
+  claim every number: Int {
+    if number >= from and @has_of(kind, number, now) { result is some(oldest) and oldest <= number }
   }
 
   for entry in @entries {
-    if entry.kind(now) == kind { return entry.number }
+    if entry.number >= from and entry.kind(now) == kind { return entry.number }
   }
 
   none
 }
+
+pub fn Waiting.set_clear_from(edit self, number: Int) { @clear_from = number }
 
 pub proof fn has_an_oldest_of_some_kind(waiting: Waiting, now: MonotonicTime) {
   claim (waiting.size() == 0)
