@@ -28,7 +28,7 @@ A line whose value is missing, too long or not UTF-8 counts as an `unreadable_li
 ## Looking after the buffer
 Stop the forwarder before you delete its folder. If the folder goes during a run, nothing more is saved or sent.
 
-A damaged file of samples is skipped, and the office gets a `damaged_file`. However many are missing or have a wrong checksum, live alarms go on in seconds, and a stop doesn't wait for them. A file that can't be removed is named in the log and left where it is, and its samples are never sent or counted again. Up to **16** such files are left out of the allowance, at 16 KB each, and each start tries to remove them. With more, all work waits until one of them can be removed, as it does for a failing disk.
+A damaged file of samples is skipped, and the office gets a `damaged_file`. However many are missing or have a wrong checksum, live alarms go on in seconds, and a stop doesn't wait for them, unless something else has filled the disk and their room is needed. A file whose reads fail takes about a second to give up on. A file that can't be removed is named in the log and left where it is, and its samples are never sent or counted again. Up to **16** such files are left out of the allowance, at 16 KB each, and each start tries to remove them. With more, all work waits until one of them can be removed, as it does for a failing disk.
 
 A damaged file named `ledger` stops the forwarder from starting. Removing it lets the waiting samples go, but loses the unconfirmed batches and the unreported gaps. It also loses the list of files that couldn't be removed, so their samples may be sent or counted again. A start that finds no ledger logs that, and reports one `damaged_file` and one `restarted`, both at the time of that start, if the folder still has a file of samples or any of the `spare` files. A folder with neither counts as new, and nothing is reported.
 
@@ -79,7 +79,8 @@ Samples wait in **segments**, which are files of up to 16 KB and one priority, r
 - Telling that a disk is short, or that a file is damaged, is only tested.
 
 **Gaps**
-- A drop lets go of one segment, one batch or the arriving samples, and records just those samples. A segment that can't be read is recorded as a `damaged_file` incident instead.
+- A drop lets go of one segment, one batch or the arriving samples, and records just those samples.
+- A segment that can't be read is let go and added to the count of `damaged_file` in one step, and no other segment goes with it unless its own file was found to be damaged or missing too.
 - Each gap's count rises by exactly the number of its own channel's dropped samples. Its range includes them all, never narrows, and begins and ends at one of them. Only an unmarked channel goes under `*`, and only in a list of 64 gaps or more.
 - The waiting report goes into its batch whole.
 - The ledger records the time up to which the feeds have been read, and the samples in hand are saved before that time is. A start that finds such a ledger adds a `restarted` that begins no later than that time. That the time is recent, and never ahead of a sample that's still unsaved, is only tested.
@@ -96,14 +97,15 @@ Samples wait in **segments**, which are files of up to 16 KB and one priority, r
 - A numbered batch never changes its contents or its stream, and no number is given out twice. A run's numbers carry on from the ledger that it reads, and start again only if there's none.
 - A run numbers batches only in the stream that it drew at its start, and a withdrawal names its own batch's stream. That the draws differ, being random UUIDs, is only tested, and so is converting an older folder's ledger.
 - While a routine batch is unconfirmed, no other routine samples are numbered. It's never chosen ahead of a numbered report or critical batch. That alarms don't wait for its pauses, and that it gets its own turn, is only tested.
-- The ledger is saved before a new batch can be sent, and before a segment's file is removed.
+- The ledger is saved before a new batch can be sent, and before the first try at removing a segment's file.
+- A start never takes a file that the ledger lists as one that couldn't be removed for a waiting segment, and a save that succeeds never takes that list past 16. That such a file gets on the list, holds nothing up and is removed once it can be is only tested.
 - The JSON that's posted has the batch's stream, number, label, samples, gaps and incidents. A batch counts as confirmed only after a 2xx with its own receipt, and confirming it removes no other. Passing the batch from the buffer to the sender, and the confirmation back, is only tested.
 
 **Live samples and the backlog**
-- After a live batch, the next new batch of samples is backlog if any backlog segment can be sent, and the reverse. A report, a drop or a damaged segment doesn't change whose turn it is.
-- Choosing the next segment finds one if any can be sent, and it's the oldest of its kind (live or backlog) and priority. That critical ones go ahead of routine ones within a kind is only tested.
+- After a live batch, the next new batch of samples is backlog if any backlog segment can be sent, and the reverse. A report or a drop doesn't change whose turn it is, and nor does letting go of a damaged segment. The one exception is that the backlog may give up its turn just after one was found. That it only does so after a quarter of a second, and that alarms then arrive in time, is only tested.
+- Choosing the next segment finds one if any can be sent, and it's the oldest of its kind (live or backlog) and priority. The one exception is that once damaged segments have been met, live critical ones may go past a critical one that couldn't be read, and those before it. That critical ones go ahead of routine ones within a kind is only tested.
 - A batch is labeled as backlog exactly when its segment was no longer live as it was chosen, and a report never is. Every segment that a start finds begins as backlog. That a segment is live for `--live` after its newest sample was buffered is only tested.
-- When a segment goes ahead of older ones, the removal of its file is flushed to the disk. That the next start doesn't send it again, and reports just the segments that are really missing, is only tested.
+- When a segment goes ahead of older ones, the removal of its file is flushed to the disk, unless that file is one that couldn't be removed. That the next start doesn't send it again, and reports just the segments that are really missing, is only tested.
 
 **The allowance**
 - For any allowance that's accepted, the slots, the spare room and two copies of the ledger add up to no more than it, and one more slot wouldn't fit. After its start, a run never uses more slots than that.
@@ -115,7 +117,7 @@ Each file's checksum is checked whenever it's read, and so is the order of a sav
 
 ## What's only tested
 Everything else, including the feeds, odd values, the options, timeouts and pauses, how soon it catches up, the log, stopping and https.
-- src/main.tests runs the whole program against a fake office, with kills, power cuts, disk faults, lost replies, refused batches and bad certificates. It also times a forty-channel rig's catch-up after an hour's outage, accounts for two feeds' trouble in generated histories, and opens folders whose incidents name no feed.
+- src/main.tests runs the whole program against a fake office, with kills, power cuts, disk faults, lost replies, refused batches and bad certificates. It also times a forty-channel rig's catch-up after an hour's outage, times an alarm and a stop among lost segments, accounts for two feeds' trouble in generated histories, and opens folders whose incidents name no feed.
 - src/ledger_v1.tests opens ledgers that the earlier program wrote.
 - src/store.tests accounts for every sample in generated histories. In others it checks each batch's label and turn against its samples' ages, or copies and restores the folder. It also tries a kill at each step of adding to a full buffer or of sending a live segment early, followed by a power cut at each step of the next start. It has a disk fail from each of its calls on, and run short of bytes, of files and of quota. Further histories have files that can't be read, changed or removed. All of those disks are simulated.
 - test/outage.py runs the built program through an outage and a catch-up. A larger run of it, with 31 million samples and a 500M allowance, took 75 s to buffer, 92 s to catch up, and 9 MB of memory.

@@ -39,6 +39,8 @@ pub type Ledger {
   }
   claim every pub method except [seal, drop_next, confirm] { identical(@outbox, old @outbox) }
   claim every pub method except [seal, pass_turn] { @is_backlog_turn == old @is_backlog_turn }
+  claim every pub method except [bypass] { @critical.clear_from == old @critical.clear_from }
+  claim @routine.clear_from == 0
 
 // The allowance relies on this to keep room for the ledger. It holds one routine batch or its
 // withdrawal, one critical batch and one numbered report at most, and that has one withdrawal.
@@ -219,7 +221,11 @@ pub fn Ledger.saved(self) -> SavedLedger {
 pub fn Ledger.restore(saved: SavedLedger, found: [Segment]) -> Ledger {
   claim identical(result.outbox, saved.outbox) and identical(result.report, saved.report)
   claim result.read_until == saved.read_until and result.is_backlog_turn == saved.is_backlog_turn
+  claim result.critical.clear_from == 0
   claim every segment: Segment, now: MonotonicTime { not result.is_of(:live, segment, now) }
+  claim every segment: Segment {
+    if result.is_waiting(segment) { found.has(segment) }
+  }
 
   Ledger {
     outbox: saved.outbox,

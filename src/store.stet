@@ -156,6 +156,14 @@ fn load_ledger(
     }
   }
 
+  // A file that couldn't be removed is never taken for a waiting segment.
+  claim if succeeds {
+    last Folder.load(_, _) returned found
+      and if found is :intact(saved) and bytes.try_decode<SavedLedger>(saved) is some(was) {
+        result.1 == was.stuck and every segment in was.stuck { not result.0.is_waiting(segment) }
+      }
+  }
+
   // The time off is reported from no later than the last run's reading is known to have got.
   claim if succeeds {
     last Folder.load(_, _) returned found
@@ -214,6 +222,7 @@ fn start_ledger(segments_found: [Segment], has_spare_room: Bool) -> Ledger {
 // Saves the ledger, and then removes the files of any of these segments that it has let go.
 fn Store.commit(edit self, touched: [Segment] = []) {
   claim identical(self, Store { ..old self, stuck: @stuck })
+  claim if succeeds { @stuck.size <= max(old @stuck.size, max_stuck_files) }
   claim if succeeds {
     Folder.save(name: ledger_file, contents: bytes.encode(SavedLedger {
       ..@ledger.saved(),
@@ -270,8 +279,15 @@ fn Store.win_back_spare_room(edit self) {
   claim @ledger.critical == old @ledger.critical and identical(@ledger.outbox, old @ledger.outbox)
   claim @ledger.keeps_to(@allowance.max_gaps, @marks)
   claim before Store.drop_next(_, _, _) { last Folder.hold_spare_room returned false }
+  claim identical(self, Store { ..old self, ledger: @ledger, stuck: @stuck })
   claim if succeeds {
     last Folder.hold_spare_room returned true or not @can_give_way()
+  }
+
+  claim if succeeds {
+    after Folder.save(_, _, _) returned _ {
+      last Folder.hold_spare_room returned true or not @can_give_way()
+    }
   }
 
   claim if succeeds {
@@ -282,6 +298,8 @@ fn Store.win_back_spare_room(edit self) {
   while not @folder.hold_spare_room(@allowance.spare_bytes)
       and @ledger.routine.size() > 0
       and @ledger.slots_used() > min_slots {
+    invariant @ledger.critical == old @ledger.critical
+      and identical(@ledger.outbox, old @ledger.outbox)
     invariant (Store.commit never called and identical(@ledger, old @ledger))
       or (last Store.commit(saved, _) returned _ and identical(saved.ledger, @ledger))
 
@@ -324,6 +342,17 @@ fn Store.read(edit self, segment: Segment) -> List<Sample>? {
   claim if succeeds {
     any Store.load(_, loaded) returned held { loaded == segment and held == result }
       and (result is not none or @ledger.report.incidents.has(:damaged_file))
+  }
+
+  claim identical(self, Store { ..old self, ledger: @ledger, stuck: @stuck })
+  claim identical(@ledger.outbox, old @ledger.outbox)
+  claim segment.priority is :critical or @ledger.critical == old @ledger.critical
+  claim if succeeds {
+    if result is none {
+      @ledger.slots_held() < (old @ledger).slots_held()
+    } else {
+      identical(self, old self)
+    }
   }
 
   // No segment is written off unless its own file was found wanting.
@@ -460,6 +489,15 @@ fn Store.drop_next(edit self, arriving: Priority, arrivals: [Sample]) -> Victim 
     }
   }
 
+  claim identical(self, Store { ..old self, ledger: @ledger, stuck: @stuck })
+  claim if (old @ledger).routine.size() > 0 {
+    @ledger.critical == old @ledger.critical and identical(@ledger.outbox, old @ledger.outbox)
+  }
+
+  claim if succeeds and result is not :arrivals {
+    @ledger.slots_held() < (old @ledger).slots_held()
+  }
+
   if @ledger.report.gaps.by_channel.is_empty() {
     Log.line("the buffer is full, so samples are being dropped")
   }
@@ -492,13 +530,16 @@ pub fn Store.fill_outbox(edit self) {
     }
   }
 
-  // Only damaged segments can cost anybody a turn.
+  // Only damaged segments can cost anybody a turn, or their place in the queue.
   claim before Ledger.pass_turn(_, _) { last Store.read returned none }
+  claim before Store.clear_way_for_alarms(_) { last Store.read returned none }
 
   if not @can_fill_outbox() { return }
 
   stop_at = Clock.monotonic() + search_time
   while not @try_to_seal() {
+    invariant identical(@ledger.outbox, old @ledger.outbox)
+
     if Clock.monotonic() >= stop_at {
       @ledger.pass_turn(Clock.monotonic())
       @clear_way_for_alarms()
@@ -531,6 +572,10 @@ fn Store.clear_way_for_alarms(edit self) {
 fn Store.try_to_seal(edit self) -> Bool {
   claim if succeeds {
     last Store.commit(saved, _) returned _ and identical(saved.ledger, @ledger)
+  }
+
+  claim if succeeds and not result {
+    last Store.read returned none and identical(@ledger.outbox, old @ledger.outbox)
   }
 
   now = Clock.monotonic()
