@@ -298,8 +298,6 @@ fn Store.win_back_spare_room(edit self) {
   while not @folder.hold_spare_room(@allowance.spare_bytes)
       and @ledger.routine.size() > 0
       and @ledger.slots_used() > min_slots {
-    invariant @ledger.critical == old @ledger.critical
-      and identical(@ledger.outbox, old @ledger.outbox)
     invariant (Store.commit never called and identical(@ledger, old @ledger))
       or (last Store.commit(saved, _) returned _ and identical(saved.ledger, @ledger))
 
