@@ -9,6 +9,7 @@ import time
 from rig import Office, Rig, run_together, wait_until
 
 [SEGMENTS] = map(int, sys.argv[1:] or [4000])
+PATIENCE = 120 + SEGMENTS / 100  # seconds, for what isn't being timed
 VALUE = "v" * 1000  # Fifteen of these fill a segment.
 
 
@@ -26,7 +27,8 @@ def outlast(harm, channel, priority, has_stop):
         wait_until(lambda: office.posts)
         rig.send(channel, (VALUE for _ in range(15 * SEGMENTS)))
         last = rig.buffer / f"{priority}-{SEGMENTS - (priority == 'routine'):012}"
-        wait_until(lambda: last.exists() and last.read_bytes().count(VALUE.encode()) == 15)
+        wait_until(last.exists, PATIENCE)
+        wait_until(lambda: last.read_bytes().count(VALUE.encode()) == 15)
         for path in rig.buffer.glob(f"{priority}-*"):
             harm(path)
 
@@ -40,7 +42,7 @@ def outlast(harm, channel, priority, has_stop):
         else:
             wait_until(lambda: "2" in office.values("alarm"), 5)
             print(f"{time.monotonic() - sent:.1f} s for an alarm behind {priority} segments")
-            wait_until(lambda: office.count("damaged_file") == SEGMENTS)
+            wait_until(lambda: office.count("damaged_file") == SEGMENTS, PATIENCE)
         rig.stop()
 
     with rig.running():
@@ -55,5 +57,6 @@ def outlast(harm, channel, priority, has_stop):
 run_together(
     lambda: outlast(lambda path: path.unlink(), "depth", "routine", has_stop=False),
     lambda: outlast(lambda path: path.unlink(), "depth", "routine", has_stop=True),
+    lambda: outlast(damage, "depth", "routine", has_stop=False),
     lambda: outlast(damage, "alarm", "critical", has_stop=False),
 )
