@@ -1,7 +1,7 @@
 # Notes
 
 ## Open questions
-None.
+- Should a segment whose reads are denied count as damaged? It does, so that it can't stop the alarms, but mending its permissions might have saved its samples.
 
 ## Rules that always hold
 1. No gap goes unexplained: every buffered sample reaches the office once, is counted in a gap with its channel and a time range that includes it, or was in a file whose loss the office is told of. That holds with the buffer full, and through outages, restarts and power cuts.
