@@ -33,18 +33,41 @@ fn open_feeds() {
   listen_at("pumps", 7002)
 }
 
-// 340K is room for four segments.
-fn arguments(allowance: Str = "340K") -> Text {
-  "--office {peer_address("office")} --buffer buffer --allowance {allowance} --timeout 10s "
-    + "--feed 127.0.0.1:7001 --feed 127.0.0.1:7002 "
-    + "--critical alarm --critical gas --routine depth"
+const feed_a = "127.0.0.1:7001"  // "floor"
+const feed_b = "127.0.0.1:7002"  // "pumps"
+
+// The options that a scene can choose. Each that's none is left to the program's default.
+data Setup {
+  office: Text? = none,      // With none, it's the fake office.
+  allowance: Text = "340K",  // This is room for four segments.
+  feeds: List<Text> = [feed_a, feed_b],
+  critical: List<Text> = ["alarm", "gas"],
+  routine: List<Text> = ["depth"],
+  feed_timeout: Duration? = none,
+  live: Duration? = none,
 }
 
-fn start_forwarder() -> HostProcess { start_command(arguments()) }
+// For a long scene, whose feeds should stay connected while they have nothing to say.
+const quiet_feeds = Setup { feed_timeout: 100h }
 
-// For a long scene about the link, whose feeds should stay connected while they have nothing to
-// say.
-fn start_with_quiet_feeds() { _ = start_command(arguments() + " --feed-timeout 100h") }
+// The same, for one in which nothing should be dropped.
+const roomy = Setup { ..quiet_feeds, allowance: "100M" }
+
+fn Setup.arguments(self) -> Text {
+  var words = "--office {@office else peer_address("office")} --buffer buffer"
+  words.add(" --allowance {@allowance} --timeout 10s")
+  for feed in @feeds { words.add(" --feed {feed}") }
+  for channel in @critical { words.add(" --critical {channel}") }
+  for channel in @routine { words.add(" --routine {channel}") }
+  if @feed_timeout is some(time) { words.add(" --feed-timeout {time}") }
+  if @live is some(time) { words.add(" --live {time}") }
+  words
+}
+
+fn start_forwarder(setup: Setup = Setup {}) -> HostProcess { start_command(setup.arguments()) }
+
+// The fake office's address, with another scheme.
+fn office_over(scheme: Str) -> Text { scheme + peer_address("office").trim_prefix("http") }
 
 fn emit(feed: Str, text: Str) { _ = write(feed, text, 100ms) }
 
@@ -146,7 +169,7 @@ test "whatever an alarm's value is, the office gets as much of it as fits" (piec
 
 test "a feed that falls silent is reported, and connected again at once" {
   on_rig(() => {
-    _ = start_command(arguments() + " --feed-timeout 20s")
+    _ = start_forwarder(Setup { feed_timeout: 20s })
     emit("floor", line("depth", 1))
     expect write("floor", "", 21s)[0].is_closed()
     emit("floor", line("depth", 2))
@@ -156,7 +179,7 @@ test "a feed that falls silent is reported, and connected again at once" {
 
 test "the incident for a feed that hangs covers the time that it was silent" {
   on_rig(() => {
-    _ = start_command(arguments().replace(" --feed 127.0.0.1:7002", ""))
+    _ = start_forwarder(Setup { feeds: [feed_a] })
     wait(1m)
     emit("floor", line("depth", 1))
     hung = Clock.now()
@@ -173,7 +196,7 @@ test "however a feed is lost, its incidents run unbroken from its last line" (
   seconds: Seconds,
 ) {
   on_rig(() => {
-    _ = start_command(arguments().replace(" --feed 127.0.0.1:7002", "") + " --feed-timeout 20s")
+    _ = start_forwarder(Setup { feeds: [feed_a], feed_timeout: 20s })
     wait(10s)
     emit("floor", line("depth", 1))
     last_line = Clock.now()
@@ -188,43 +211,31 @@ test "however a feed is lost, its incidents run unbroken from its last line" (
   })
 }
 
-fn expect_refused(given: Str, complaint: Str) {
-  run = run_command(given)
+fn expect_refused(setup: Setup, complaint: Str, extra_words: Str = "") {
+  run = run_command(setup.arguments() + extra_words)
   expect run.exit_code == 2 and run.stderr.contains(complaint)
 }
 
 test "mistakes in the options are refused, and so is a second copy" {
   on_rig(() => {
-    expect_refused(arguments("100K"), "at least 333K")
-    expect_refused(
-      arguments() + List.filled_by(18, n => " --feed 127.0.0.1:{8000 + n}").join(""),
-      "at least 349K",
-    )
-    expect_refused(arguments("lots"), "must be a size")
-    expect_refused(arguments() + " --routine alarm", "both critical and routine")
-    expect_refused(arguments() + " --critical gas,h2s", "ASCII letters")
-    expect_refused(arguments().replace("--feed", "--routine"), "at least one --feed")
-    expect_refused(arguments().replace("http:", "ftp:"), "http or https")
-    expect_refused(arguments() + " --live=-1s", "--live")
-    expect_refused(arguments() + " --live soon", "--live")
+    twenty_feeds = Setup {}.feeds + List.filled_by(18, n => "127.0.0.1:{8000 + n}")
+    expect_refused(Setup { allowance: "100K" }, "at least 333K")
+    expect_refused(Setup { feeds: twenty_feeds }, "at least 349K")
+    expect_refused(Setup { allowance: "lots" }, "must be a size")
+    expect_refused(Setup { routine: ["depth", "alarm"] }, "both critical and routine")
+    expect_refused(Setup { critical: ["alarm", "gas", "gas,h2s"] }, "ASCII letters")
+    expect_refused(Setup { feeds: [] }, "at least one --feed")
+    expect_refused(Setup { office: office_over("ftp") }, "http or https")
+    expect_refused(Setup {}, "--live", extra_words: " --live=-1s")
+    expect_refused(Setup {}, "--live", extra_words: " --live soon")
 
     _ = start_forwarder()
     wait(1s)
-    expect_refused(arguments(), "another forwarder")
+    expect_refused(Setup {}, "another forwarder")
   })
 }
 
 // ## Which feed had the trouble
-
-const feed_a = "127.0.0.1:7001"  // "floor"
-const feed_b = "127.0.0.1:7002"  // "pumps"
-
-fn start_with_feeds(given: [Str], options: Str = "") -> HostProcess {
-  start_command(
-    arguments("1M").replace("127.0.0.1:7001 --feed 127.0.0.1:7002", given.join(" --feed "))
-      + options
-  )
-}
 
 fn wait_until(time: Moment) { wait(time - Clock.now()) }
 
@@ -284,7 +295,7 @@ test "two feeds' unreadable lines each have their own count and times" {
 
 test "a feed that's only quiet doesn't widen the time that another was dead" {
   on_rig(() => {
-    _ = start_with_feeds([feed_a, feed_b], " --feed-timeout 5m")
+    _ = start_forwarder(Setup { allowance: "1M", feed_timeout: 5m })
     start = Clock.now()
     fail_an_alarm_as_batch_1()
     for n in 3..=720 {
@@ -312,7 +323,7 @@ test "an incident keeps its feed through a restart that isn't given that feed" {
     expect first.wait_for_exit(1s) == 0
 
     open_feeds()
-    _ = start_with_feeds([feed_b])
+    _ = start_forwarder(Setup { allowance: "1M", feeds: [feed_b] })
     emit("pumps", "junk\n")
     wait(3s)
     expect summary(incidents_of_batch_2()) == [
@@ -327,7 +338,7 @@ test "the two connections of a feed that's given twice share their incident" {
   again = each(feed_a, "127.0.0.1:07001")
   on_rig(() => {
     listen_at("floor again", 7001)
-    _ = start_with_feeds([feed_a, again])
+    _ = start_forwarder(Setup { allowance: "1M", feeds: [feed_a, again] })
     fail_an_alarm_as_batch_1()
     for connection in ["floor", "floor again"] { emit(connection, "junk\n") }
     wait(3s)
@@ -361,7 +372,7 @@ test "whatever two feeds do at once, each one's trouble is reported once, as its
   episodes: Episodes,
 ) {
   on_rig(() => {
-    var forwarding = start_with_room(), history = List<(Moment, Episode)>()
+    var forwarding = start_forwarder(roomy), history = List<(Moment, Episode)>()
     for episode in episodes {
       set_peer("office", if episode.is_link_up { :ok } else { :status(503) }, optional: true)
       wait(10s)
@@ -376,7 +387,7 @@ test "whatever two feeds do at once, each one's trouble is reported once, as its
         forwarding.signal(:term)
         expect forwarding.wait_for_exit(1s) == 0
         open_feeds()
-        forwarding = start_with_room()
+        forwarding = start_forwarder(roomy)
       }
     }
 
@@ -403,13 +414,14 @@ test "a feed is named by its whole host as it was given, and its port's number" 
   on_rig(() => {
     close("floor")
     close("pumps")
-    forwarding = start_with_feeds([
+    feeds: List<Text> = [
       "[fd00::5]:7001",
       "MudLog:07002",
       "mudlog:7002",
       "[FD00:0::05]:7001",
       "{long_host}:7003",
-    ])
+    ]
+    forwarding = start_forwarder(Setup { allowance: "1M", feeds })
     wait(15s)
 
     names: List<Text> = [
@@ -477,7 +489,7 @@ test "an older folder's numbered report keeps its bytes, and gains no feed" {
 
 test "pauses grow to a minute, and start again from a second once a batch gets through" {
   on_rig(() => {
-    start_with_quiet_feeds()
+    _ = start_forwarder(quiet_feeds)
     for n in 1..=2 {
       set_peer("office", :status(if n == 1 { 503 } else { 400 }))
       since = checkpoint()
@@ -530,7 +542,7 @@ fn unusable_line(n: Int) -> Text { "{second(n)} depth 15\u{0}20\n" }
 test "an alarm goes past a refused batch, which is kept until the office is mended" {
   on_rig(() => {
     Peers.refusal = FakeResponse { status: 422 }
-    start_with_quiet_feeds()
+    _ = start_forwarder(quiet_feeds)
     emit("floor", unusable_line(0))
     for n in 1..=100 {
       wait(6s)
@@ -566,8 +578,8 @@ test "however a routine batch fails, alarms and reports wait for one try of it a
   set_time_limit(120s)
   on_rig(() => {
     Peers.refusal = FakeResponse { status: refusal.status, delay_ms: refusal.takes.ms() }
-    command = arguments("10M") + " --feed-timeout 100h"
-    var forwarding = start_command(command), depths = 1, alarms = 0, reported = 0
+    setup = Setup { ..quiet_feeds, allowance: "10M" }
+    var forwarding = start_forwarder(setup), depths = 1, alarms = 0, reported = 0
     emit("floor", unusable_line(0))
     wait(2s)
     for event in rig_events {
@@ -587,7 +599,7 @@ test "however a routine batch fails, alarms and reports wait for one try of it a
         }
         :restart => {
           stop(forwarding)
-          forwarding = start_command(command)
+          forwarding = start_forwarder(setup)
           reported += 1
         }
       }
@@ -608,7 +620,7 @@ test "however a routine batch fails, alarms and reports wait for one try of it a
 test "a refused batch's pauses grow to a minute, though alarms get through between its tries" {
   on_rig(() => {
     Peers.refusal = FakeResponse { status: 422 }
-    start_with_quiet_feeds()
+    _ = start_forwarder(quiet_feeds)
     emit("floor", unusable_line(0))
     for n in 0..100 {
       emit("pumps", line("alarm", n))
@@ -640,11 +652,12 @@ test "on a slow link, a trickle of alarms and reports doesn't keep it from being
 }
 
 test "after an outage, all the live alarms go before its next try, and with --live 0s all do" {
-  (options, has_restart) = each((" --live 1h", false), (" --live 0s", false), (" --live 0s", true))
+  (live, has_restart) = each((1h, false), (0s, false), (0s, true))
+  setup = Setup { allowance: "10M", live }
   on_rig(() => {
     set_peer("office", :down)
     Peers.refusal = FakeResponse { status: 422, delay_ms: 11_000 }
-    first = start_command(arguments("10M") + options)
+    first = start_forwarder(setup)
     emit("floor", unusable_line(0))
     for start in 0..100 by 10 {
       wait(10s)
@@ -653,17 +666,13 @@ test "after an outage, all the live alarms go before its next try, and with --li
 
     if has_restart { stop(first) }
     set_peer("office", :ok)
-    if has_restart { _ = start_command(arguments("10M") + options) }
+    if has_restart { _ = start_forwarder(setup) }
     expect becomes_true(61s, () => not Peers.stored.is_empty())
     expect becomes_true(1s, () => times_received("alarm") == seconds(0, 100))
   })
 }
 
 // ## Live samples and the backlog
-
-fn start_with_room(options: Str = "") -> HostProcess {
-  start_command(arguments("100M") + " --feed-timeout 100h" + options)
-}
 
 fn break_link() { set_peer("office", :status(503)) }
 
@@ -678,11 +687,11 @@ fn contents(batches: [Posted]) -> List<Text> {
 }
 
 // An alarm and a depth are read as the link returns, ten minutes behind 10,000 other samples.
-fn catch_up_after_burst(options: Str = "", has_wrong_dates: Bool = false) {
+fn catch_up_after_burst(live: Duration? = none, has_wrong_dates: Bool = false) {
   (old_year, new_year) = if has_wrong_dates { ("2030-", "2020-") } else { ("2027-", "2027-") }
   break_link()
   since = checkpoint()
-  _ = start_with_room(options)
+  _ = start_forwarder(Setup { ..roomy, live })
   emit("floor", (lines("gas", 5000) + lines("depth", 5000)).replace("2027-", old_year))
   wait(5m)
   if has_wrong_dates { move_clock(0s - 1h) }
@@ -698,7 +707,7 @@ fn catch_up_after_burst(options: Str = "", has_wrong_dates: Bool = false) {
 
 test "with --live 0s, everything is backlog, and goes by its priority and age" {
   on_rig(() => {
-    catch_up_after_burst(" --live 0s")
+    catch_up_after_burst(live: 0s)
     expect contents(Peers.stored)
       == counted("gas", 5000) + ["alarm H2S high"] + counted("depth", 5000) + ["depth 1520.4"]
     expect Peers.stored.all(posted => posted.backlog == true)
@@ -731,14 +740,14 @@ test "the present takes turns with the backlog, whatever the lines and the clock
 fn return_to_failed_depth(first_line: Str, has_restart: Bool) {
   break_link()
   since = checkpoint()
-  first = start_with_room()
+  first = start_forwarder(roomy)
   emit("floor", first_line)
   wait(3s)
   emit("floor", lines("gas", 50_000))
   wait(10m)
   if has_restart {
     stop(first)
-    _ = start_with_room()
+    _ = start_forwarder(roomy)
   }
 
   emit("floor", line("depth", 2))
@@ -791,9 +800,9 @@ fn return_to_old_alarms(count: Int) {
 }
 
 test "the log tells of each catch-up that takes more than one batch, unless nothing is ever live" {
-  (options, each_time) = each(("", 1), (" --live 0s", 0))
+  (live, each_time): (Duration?, Int) = each((none, 1), (0s, 0))
   on_rig(() => {
-    forwarding = start_with_room(options)
+    forwarding = start_forwarder(Setup { ..roomy, live })
     return_to_old_alarms(30)
     wait(10s)
     for done in [0, each_time] {
@@ -809,7 +818,7 @@ test "the log tells of each catch-up that takes more than one batch, unless noth
 test "the catch-up isn't over while the office refuses a batch of it" {
   on_rig(() => {
     Peers.refusal = FakeResponse { status: 422 }
-    forwarding = start_with_room()
+    forwarding = start_forwarder(roomy)
     break_link()
     emit("pumps", bulky_lines("alarm", 0, 45) + unusable_line(0))
     wait(10m)
@@ -829,11 +838,8 @@ test "the catch-up isn't over while the office refuses a batch of it" {
 // seconds.
 type BusyRig { forwarding: HostProcess, sent_at: List<Moment> = [] }
 
-const busy_critical = ["ch10", "ch11", "ch12", "ch13"]
-
-fn start_busy() -> HostProcess {
-  start_with_room(" --critical " + busy_critical.join(" --critical "))
-}
+const busy_critical: List<Text> = ["ch10", "ch11", "ch12", "ch13"]
+const busy = Setup { ..roomy, critical: roomy.critical + busy_critical }
 
 fn BusyRig.send_samples(edit self) {
   (now, value) = (Clock.now(), @sent_at.size.zero_pad(16))
@@ -852,7 +858,7 @@ fn BusyRig.run_for(edit self, time: Duration) {
 // Returns at the first receipt after an hour without a link.
 fn BusyRig.after_outage() -> BusyRig {
   break_link()
-  var rig = BusyRig { forwarding: start_busy() }
+  var rig = BusyRig { forwarding: start_forwarder(busy) }
   rig.run_for(1h)
   Peers.receipt_delay = 700ms
   set_peer("office", :ok)
@@ -922,7 +928,7 @@ test "a power cut in that catch-up repeats the batch that was on its way, and no
     open_feeds()
 
     (since, started, unsaved) = (checkpoint(), Clock.now(), rig.sent_at.size - 1)
-    rig.forwarding = start_busy()
+    rig.forwarding = start_forwarder(busy)
     rig.run_for(9m)
     wait(5s)
 
@@ -937,7 +943,7 @@ test "a gap counts just the dropped samples, though its range has some that were
   set_time_limit(120s)
   on_rig(() => {
     break_link()
-    _ = start_command(arguments("2M") + " --feed-timeout 100h")
+    _ = start_forwarder(Setup { ..quiet_feeds, allowance: "2M" })
     var sent = 0
     for outage in [3h, 1h] {
       for _ in 0..outage.seconds() {
@@ -993,7 +999,7 @@ test "an older folder's batch keeps its bytes, and the samples behind it are bac
     write_older_folder()
     mend_link()
     since = checkpoint()
-    _ = start_with_room()
+    _ = start_forwarder(roomy)
     wait(10s)
     emit("floor", line("depth", 0))
     wait(3s)
@@ -1019,7 +1025,7 @@ test "over https, nothing is sent until the office's certificate is good, and th
   on_rig(["OFFICE_TOKEN={token}"], () => {
     set_certificate_problem("office", problem)
     since = checkpoint()
-    forwarding = start_command(arguments().replace("http:", "https:"))
+    forwarding = start_forwarder(Setup { office: office_over("https") })
     emit("floor", line("alarm", 1))
     wait(1m)
     expect since.outgoing_calls("POST").is_empty() and forwarding.stderr().contains("certificate")
@@ -1034,7 +1040,7 @@ test "over https, nothing is sent until the office's certificate is good, and th
 
 test "a token is never sent over plain http to another machine" {
   on_rig(["OFFICE_TOKEN={token}"], () => {
-    expect_refused(arguments().replace(peer_address("office"), "http://office.example"), "https")
+    expect_refused(Setup { office: "http://office.example" }, "https")
   })
 }
 
@@ -1060,7 +1066,7 @@ test "a signal stops it at once, even in mid-call, and the next run sends all th
 
 test "stopping also saves the lines that a slow disk had kept waiting" {
   on_rig(() => {
-    first = start_command(arguments("10M"))
+    first = start_forwarder(Setup { allowance: "10M" })
     wait(1s)
     set_disk_fault(:slow(3s))
     emit("floor", line("depth", 0))
@@ -1071,7 +1077,7 @@ test "stopping also saves the lines that a slow disk had kept waiting" {
     set_disk_fault(:ok)
     expect first.wait_for_exit(10s) == 0
 
-    _ = start_command(arguments("10M"))
+    _ = start_forwarder(Setup { allowance: "10M" })
     expect becomes_true(10s, () => Peers.samples().size == 4201)
   })
 }
@@ -1194,7 +1200,7 @@ test "restarted runs from the stop to the next start, unless the clock has gone 
 test "after a power cut, it begins within a minute of that, and before the sample that was lost" {
   on_rig(() => {
     set_peer("office", :down)
-    start_with_quiet_feeds()
+    _ = start_forwarder(quiet_feeds)
     emit("floor", line("depth", 0))
     wait(2h + 29500ms)
     read = Clock.now()
@@ -1316,7 +1322,7 @@ test "a failing disk is waited out, and the office is told for how long" {
 test "a damaged ledger stops the start, and is left as it is" {
   on_rig(() => {
     write_file("buffer/ledger", "not a ledger")
-    expect_refused(arguments(), "is damaged")
+    expect_refused(Setup {}, "is damaged")
     expect read_file_bytes("buffer/ledger") == "not a ledger".bytes
   })
 }
@@ -1326,7 +1332,7 @@ fn expect_lost_ledger_reported() {
   remove_file("buffer/ledger")
   set_peer("office", :ok)
   started = Clock.now()
-  forwarding = start_with_room()
+  forwarding = start_forwarder(roomy)
   wait(5s)
   expect forwarding.stderr().contains("ledger is missing")
   for kind in ["damaged_file", "restarted"] {
@@ -1337,7 +1343,7 @@ fn expect_lost_ledger_reported() {
   }
 
   stop(forwarding)
-  _ = start_with_room()
+  _ = start_forwarder(roomy)
   wait(5s)
   expect incident_count("damaged_file") == 1 and incident_count("restarted") == 2
 }
@@ -1346,13 +1352,13 @@ test "the refusal of a damaged ledger warns of what removing it loses, and the o
   on_rig(() => {
     break_link()
     since = checkpoint()
-    first = start_with_room()
+    first = start_forwarder(roomy)
     emit("pumps", lines("alarm", 3000))
     wait(2s)
     stop(first)
     unconfirmed = json.decode<Posted>(since.outgoing_calls("POST")[0].body)
     write_file("buffer/ledger", (read_file_bytes("buffer/ledger") else panic("it's saved"))[..100])
-    expect_refused(arguments(), "loses the unconfirmed batches and the unreported gaps")
+    expect_refused(Setup {}, "loses the unconfirmed batches and the unreported gaps")
 
     expect_lost_ledger_reported()
     expect contents([unconfirmed] + Peers.stored) == counted("alarm", 3000)
@@ -1367,7 +1373,7 @@ test "a lost ledger is reported even if no segment is left, and a first start re
     }
 
     since = checkpoint()
-    first = start_with_room()
+    first = start_forwarder(roomy)
     wait(5s)
     expect since.outgoing_calls("POST").is_empty() and first.stderr() == ""
 
@@ -1424,7 +1430,7 @@ test "however segments are lost, they hold up no live alarm and no stop, and eac
   }
 
   on_rig(() => {
-    first = start_with_room()
+    first = start_forwarder(roomy)
     count = wreck.inflict()
     set_disk_fault(:slow(30ms))
     set_peer("office", :ok)
@@ -1435,7 +1441,7 @@ test "however segments are lost, they hold up no live alarm and no stop, and eac
       first.signal(:term)
       expect first.wait_for_exit(wreck.patience()) == 0
       open_feeds()
-      _ = start_with_room()
+      _ = start_forwarder(roomy)
     }
 
     expect becomes_true(
@@ -1474,7 +1480,7 @@ fn expect_accounted_for(channel: Str, emitted: [Moment]) {
 test "after days without a link, the office gets the newest alarms and a gap for all the rest" {
   on_rig(() => {
     set_peer("office", :down)
-    start_with_quiet_feeds()
+    _ = start_forwarder(quiet_feeds)
     for start in 0..90 by 30 {
       emit("floor", bulky_lines("depth", start, start + 30))
       wait(2s)
@@ -1571,7 +1577,7 @@ test "whatever fails while the present and the past take turns, each sample arri
   set_time_limit(120s)
   on_rig(() => {
     break_link()
-    _ = start_with_room()
+    _ = start_forwarder(roomy)
     emit("pumps", bulky_lines("alarm", 0, 15))
     wait(2s)
     emit("floor", bulky_lines("depth", 0, 45))
@@ -1586,7 +1592,7 @@ test "whatever fails while the present and the past take turns, each sample arri
 
     power_loss()
     set_peer("office", :ok)
-    _ = start_with_room()
+    _ = start_forwarder(roomy)
     wait(5s)
     expect times_received("depth").sorted() == seconds(0, 75)
     expect times_received("alarm") == seconds(0, 15)
