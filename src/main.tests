@@ -15,6 +15,12 @@ import server/scenarios {
 }
 import ./fake_office { FakeOffice, Gap, Incident, Posted }
 import ./fixtures { reading, second }
+import ./scenes/rig {
+  Setup, break_link, bulky_lines, contents, counted, emit, expect_accounted_for, expect_refused,
+  fail_an_alarm_as_batch_1, feed_a, feed_b, incident_count, incidents_of_batch_2, line, lines,
+  mend_link, office_over, open_feeds, quiet_feeds, roomy, seconds, start_forwarder, stop, summary,
+  times_received, unusable_line,
+}
 
 with scenarios
 with Peers = FakeOffice {}
@@ -26,54 +32,6 @@ fn on_rig(settings: [Str] = [], scene: fn()) {
     scene()
   })
 }
-
-// This also closes their connections to an earlier run, which would swallow the next line.
-fn open_feeds() {
-  listen_at("floor", 7001)
-  listen_at("pumps", 7002)
-}
-
-const feed_a = "127.0.0.1:7001"  // "floor"
-const feed_b = "127.0.0.1:7002"  // "pumps"
-
-// The options that a scene can choose. Each that's none is left to the program's default.
-data Setup {
-  office: Text? = none,      // With none, it's the fake office.
-  allowance: Text = "340K",  // This is room for four segments.
-  feeds: List<Text> = [feed_a, feed_b],
-  critical: List<Text> = ["alarm", "gas"],
-  routine: List<Text> = ["depth"],
-  feed_timeout: Duration? = none,
-  live: Duration? = none,
-}
-
-// For a long scene, whose feeds should stay connected while they have nothing to say.
-const quiet_feeds = Setup { feed_timeout: 100h }
-
-// The same, for one in which nothing should be dropped.
-const roomy = Setup { ..quiet_feeds, allowance: "100M" }
-
-fn Setup.arguments(self) -> Text {
-  var words = "--office {@office else peer_address("office")} --buffer buffer"
-  words.add(" --allowance {@allowance} --timeout 10s")
-  for feed in @feeds { words.add(" --feed {feed}") }
-  for channel in @critical { words.add(" --critical {channel}") }
-  for channel in @routine { words.add(" --routine {channel}") }
-  if @feed_timeout is some(time) { words.add(" --feed-timeout {time}") }
-  if @live is some(time) { words.add(" --live {time}") }
-  words
-}
-
-fn start_forwarder(setup: Setup = Setup {}) -> HostProcess { start_command(setup.arguments()) }
-
-// The fake office's address, with another scheme.
-fn office_over(scheme: Str) -> Text { scheme + peer_address("office").trim_prefix("http") }
-
-fn emit(feed: Str, text: Str) { _ = write(feed, text, 100ms) }
-
-fn line(channel: Str, n: Int) -> Text { "{second(n)} {channel} {n}\n" }
-
-fn incident_count(kind: Str) -> Int { Peers.incidents(kind).sum(incident => incident.count) }
 
 // ## Feeds and options
 
@@ -211,11 +169,6 @@ test "however a feed is lost, its incidents run unbroken from its last line" (
   })
 }
 
-fn expect_refused(setup: Setup, complaint: Str, extra_words: Str = "") {
-  run = run_command(setup.arguments() + extra_words)
-  expect run.exit_code == 2 and run.stderr.contains(complaint)
-}
-
 test "mistakes in the options are refused, and so is a second copy" {
   on_rig(() => {
     twenty_feeds = Setup {}.feeds + List.filled_by(18, n => "127.0.0.1:{8000 + n}")
@@ -238,24 +191,6 @@ test "mistakes in the options are refused, and so is a second copy" {
 // ## Which feed had the trouble
 
 fn wait_until(time: Moment) { wait(time - Clock.now()) }
-
-fn fail_an_alarm_as_batch_1() {
-  break_link()
-  emit("floor", line("alarm", 0))
-  wait(2s)
-}
-
-// Brings the link back, and returns the incidents of batch 2 in the order of their feeds and kinds.
-fn incidents_of_batch_2() -> List<Incident> {
-  mend_link()
-  expect becomes_true(65s, () => Peers.stored.size >= 2)
-  expect contents(Peers.stored[..1]) == ["alarm 0"] and Peers.stored[1].batch == 2
-  Peers.stored[1].incidents.sorted_by(entry => "{entry.feed else ""} {entry.kind}")
-}
-
-fn summary(incidents: [Incident]) -> List<Text> {
-  incidents.map(entry => "{entry.count} {entry.kind} of {entry.feed else "no feed"}")
-}
 
 fn expect_span(incident: Incident, from: Moment, to: Moment) {
   expect from - 500ms < incident.from < from + 500ms
@@ -537,8 +472,6 @@ test "on a slow link, a trickle of critical samples doesn't keep routine ones wa
 
 // ## A routine batch that the office won't take
 
-fn unusable_line(n: Int) -> Text { "{second(n)} depth 15\u{0}20\n" }
-
 test "an alarm goes past a refused batch, which is kept until the office is mended" {
   on_rig(() => {
     Peers.refusal = FakeResponse { status: 422 }
@@ -673,18 +606,6 @@ test "after an outage, all the live alarms go before its next try, and with --li
 }
 
 // ## Live samples and the backlog
-
-fn break_link() { set_peer("office", :status(503)) }
-
-fn mend_link() { set_peer("office", :slow(700ms)) }
-
-fn lines(channel: Str, count: Int) -> Text { List.filled_by(count, n => line(channel, n)).join("") }
-
-fn counted(channel: Str, count: Int) -> List<Text> { List.filled_by(count, n => "{channel} {n}") }
-
-fn contents(batches: [Posted]) -> List<Text> {
-  batches.flat_map(posted => posted.samples.map(sample => "{sample.channel} {sample.value}"))
-}
 
 // An alarm and a depth are read as the link returns, ten minutes behind 10,000 other samples.
 fn catch_up_after_burst(live: Duration? = none, has_wrong_dates: Bool = false) {
@@ -1094,12 +1015,6 @@ test "a signal while the buffer is being opened is a clean stop too" {
 
 // ## Streams
 
-fn stop(forwarding: HostProcess) {
-  forwarding.signal(:term)
-  expect forwarding.wait_for_exit(1s) == 0
-  open_feeds()
-}
-
 fn run_with_alarm(value: Str) {
   forwarding = start_forwarder()
   emit("pumps", "{second(0)} alarm {value}\n")
@@ -1452,29 +1367,6 @@ test "however segments are lost, they hold up no live alarm and no stop, and eac
     expect Peers.values() == "0 1" and Peers.gaps().is_empty()
     expect incident_count("damaged_file") == count
   })
-}
-
-// Fifteen of these fill a segment.
-fn bulky_lines(channel: Str, from: Int, to: Int) -> Text {
-  List.filled_by(to - from, i => "{second(from + i)} {channel} {"v".repeat(1024)}\n").join("")
-}
-
-fn times_received(channel: Str) -> List<Moment> {
-  Peers.samples().filter(sample => sample.channel == channel).map(sample => sample.time)
-}
-
-fn seconds(from: Int, to: Int) -> List<Moment> { List.filled_by(to - from, i => second(from + i)) }
-
-// The office has each of these samples exactly once, either as itself or inside a gap.
-fn expect_accounted_for(channel: Str, emitted: [Moment]) {
-  var known = times_received(channel)
-  for gap in Peers.gaps().filter(each_gap => each_gap.channel == channel) {
-    inside = emitted.filter(time => gap.from <= time <= gap.to)
-    expect inside.size == gap.count and inside.first() == gap.from and inside.last() == gap.to
-    known.extend(inside)
-  }
-
-  expect known.sorted() == emitted
 }
 
 test "after days without a link, the office gets the newest alarms and a gap for all the rest" {
