@@ -34,6 +34,8 @@ pub shared type FakeOffice {
   // If this is set, it's the answer to any batch with a NUL in a value.
   pub refusal: FakeResponse? = none,
   pub refused_at: List<Moment> = [],
+  // If this is set, it's the answer to the next post, which isn't stored.
+  pub next_answer: FakeResponse? = none,
 }
 
 pub FakeOffice is Peers {
@@ -49,6 +51,7 @@ pub FakeOffice is Peers {
     expect Set.of(posted.incidents.map(entry => (copy entry.kind, copy entry.feed))).size
       == posted.incidents.size
     expect @bodies.get_or_insert((copy posted.stream, posted.batch), request.body) == request.body
+    if @next_answer.take() is some(answer) { return answer }
     if @refusal is some(refusal) and posted.samples.any(sample => sample.value.has(0)) {
       @refused_at.push(request.at)
       return refusal

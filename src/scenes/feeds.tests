@@ -3,7 +3,9 @@ import server/scenarios { Peers, becomes_true, close, listen_at, wait, write, wr
 import ../fake_office { FakeOffice }
 import ../fixtures { second }
 import ../main { on_rig }
-import ./rig { Setup, emit, feed_a, incident_count, line, seconds, start_forwarder, times_received }
+import ./rig {
+  Setup, contents, emit, feed_a, incident_count, line, seconds, start_forwarder, times_received,
+}
 
 with scenarios
 with Peers = FakeOffice {}
@@ -56,6 +58,18 @@ test "an odd value is forwarded for an alarm and not for a depth, and counted fo
     expect Peers.samples().map(sample => copy sample.value) == values
     expect times_received(channel) == seconds(0, values.size)
     expect incident_count("unreadable_line") == 3
+  })
+}
+
+test "a line of 4,096 bytes is read, and one of 4,097 is only counted" {
+  on_rig(() => {
+    _ = start_forwarder()
+    room = 4096 - "{second(0)} alarm \n".size
+    for n, value in ["a".repeat(room), "b".repeat(room + 1), "c"] { emit_value("alarm", n, value) }
+    wait(3s)
+
+    expect contents(Peers.stored) == ["alarm {"a".repeat(1024)}", "alarm c"]
+    expect incident_count("unreadable_line") == 2
   })
 }
 

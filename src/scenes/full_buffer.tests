@@ -1,12 +1,12 @@
 // What goes when the buffer is full, and what the office is told of it.
 import tasks
 import server/scenarios { Peers, set_peer, wait }
-import ../fake_office { FakeOffice }
+import ../fake_office { FakeOffice, Gap }
 import ../fixtures { second }
 import ../main { on_rig }
 import ./rig {
-  Setup, break_link, bulky_lines, emit, expect_accounted_for, line, quiet_feeds, seconds,
-  start_forwarder, times_received,
+  Setup, break_link, bulky_lines, emit, expect_accounted_for, fail_an_alarm_as_batch_1, line,
+  quiet_feeds, seconds, start_forwarder, stop, times_received,
 }
 
 with scenarios
@@ -32,6 +32,26 @@ test "after days without a link, the office gets the newest alarms and a gap for
     expect Peers.gaps()[0].withdrawn_batch == 1
     expect_accounted_for("alarm", seconds(0, 90))
     expect_accounted_for("depth", seconds(0, 90))
+  })
+}
+
+test "a buffered sample stays routine, though a later run marks its channel critical" {
+  on_rig(() => {
+    first = start_forwarder(Setup { critical: ["alarm"], routine: ["depth", "h2s"] })
+    fail_an_alarm_as_batch_1()
+    emit("floor", bulky_lines("h2s", 0, 15))
+    wait(2s)
+    stop(first)
+
+    _ = start_forwarder(Setup { critical: ["alarm", "h2s"] })
+    emit("floor", bulky_lines("depth", 0, 45))
+    wait(2s)
+    set_peer("office", :ok)
+    wait(61s)
+
+    expect times_received("alarm") == seconds(0, 1) and times_received("depth") == seconds(0, 45)
+    expect times_received("h2s").is_empty()
+    expect Peers.gaps() == [Gap { channel: "h2s", from: second(0), to: second(14), count: 15 }]
   })
 }
 

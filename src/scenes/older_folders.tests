@@ -1,18 +1,20 @@
-// Buffer folders that earlier programs wrote. src/ledger_v1.tests has the oldest layout.
+// Folders with files that this program didn't write. src/ledger_v1.tests has the oldest ledgers.
 import bytes
 import codec
 import crc
-import server/scenarios { Peers, checkpoint, wait, write_file }
+import server/scenarios { Peers, checkpoint, read_file_bytes, wait, write_file }
 import ../fake_office { FakeOffice }
 import ../fixtures { reading }
 import ../main { on_rig }
 import ./rig {
   break_link, contents, counted, emit, feed_a, incidents_of_batch_2, line, mend_link, roomy,
-  start_forwarder, summary,
+  start_forwarder, stop, summary,
 }
 
 with scenarios
 with Peers = FakeOffice {}
+
+// ## Folders that earlier programs left
 
 // As the last program without live samples wrote it. Batch 1 is unconfirmed, and has gas 0 and 1.
 // Critical segments 1 to 7 are waiting.
@@ -98,5 +100,22 @@ test "an older folder's numbered report keeps its bytes, and gains no feed" {
         + `"to":"2027-01-06T16:28:11.588900Z","count":1},`
         + `{"kind":"feed_lost","from":"2027-01-06T16:28:11.588886Z",`
         + `"to":"2027-01-06T16:28:11.588959Z","count":1}]}`
+  })
+}
+
+// ## Other people's files
+
+test "other people's files are left alone, even with names like a segment's" {
+  names = ["notes.txt", "routine-42", "routine-000000000042.bak"]
+  on_rig(() => {
+    for name in names { write_file("buffer/{name}", "my {name}") }
+    forwarding = start_forwarder()
+    emit("floor", line("depth", 0))
+    wait(3s)
+    stop(forwarding)
+
+    expect contents(Peers.stored) == ["depth 0"]
+    expect Peers.stored.all(posted => posted.incidents.is_empty())
+    for name in names { expect read_file_bytes("buffer/{name}") == "my {name}".bytes }
   })
 }

@@ -1,15 +1,58 @@
 // Batches that the office won't take.
-import server/scenarios { FakeResponse, Peers, becomes_true, set_peer, wait }
-import ../fake_office { FakeOffice }
+import json
+import server/scenarios { FakeResponse, Peers, becomes_true, checkpoint, set_peer, wait }
+import ../fake_office { FakeOffice, Posted }
 import ../fixtures { second }
 import ../main { on_rig }
 import ./rig {
-  Setup, bulky_lines, emit, incident_count, line, quiet_feeds, seconds, start_forwarder, stop,
-  times_received, unusable_line,
+  Setup, bulky_lines, contents, emit, incident_count, line, quiet_feeds, seconds, start_forwarder,
+  stop, times_received, unusable_line,
 }
 
 with scenarios
 with Peers = FakeOffice {}
+
+test "neither a redirect nor a Retry-After is followed" {
+  answer = each(
+    FakeResponse { status: 307, headers: [("Location", "/elsewhere")] },
+    FakeResponse { status: 503, headers: [("Retry-After", "3600")] },
+  )
+
+  on_rig(() => {
+    Peers.next_answer = answer
+    since = checkpoint()
+    _ = start_forwarder()
+    emit("floor", line("alarm", 0))
+    wait(1m)
+
+    [first, again] = since.outgoing_calls("POST /batches") else panic("a receipt ends the tries")
+    expect again.body == first.body and again.at - first.at <= 2000
+    expect since.outgoing_calls("").size == 2
+    expect Peers.stored is [posted] and posted.batch == 1 and contents([posted]) == ["alarm 0"]
+  })
+}
+
+test "a refused batch of alarms holds up all the rest, until the office takes it" {
+  on_rig(() => {
+    set_peer("office", :status(400))
+    since = checkpoint()
+    _ = start_forwarder()
+    emit("floor", line("alarm", 0))
+    wait(2s)
+    emit("floor", line("alarm", 1) + line("depth", 2))
+    wait(30s)
+    tries = since.outgoing_calls("POST")
+    expect tries.size > 1 and tries.all(call => json.decode<Posted>(call.body).batch == 1)
+
+    set_peer("office", :ok)
+    wait(61s)
+    expect Peers.stored.map(posted => (posted.batch, contents([posted]).join(", ")))
+      == [(1, "alarm 0"), (2, "depth 2"), (3, "alarm 1")]
+    expect Peers.stored.all(posted => posted.gaps.is_empty() and posted.incidents.is_empty())
+  })
+}
+
+// ## A routine batch that's refused
 
 test "an alarm goes past a refused batch, which is kept until the office is mended" {
   on_rig(() => {

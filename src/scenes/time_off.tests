@@ -3,7 +3,10 @@ import server/scenarios { Peers, kill, move_clock, power_loss, set_disk_fault, s
 import ../fake_office { FakeOffice }
 import ../fixtures { second }
 import ../main { on_rig }
-import ./rig { emit, line, quiet_feeds, start_forwarder, stop, times_received }
+import ./rig {
+  contents, emit, fail_an_alarm_as_batch_1, line, quiet_feeds, start_forwarder, stop,
+  times_received,
+}
 
 with scenarios
 with Peers = FakeOffice {}
@@ -22,6 +25,28 @@ test "restarted runs from the stop to the next start, unless the clock has gone 
     [off] = Peers.incidents("restarted") else panic("there was one restart")
     expect off.count == 1 and stopped + time_off <= off.to <= stopped + time_off + 100ms
     expect if time_off > 0s { stopped <= off.from <= stopped + 10ms } else { off.from == off.to }
+  })
+}
+
+test "restarts whose report has no number yet share one incident, from first stop to last start" {
+  on_rig(() => {
+    first = start_forwarder()
+    fail_an_alarm_as_batch_1()
+    stopped = Clock.now()
+    stop(first)
+    wait(5s)
+    brief = start_forwarder()
+    wait(2s)
+    stop(brief)
+    wait(5s)
+    set_peer("office", :ok)
+    started = Clock.now()
+    _ = start_forwarder()
+    wait(3s)
+
+    [off] = Peers.incidents("restarted") else panic("the restarts share an incident")
+    expect contents(Peers.stored) == ["alarm 0"] and off.count == 2
+    expect stopped <= off.from <= stopped + 10ms and started <= off.to <= started + 100ms
   })
 }
 
