@@ -70,7 +70,7 @@ test "an old folder's samples keep their stream, number and body" {
     )
 }
 
-test "so does its report, and its full buffer of alarms follows in a new stream" {
+test "an old folder's report keeps its body, and its full buffer follows in a new stream" {
   save_waiting_alarms()
   delivered = delivered_from(with_report)
   expect wire.encode(delivered[0])

@@ -10,6 +10,7 @@ import ./outbox { Batch }
 import ./reports { FeedTrouble, Span }
 import ./wire
 
+// Where BadFiles is in front of this fake, FileInfo is the one port that still leads to it.
 with Fs, Disk, FileInfo, FileControl = FakeDisk.new(),
   Log = FakeLog.new(),
   Random = FakeRandom.new()
@@ -237,7 +238,7 @@ test "a live alarm doesn't wait for a long search, in the backlog or in live rou
   expect samples_in(delivered) == [reading("alarm", 1)] + bulky("depth", 15 * 399, 15 * 400)
 }
 
-test "nor for one in older live alarms, and the alarms that go past it keep their order" {
+test "live alarms go past a long search in older live alarms, and keep their order" {
   var store = open(live_for: 2m)
   store.add(bulky("alarm", 0, 15 * 403))
   for number in 0..400 {
@@ -289,6 +290,14 @@ fn bulky(channel: Str, from: Int, to: Int) -> List<Sample> {
   readings(channel, from, to).map(sample => Sample { ..sample, value: "v".repeat(1024) })
 }
 
+// Returns this many new samples of each channel, with later times than any in `added`, and records
+// them there.
+fn next_arrivals(edit added: List<Sample>, counts: [(Str, Int)]) -> List<Sample> {
+  start = added.size
+  for (channel, count) in counts { added.append(bulky(channel, added.size, added.size + count)) }
+  copy added[start..]
+}
+
 fn gaps_in(batches: [Batch]) -> List<(Text, Span)> {
   var all = List<(Text, Span)>()
   for batch in batches {
@@ -316,8 +325,21 @@ fn expect_accounted_for(added: [Sample], delivered: [Batch]) {
   expect times.sorted() == added.map(sample => sample.time)
 }
 
+// Each sample was delivered once, is one of `lost`, or is counted in a gap that includes its time.
+// This is for when live samples go early, since a gap's range may then include delivered ones.
+fn expect_explained(added: [Sample], delivered: [Batch], lost: [Sample] = []) {
+  known = (samples_in(delivered) + lost).map(sample => sample.time)
+  expect Set.of(known).size == known.size
+  for channel in ["depth", "alarm"] {
+    gaps = gaps_in(delivered).filter(gap => gap.0 == channel).map(gap => gap.1)
+    lacking = added.filter(sample => sample.channel == channel and not known.has(sample.time))
+    expect gaps.sum(gap => gap.count) == lacking.size
+    expect lacking.all(sample => gaps.any(gap => gap.from <= sample.time <= gap.to))
+  }
+}
+
 fn bytes_on_disk() -> Int {
-  Fs.files.values().sum(contents => contents.size.round_up(4096))
+  FileInfo.files.values().sum(contents => contents.size.round_up(4096))
 }
 
 fn Store.has_routine(self) -> Bool {
@@ -333,13 +355,9 @@ test "whatever happens, each sample is delivered or reported, within the allowan
   for step in story {
     match step {
       :arrive(depth, pressure, alarm) => {
-        start = added.size
-        for (channel, count) in [("alarm", alarm), ("depth", depth), ("pressure", pressure)] {
-          added.append(bulky(channel, added.size, added.size + count))
-        }
-
+        counts: [(Str, Int)] = [("alarm", alarm), ("depth", depth), ("pressure", pressure)]
         alarms_lost = copy store.ledger.report.gaps.by_channel.get("alarm")
-        store.add(added[start..])
+        store.add(next_arrivals(edit added, counts))
         if store.has_routine() {
           expect store.ledger.report.gaps.by_channel.get("alarm") == alarms_lost
         }
@@ -417,7 +435,7 @@ test "a restart with the same feeds, or fewer, drops nothing to make room for th
   expect samples_in(after.deliver_all()) == added
 }
 
-test "a disk that's smaller than the allowance sheds in the same way" {
+test "a disk that's smaller than the allowance sheds routine samples first" {
   Fs.free_bytes = 300_000
   added = bulky("alarm", 0, 45) + bulky("depth", 45, 600)
   var store = open()
@@ -449,7 +467,7 @@ fn expect_only_depth_dropped(added: [Sample], take store: Store) {
   expect_accounted_for(added, delivered)
 }
 
-test "that's still so after a restart on a disk that was already short" {
+test "alarms are kept when a disk that was already short at a restart is filled" {
   Fs.free_bytes = 1_000_000
   added = bulky("depth", 0, 900) + bulky("alarm", 900, 950)
   var before = open()
@@ -462,7 +480,7 @@ test "that's still so after a restart on a disk that was already short" {
   expect_only_depth_dropped(added, after)
 }
 
-test "and when something else goes on taking whatever is free" {
+test "alarms are kept while something else goes on taking whatever is free" {
   added = bulky("depth", 0, 900) + bulky("alarm", 900, 903)
   var store = open()
   store.add(added[..900])
@@ -474,7 +492,7 @@ test "and when something else goes on taking whatever is free" {
   expect_only_depth_dropped(added, store)
 }
 
-test "a quota that's smaller than the allowance sheds in the same way" {
+test "a quota that's smaller than the allowance sheds routine samples first" {
   Fs.free_bytes = 1_000_000
   added = bulky("depth", 0, 1200) + bulky("alarm", 1200, 1250)
   with Disk = BlindDisk { answer: :ok(1 << 40) } {
@@ -484,7 +502,7 @@ test "a quota that's smaller than the allowance sheds in the same way" {
   }
 }
 
-test "so does a disk that runs out of files before bytes" {
+test "a disk that runs out of files before bytes sheds routine samples first" {
   added = bulky("depth", 0, 300) + bulky("alarm", 300, 700)
   groups = added.chunks(each(7, 15, 100))
   with Disk = BlindDisk { answer: :ok(1 << 40), max_files: each(6..=16) } {
@@ -520,10 +538,8 @@ fn expect_to_outlast(squeezes: [Squeeze]) {
     dropped_before = copy store.ledger.report.gaps
     match squeeze {
       :arrive(depth, alarm) => {
-        start = added.size
-        added.append(bulky("depth", start, start + depth))
-        added.append(bulky("alarm", start + depth, start + depth + alarm))
-        without_stalling(() => store.add(added[start..]))
+        arrivals = next_arrivals(edit added, [("depth", depth), ("alarm", alarm)])
+        without_stalling(() => store.add(arrivals))
       }
       :note => without_stalling(() => store.note([(:feed_lost, second(0), second(0))]))
       :number => without_stalling(() => store.fill_outbox())
@@ -576,7 +592,7 @@ type Turn =
 type Deliveries = Int where 1 <= it <= 4
 type Turns = List<Turn> where it.size <= 25
 
-// A sample that has no batch yet, as the ticket's rules see it.
+// A sample that has no batch yet. It's live for two minutes after it was added, or until a restart.
 data Unsent { sample: Sample, live_until: MonotonicTime }
 
 fn Unsent.is_live(self) -> Bool { Clock.monotonic() < @live_until }
@@ -620,12 +636,10 @@ fn live_through(
   for turn in turns {
     match turn {
       :arrive(depth, alarm) => {
-        start = added.size
-        added.append(bulky("depth", start, start + depth))
-        added.append(bulky("alarm", start + depth, start + depth + alarm))
-        store.add(added[start..])
+        arrivals = next_arrivals(edit added, [("depth", depth), ("alarm", alarm)])
+        store.add(arrivals)
         live_until = Clock.monotonic() + 2m
-        watcher.unsent.append(added[start..].map(sample => Unsent { sample, live_until }))
+        watcher.unsent.append(arrivals.map(sample => Unsent { sample, live_until }))
       }
       :wait(seconds) => _ = tasks.sleep(Duration.from_seconds(seconds))
       :cut_power => {
@@ -671,19 +685,12 @@ test "whatever the link does, each batch has the right label, and the kinds take
   expect samples_in(delivered).sorted_by(sample => sample.time) == added
 }
 
-test "and when room runs out too, each sample is delivered once or counted in a gap" (
+test "whatever the link does as room runs out, each sample arrives once or is in a gap" (
   turns: Turns,
 ) {
   set_time_limit(120s)
   (added, delivered) = live_through(turns, four_slots + 80_000, (_, _, edit _) => {})
-  arrived = samples_in(delivered).map(sample => sample.time)
-  expect Set.of(arrived).size == arrived.size
-  for channel in ["depth", "alarm"] {
-    gaps = gaps_in(delivered).filter(gap => gap.0 == channel).map(gap => gap.1)
-    lacking = added.filter(sample => sample.channel == channel and not arrived.has(sample.time))
-    expect gaps.sum(gap => gap.count) == lacking.size
-    expect lacking.all(sample => gaps.any(gap => gap.from <= sample.time <= gap.to))
-  }
+  expect_explained(added, delivered)
 }
 
 // ## Copies of the folder
@@ -786,7 +793,9 @@ test "a long spell of failure changes nothing that's sent, at whichever call it 
   if working == max_calls { expect Fs.failing_calls.size == 40 }  // No call was left untried.
 }
 
-test "nor does a disk that comes and goes" (spells: Spells) { expect_no_harm_from(spells) }
+test "a disk that comes and goes changes nothing that's sent" (spells: Spells) {
+  expect_no_harm_from(spells)
+}
 
 // ## Files that go bad
 
@@ -803,32 +812,27 @@ type Ordeal =
 type Ordeals = List<Ordeal> where it.size <= 16
 
 // What has been done to the files, and so what the office has to get.
-type Harm {
-  touched: List<Text> = [],
-  bad: BadFiles = BadFiles {},
-  lost: List<Sample> = [],
-  lost_files: Int = 0,
-}
+type Harm { touched: List<Text> = [], lost: List<Sample> = [], lost_files: Int = 0 }
 
 // The segments' files that nothing has been done to, from one of them on.
 fn Harm.sound_files(self, from_newest: Int) -> List<Text> {
-  names = Fs.files.keys().map(path => copy path.trim_prefix("buffer/")).sorted()
+  names = FileInfo.files.keys().map(path => copy path.trim_prefix("buffer/")).sorted()
   sound = names.filter(name => segments.from_name(name) is not none and not @touched.has(name))
   if sound.is_empty() { sound } else { copy sound[sound.size - 1 - from_newest % sound.size..] }
 }
 
 fn Harm.lose(edit self, name: Str) {
-  saved = Fs.files["buffer/{name}"]
+  saved = FileInfo.files["buffer/{name}"]
   @lost.append(bytes.try_decode<List<Sample>>(saved[..saved.size - 4]) else panic("it's sound"))
   @lost_files += 1
 }
 
-fn Harm.spoil(edit self, from_newest: Int, flaw: Flaw) {
-  for name in @sound_files(from_newest).first_items(1) {
-    if not flaw.can_read { @lose(name) }
-    @bad.flaws[name] = flaw
-    @touched.push(name)
-  }
+// Returns the name of the file that's to have the flaw, if any is still sound.
+fn Harm.spoil(edit self, from_newest: Int, flaw: Flaw) -> Text? {
+  name = copy try @sound_files(from_newest).first()
+  if not flaw.can_read { @lose(name) }
+  @touched.push(name)
+  name
 }
 
 fn Harm.wreck(edit self, from_newest: Int, count: Int, is_deleted: Bool) {
@@ -839,69 +843,50 @@ fn Harm.wreck(edit self, from_newest: Int, count: Int, is_deleted: Bool) {
   }
 }
 
-fn Harm.expect_explained(self, added: [Sample], delivered: [Batch]) {
-  expect damaged_files_in(delivered) == @lost_files
-  known = (samples_in(delivered) + @lost).map(sample => sample.time)
-  expect Set.of(known).size == known.size
-  for channel in ["depth", "alarm"] {
-    gaps = gaps_in(delivered).filter(gap => gap.0 == channel).map(gap => gap.1)
-    lacking = added.filter(sample => sample.channel == channel and not known.has(sample.time))
-    expect gaps.sum(gap => gap.count) == lacking.size
-    expect lacking.all(sample => gaps.any(gap => gap.from <= sample.time <= gap.to))
-  }
-}
-
 // It starts with a backlog of each priority, so that live segments go ahead of older ones.
 fn expect_to_endure(ordeals: [Ordeal], allowed_bytes: Int) {
-  var store = open(allowed_bytes, live_for: 2m), harm = Harm {}, delivered = List<Batch>()
-  var added = bulky("depth", 0, 45) + bulky("alarm", 45, 90)
-  store.add(added)
-  _ = tasks.sleep(2m)
-  for ordeal in ordeals + [Ordeal.deliver(4), Ordeal.cut_power] {
-    if ordeal is :mend_and_restart { harm.bad.flaws.retain((_, flaw) => not flaw.can_read) }
-    if ordeal is :cut_power | :mend_and_restart {
-      _ = take store
-      Disk.restart(added.size)
-      store = with Fs, Disk, FileControl = copy harm.bad {
-        tasks.limit_waits(1m, () => open(allowed_bytes, 2m))
-      }
-    }
-
-    start = added.size
-    match ordeal {
-      :arrive(depth, alarm) => {
-        added.append(bulky("depth", start, start + depth))
-        added.append(bulky("alarm", start + depth, start + depth + alarm))
-      }
-      :spoil(from_newest, flaw) => harm.spoil(from_newest, flaw)
-      :wreck(from_newest, count, is_deleted) => {
-        // Until the ledger knows of a segment, only `restarted` would cover its loss.
-        with Fs, Disk, FileControl = copy harm.bad { store.note([], Clock.now()) }
-        harm.wreck(from_newest, count, is_deleted)
-      }
-      :wait => _ = tasks.sleep(2m)
-      else => {}
-    }
-
-    with Fs, Disk, FileControl = copy harm.bad {
-      without_stalling(() => {
-        store.add(added[start..])
-        if ordeal is :number { store.fill_outbox() }
-        for _ in 0..if ordeal is :deliver(count) { count } else { 0 } {
-          if store.deliver_one() is some(batch) { delivered.push(batch) }
+  with Fs, Disk, FileControl = BadFiles {} {
+    var store = open(allowed_bytes, live_for: 2m), harm = Harm {}, delivered = List<Batch>()
+    var added = bulky("depth", 0, 45) + bulky("alarm", 45, 90)
+    store.add(added)
+    _ = tasks.sleep(2m)
+    for ordeal in ordeals + [Ordeal.deliver(4), Ordeal.cut_power] {
+      match ordeal {
+        :arrive(depth, alarm) => {
+          arrivals = next_arrivals(edit added, [("depth", depth), ("alarm", alarm)])
+          without_stalling(() => store.add(arrivals))
         }
-      })
+        :spoil(from_newest, flaw) => if harm.spoil(from_newest, flaw) is some(name) {
+          Fs.flaws[name] = flaw
+        }
+        :wreck(from_newest, count, is_deleted) => {
+          // Until the ledger knows of a segment, only `restarted` would cover its loss.
+          store.note([], Clock.now())
+          harm.wreck(from_newest, count, is_deleted)
+        }
+        :wait => _ = tasks.sleep(2m)
+        :number => without_stalling(() => store.fill_outbox())
+        :deliver(count) => without_stalling(
+          () => for _ in 0..count {
+            if store.deliver_one() is some(batch) { delivered.push(batch) }
+          }
+        )
+        :cut_power | :mend_and_restart => {
+          if ordeal is :mend_and_restart { Fs.flaws.retain((_, flaw) => not flaw.can_read) }
+          _ = take store
+          FileInfo.restart(added.size)
+          store = tasks.limit_waits(1m, () => open(allowed_bytes, 2m))
+        }
+      }
+
+      expect bytes_on_disk() <= allowed_bytes + Fs.flaws.size * segments.max_bytes
     }
 
-    expect bytes_on_disk() <= allowed_bytes + harm.bad.flaws.size * segments.max_bytes
-  }
-
-  with Fs, Disk, FileControl = copy harm.bad {
     without_stalling(() => delivered.append(store.deliver_all()))
+    expect damaged_files_in(delivered) == harm.lost_files
+    expect_explained(added, delivered, harm.lost)
+    expect FileInfo.files.size == files_when_empty.size + Fs.flaws.size
   }
-
-  harm.expect_explained(added, delivered)
-  expect Fs.files.size == files_when_empty.size + harm.bad.flaws.size
 }
 
 test "whichever files go bad, work goes on, and each sample arrives once or is explained" (
@@ -939,7 +924,7 @@ test "sixteen files that can't be removed hold up neither this run nor the next"
   }
 }
 
-test "with a seventeenth, work waits until any one of them has gone, and nothing is sent twice" {
+test "with seventeen stuck files, work waits until any one has gone, and nothing is sent twice" {
   (opened, spoiled) = open_with_stuck(17)
   var before = opened, bad = spoiled, delivered = List<Batch>()
   with Fs, Disk, FileControl = copy bad {
@@ -989,6 +974,20 @@ fn killed_after(changes: Int, work: fn()) -> FakeDisk {
   Fs.at_snapshot()
 }
 
+// The different disks that a power cut could leave of this one.
+fn after_power_cuts(disk: FakeDisk) -> List<FakeDisk> {
+  var outcomes = List<FakeDisk>()
+  for seed in 0..24 {
+    var cut = disk.at_snapshot()
+    cut.restart(seed)
+
+    // Most seeds lose the same changes as another.
+    if not outcomes.any(outcome => outcome.files == cut.files) { outcomes.push(cut) }
+  }
+
+  outcomes
+}
+
 // With 55 samples buffered and every slot in use, this tops up a segment, drops the oldest one that
 // isn't a batch, and starts another.
 fn killed_while_adding(changes: Int) -> FakeDisk {
@@ -1024,12 +1023,7 @@ test "a kill, and then a power cut during the next start, lose nothing that was 
   set_time_limit(120s)
   with Fs, Disk, FileInfo, FileControl = killed_while_adding(each(0..=max_changes)) {
     starting = killed_after(each(0..=max_changes), () => { _ = open(four_slots) })
-    var tried = List<Map<Text, List<u8>>>()
-    for seed in 0..24 {
-      var cut = starting.at_snapshot()
-      cut.restart(seed)
-      if tried.has(cut.files) { continue }  // Most seeds lose the same changes as another.
-      tried.push(copy cut.files)
+    for cut in take after_power_cuts(starting) {
       with Fs, Disk, FileInfo, FileControl = take cut { expect_first_55_kept() }
     }
   }
@@ -1043,16 +1037,11 @@ fn killed_while_sending_early(changes: Int) -> FakeDisk {
   killed_after(changes, () => store.fill_outbox())
 }
 
-test "nor do they repeat or lose a segment that was being sent ahead of older ones" {
+test "a kill and a power cut neither repeat nor lose a segment that's going ahead of older ones" {
   set_time_limit(120s)
   with Fs, Disk, FileInfo, FileControl = killed_while_sending_early(each(0..=max_changes)) {
     starting = killed_after(each(0..=max_changes), () => { _ = open() })
-    var tried = List<Map<Text, List<u8>>>()
-    for seed in 0..24 {
-      var cut = starting.at_snapshot()
-      cut.restart(seed)
-      if tried.has(cut.files) { continue }
-      tried.push(copy cut.files)
+    for cut in take after_power_cuts(starting) {
       with Fs, Disk, FileInfo, FileControl = take cut {
         var store = open()
         delivered = store.deliver_all()
@@ -1075,7 +1064,7 @@ fn killed_while_skipping(changes: Int) -> FakeDisk {
   killed_after(changes, () => store.fill_outbox())
 }
 
-test "nor do they count a damaged segment twice, or not at all" {
+test "a damaged segment is counted once, wherever a kill or a power cut comes" {
   set_time_limit(120s)
   with Fs, Disk, FileInfo, FileControl = killed_while_skipping(each(0..=max_changes)) {
     if each(true, false) { Disk.restart(each(0..12)) }
