@@ -38,9 +38,8 @@ def depths(start, end):
 
 
 def outlast(calls, is_newest=False, is_mended=False):
-    office = Office()
-    office.is_up = False
-    rig = Rig(f"http://127.0.0.1:{office.server_port}")
+    office = Office(is_up=False)
+    rig = Rig(office)
     sent = depths(0, COUNT)
     with rig.running():
         rig.send("depth", sent)

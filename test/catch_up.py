@@ -3,46 +3,22 @@
 
 For a larger run, pass the number of samples in the backlog.
 """
-import http.server
-import json
-import os
-import socket
-import subprocess
 import sys
-import threading
 import time
+
+from rig import Office, Rig
 
 [BACKLOG] = map(int, sys.argv[1:] or [200_000])
 LIVE_SECONDS = 10
 PATIENCE = 120 + BACKLOG / 5000  # seconds
 
 
-class Office(http.server.BaseHTTPRequestHandler):
-    is_up = False
-    delay = 0.1  # While it's slow, the backlog lasts for most of a minute.
-    hashes = {}
-    stored = set()
-    complaints = []
-    seen = bytearray(BACKLOG)
-    # The value of each pressure sample, and whether its batch was labeled as backlog.
-    pressures = []
-
-    def do_POST(self):
-        body = self.rfile.read(int(self.headers["content-length"]))
-        batch = json.loads(body)
-        key = (batch["stream"], batch["batch"])
-        if self.hashes.setdefault(key, hash(body)) != hash(body):
-            self.complaints.append(f"batch {key} changed")
-        if self.is_up and key not in self.stored:
-            self.stored.add(key)
-            self.store(batch)
-            time.sleep(self.delay)
-
-        reply = json.dumps({"stored": batch["batch"]}).encode()
-        self.send_response(200 if key in self.stored else 503)
-        self.send_header("content-length", len(reply))
-        self.end_headers()
-        self.wfile.write(reply)
+class CountingOffice(Office):
+    def __init__(self):
+        super().__init__(is_up=False, gives_length=True)
+        self.seen = bytearray(BACKLOG)
+        # The value of each pressure sample, and whether its batch was labeled as backlog.
+        self.pressures = []
 
     def store(self, batch):
         self.complaints.extend(batch["gaps"])
@@ -53,63 +29,37 @@ class Office(http.server.BaseHTTPRequestHandler):
             else:
                 self.pressures.append((int(sample["value"]), "backlog" in batch))
 
-    def log_message(self, *_):
-        pass
 
-
-def wait_until(is_done):
-    deadline = time.monotonic() + PATIENCE
-    while not is_done():
-        assert time.monotonic() < deadline
-        time.sleep(0.05)
-
-
-def send_past_backlog(connection, n):
-    connection.sendall(f"2027-03-01T09:00:00Z pressure {n}\n".encode())
-    wait_until(lambda: len(Office.pressures) > n)
-    assert 0 in Office.seen
+def send_past_backlog(rig, n):
+    rig.send("pressure", [n])
+    rig.wait_until(lambda: len(rig.office.pressures) > n, PATIENCE)
+    assert 0 in rig.office.seen
 
 
 def main():
-    office = http.server.HTTPServer(("127.0.0.1", 0), Office)
-    office.handle_error = lambda *_: None  # The kill may cut a call short.
-    threading.Thread(target=office.serve_forever, daemon=True).start()
-    feed = socket.create_server(("127.0.0.1", 0))
-    feed.settimeout(60)
-    command = [os.environ["PROGRAM"], "--office", f"http://127.0.0.1:{office.server_port}"]
-    command += ["--buffer", "buffer", "--allowance", "2G", "--live", f"{LIVE_SECONDS}s"]
-    command += ["--routine", "depth", "--routine", "pressure", "--feed-timeout", "1h"]
-    command += ["--feed", f"127.0.0.1:{feed.getsockname()[1]}"]
-
-    forwarder = subprocess.Popen(command)
-    try:
-        connection, _ = feed.accept()
-        with connection.makefile("w") as out:
-            out.writelines(f"2027-03-01T09:00:00Z depth {n}\n" for n in range(BACKLOG))
+    office = CountingOffice()
+    office.delay = 0.1  # While it's slow, the backlog lasts for most of a minute.
+    options = ["--live", f"{LIVE_SECONDS}s", "--feed-timeout", "1h"]
+    rig = Rig(office, "2G", critical=[], routine=["depth", "pressure"], options=options)
+    with rig.running():  # This run ends in the kill.
+        rig.send("depth", range(BACKLOG))
         time.sleep(LIVE_SECONDS + 2)
-        Office.is_up = True
-        wait_until(lambda: Office.stored)
+        office.is_up = True
+        rig.wait_until(lambda: office.stored, PATIENCE)
         for n in range(3):
-            send_past_backlog(connection, n)
+            send_past_backlog(rig, n)
 
-        forwarder.kill()
-        forwarder.wait()
-        forwarder = subprocess.Popen(command)
-        connection, _ = feed.accept()
+    with rig.running():
         started = time.monotonic()
-        send_past_backlog(connection, 3)
+        send_past_backlog(rig, 3)
         print(f"{time.monotonic() - started:.1f} s from the start to its first live sample")
-        Office.delay = 0
-        wait_until(lambda: 0 not in Office.seen)
+        office.delay = 0
+        rig.wait_until(lambda: 0 not in office.seen, PATIENCE)
         print(f"{time.monotonic() - started:.1f} s to catch up")
-        forwarder.terminate()
-        assert forwarder.wait(40) == 0
-    finally:
-        forwarder.kill()
+        rig.stop(40)
 
-    assert not Office.complaints, Office.complaints
-    assert set(Office.seen) == {1}
-    assert Office.pressures == [(n, False) for n in range(4)], Office.pressures
+    assert set(office.seen) == {1}
+    assert office.pressures == [(n, False) for n in range(4)], office.pressures
 
 
 main()

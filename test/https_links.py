@@ -33,7 +33,7 @@ def make_chain():
 def start_office():
     context = ssl.SSLContext(ssl.PROTOCOL_TLS_SERVER)
     context.load_cert_chain("chain.pem", "office.key")
-    return Office(context)
+    return Office(tls=context)
 
 
 class Link:
@@ -64,7 +64,7 @@ class Link:
 
 def a_whole_receipt_confirms_its_batch():
     office = start_office()
-    with Rig(f"https://127.0.0.1:{office.server_port}").running() as rig:
+    with Rig(office).running() as rig:
         for alarm in ["1", "2"]:
             rig.send("alarm", [alarm])
             wait_until(lambda: alarm in office.values("alarm"), 3)
@@ -76,7 +76,7 @@ def a_whole_receipt_confirms_its_batch():
 def one_that_is_cut_short_does_not():
     office = start_office()
     office.receipt_bytes = len('{"stored": 1')
-    with Rig(f"https://127.0.0.1:{office.server_port}").running() as rig:
+    with Rig(office).running() as rig:
         rig.send("alarm", ["1"])
         wait_until(lambda: office.posts)
         rig.send("alarm", ["2"])
@@ -86,7 +86,7 @@ def one_that_is_cut_short_does_not():
 
 
 def expect_an_alarm_at_the_first_try(link):
-    with Rig(link.address).running() as rig:
+    with Rig(link.office, via=link.address).running() as rig:
         rig.send("alarm", ["1"])
         wait_until(lambda: link.office.values("alarm") == ["1"], 30)
 
@@ -95,7 +95,7 @@ def expect_an_alarm_at_the_first_try(link):
 
 def a_silent_office_is_timed_out_and_holds_up_no_stop():
     link = Link(start_office(), silence=3600)
-    with Rig(link.address).running() as rig:
+    with Rig(link.office, via=link.address).running() as rig:
         rig.send("alarm", ["1"])
         wait_until(lambda: link.connections)
         first_try = time.monotonic()

@@ -19,9 +19,8 @@ def damage(path):
 
 
 def outlast(harm, channel, priority, has_stop):
-    office = Office()
-    office.is_up = False
-    rig = Rig(f"http://127.0.0.1:{office.server_port}", f"{max(500, SEGMENTS // 60)}M")
+    office = Office(is_up=False)
+    rig = Rig(office, f"{max(500, SEGMENTS // 60)}M")
     with rig.running():
         rig.send("alarm", ["1"])
         wait_until(lambda: office.posts)
