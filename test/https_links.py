@@ -1,39 +1,12 @@
 #!/usr/bin/env python3
 """Runs the built program against https offices, over links that are fast, slow or silent."""
 import contextlib
-import os
-import pathlib
 import socket
-import ssl
-import subprocess
 import threading
 import time
 
 from rig import Office, Rig, need, run_together, wait_until
-
-
-def make_certificate(name, bits, issuer=None, extensions=()):
-    command = f"openssl req -x509 -newkey rsa:{bits} -nodes -days 2 -subj /CN={name}".split()
-    command += ["-keyout", f"{name}.key", "-out", f"{name}.pem"]
-    command += ["-CA", f"{issuer}.pem", "-CAkey", f"{issuer}.key"] if issuer else []
-    command += [word for extension in extensions for word in ["-addext", extension]]
-    subprocess.run(command, check=True, capture_output=True)
-    return pathlib.Path(f"{name}.pem").read_text()
-
-
-def make_chain():
-    make_certificate("root", 4096)
-    issuer = make_certificate("issuer", 4096, "root")
-    extensions = ["subjectAltName=IP:127.0.0.1", "basicConstraints=CA:FALSE"]
-    office = make_certificate("office", 2048, "issuer", extensions)
-    pathlib.Path("chain.pem").write_text(office + issuer)
-    os.environ["SSL_CERT_FILE"] = os.path.abspath("root.pem")
-
-
-def start_office():
-    context = ssl.SSLContext(ssl.PROTOCOL_TLS_SERVER)
-    context.load_cert_chain("chain.pem", "office.key")
-    return Office(tls=context)
+from rig import make_certificate, make_office_tls, trust
 
 
 class Link:
@@ -63,7 +36,7 @@ class Link:
 
 
 def a_whole_receipt_confirms_its_batch():
-    office = start_office()
+    office = Office(tls=TLS)
     with Rig(office).running() as rig:
         for alarm in ["1", "2"]:
             rig.send("alarm", [alarm])
@@ -74,7 +47,7 @@ def a_whole_receipt_confirms_its_batch():
 
 
 def one_that_is_cut_short_does_not():
-    office = start_office()
+    office = Office(tls=TLS)
     office.receipt_bytes = len('{"stored": 1')
     with Rig(office).running() as rig:
         rig.send("alarm", ["1"])
@@ -94,7 +67,7 @@ def expect_an_alarm_at_the_first_try(link):
 
 
 def a_silent_office_is_timed_out_and_holds_up_no_stop():
-    link = Link(start_office(), silence=3600)
+    link = Link(Office(tls=TLS), silence=3600)
     with Rig(link.office, via=link.address).running() as rig:
         rig.send("alarm", ["1"])
         wait_until(lambda: link.connections)
@@ -105,11 +78,14 @@ def a_silent_office_is_timed_out_and_holds_up_no_stop():
 
 
 need("openssl", "make certificates")
-make_chain()
+make_certificate("root", 4096)
+make_certificate("issuer", 4096, "root")
+TLS = make_office_tls("issuer", 2048, sends_issuer=True)
+trust("root")
 run_together(
     a_whole_receipt_confirms_its_batch,
     one_that_is_cut_short_does_not,
-    lambda: expect_an_alarm_at_the_first_try(Link(start_office(), bytes_per_second=300)),
-    lambda: expect_an_alarm_at_the_first_try(Link(start_office(), silence=12)),
+    lambda: expect_an_alarm_at_the_first_try(Link(Office(tls=TLS), bytes_per_second=300)),
+    lambda: expect_an_alarm_at_the_first_try(Link(Office(tls=TLS), silence=12)),
     a_silent_office_is_timed_out_and_holds_up_no_stop,
 )

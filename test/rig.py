@@ -7,6 +7,7 @@ import os
 import pathlib
 import shutil
 import socket
+import ssl
 import subprocess
 import sys
 import tempfile
@@ -35,6 +36,49 @@ def run_together(*cases):
     with concurrent.futures.ThreadPoolExecutor(len(cases)) as pool:
         for outcome in [pool.submit(case) for case in cases]:
             outcome.result()
+
+
+def listen():
+    listener = socket.create_server(("127.0.0.1", 0))
+    listener.settimeout(60)
+    return listener
+
+
+def name_of(listener):
+    return f"127.0.0.1:{listener.getsockname()[1]}"
+
+
+def hang_up_once_read(connection):
+    connection.shutdown(socket.SHUT_WR)
+    connection.recv(1)  # The forwarder closes its end once it has read every line.
+
+
+def make_certificate(name, rsa_bits=None, issuer=None, extensions=()):
+    """Writes NAME.pem, and NAME.key, which is P-256 unless it's RSA."""
+    key = f"rsa:{rsa_bits}" if rsa_bits else "ec -pkeyopt ec_paramgen_curve:P-256"
+    command = f"openssl req -x509 -newkey {key} -nodes -days 2 -subj /CN={name}".split()
+    command += ["-keyout", f"{name}.key", "-out", f"{name}.pem"]
+    command += ["-CA", f"{issuer}.pem", "-CAkey", f"{issuer}.key"] if issuer else []
+    command += [word for extension in extensions for word in ["-addext", extension]]
+    subprocess.run(command, check=True, capture_output=True)
+
+
+def make_office_tls(issuer, rsa_bits=None, sends_issuer=False):
+    """Returns the ssl context for an office whose certificate is from this issuer."""
+    extensions = ["subjectAltName=IP:127.0.0.1", "basicConstraints=CA:FALSE"]
+    make_certificate("office", rsa_bits, issuer, extensions)
+    if sends_issuer:
+        with open("office.pem", "a") as chain:
+            chain.write(pathlib.Path(f"{issuer}.pem").read_text())
+
+    context = ssl.SSLContext(ssl.PROTOCOL_TLS_SERVER)
+    context.load_cert_chain("office.pem", "office.key")
+    return context
+
+
+def trust(authority):
+    """Applies to each forwarder that's started from now on."""
+    os.environ["SSL_CERT_FILE"] = os.path.abspath(f"{authority}.pem")
 
 
 class Handler(http.server.BaseHTTPRequestHandler):
@@ -104,7 +148,7 @@ class Office(http.server.ThreadingHTTPServer):
         self.lock = threading.Lock()
 
         if bytes_per_second:
-            # Otherwise the office's system would take the whole batch at once, as no slow link does.
+            # Otherwise the system would take the whole batch at once, as no slow link does.
             self.socket.setsockopt(socket.SOL_SOCKET, socket.SO_RCVBUF, 2048)
         self.server_bind()
         self.address = f"{'https' if tls else 'http'}://127.0.0.1:{self.server_port}{path}"
@@ -147,21 +191,18 @@ class Office(http.server.ThreadingHTTPServer):
         return sum(each["count"] for each in self.entries("incidents") if each["kind"] == kind)
 
 
-def listen():
-    listener = socket.create_server(("127.0.0.1", 0))
-    listener.settimeout(60)
-    return listener
-
-
-def name_of(listener):
-    return f"127.0.0.1:{listener.getsockname()[1]}"
-
-
 class Rig:
     """A buffer folder, a feed and a forwarder, which calls the office directly or `via` a link."""
 
     def __init__(
-        self, office, allowance="10M", *, critical=("alarm",), routine=("depth",), options=(), via=None
+        self,
+        office,
+        allowance="10M",
+        *,
+        critical=("alarm",),
+        routine=("depth",),
+        options=(),
+        via=None,
     ):
         folder = pathlib.Path(tempfile.mkdtemp(dir=".")).resolve()
         self.office, self.feed = office, listen()
@@ -196,6 +237,13 @@ class Rig:
     def send(self, channel, values):
         with self.connection.makefile("w") as out:
             out.writelines(f"2027-03-01T09:00:00Z {channel} {value}\n" for value in values)
+
+    def disk_used(self):
+        total = self.buffer.stat().st_blocks * 512
+        for name in os.listdir(self.buffer):
+            with contextlib.suppress(FileNotFoundError):
+                total += os.stat(f"{self.buffer}/{name}").st_blocks * 512
+        return total
 
     def wait_until(self, is_done, seconds=60):
         """Also fails if the forwarder ends first."""

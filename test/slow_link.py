@@ -12,6 +12,8 @@ with Rig(office, "1M", routine=[], options=["--timeout", "2s"]).running() as rig
     # The second burst arrives only once the forwarder has had a receipt for the first.
     for burst in [range(COUNT), [COUNT]]:
         rig.send("alarm", burst)
-        rig.wait_until(lambda: str(burst[-1]) in office.values("alarm"), deadline - time.monotonic())
+        time_left = deadline - time.monotonic()
+        rig.wait_until(lambda: str(burst[-1]) in office.values("alarm"), time_left)
 
-assert [sample["value"] for sample in office.entries("samples")] == [str(n) for n in range(COUNT + 1)]
+received = [sample["value"] for sample in office.entries("samples")]
+assert received == [str(n) for n in range(COUNT + 1)]
