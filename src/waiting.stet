@@ -9,13 +9,17 @@ fn Entry.kind(self, now: MonotonicTime) -> Kind {
   if now < @live_until { :live } else { :backlog }
 }
 
+// The segments numbered from `first` to `last`, inclusive.
+data Range { first: Int, last: Int }
+
+fn Range.has(self, number: Int) -> Bool { @first <= number <= @last }
+
 pub type Waiting {
   entries: Deque<Entry> = Deque(),
   // The number of the next segment to be written.
   pub readonly end: Int = 0,
-  // The last segment that went ahead of an older one, and the first of any that went with it.
-  last_early: Int? = none,
-  first_early: Int? = none,
+  // The last segments to go ahead of an older one.
+  early: Range? = none,
   // Live segments from this number on go ahead of older ones, among which many are damaged.
   pub readonly clear_from: Int = 0,
 }
@@ -23,9 +27,9 @@ pub type Waiting {
   claim every i in 0..@entries.size, j in 0..i {
     @entries.items()[j].number < @entries.items()[i].number
   }
-  claim if @last_early is some(early) {
-    early < @end
-      and every entry in @entries { not ((@first_early else early) <= entry.number <= early) }
+  claim if @early is some(early) {
+    early.last < @end
+      and every entry in @entries { not (early.first <= entry.number <= early.last) }
   }
 
 // All that the ledger's file says of them: they're the files from `first` up to, but not including,
@@ -36,16 +40,22 @@ pub data Extent {
   end: Int = 0,
   // How many of those numbers aren't waiting, and so aren't missed if they have no file.
   skipped: Int = 0,
-  // Those that went last, whose files may still be there. `first_early` is none if only one did.
+  // The last to go early, whose files may still be there. Read these two through `early`.
   last_early: Int? = none,
   first_early: Int? = none,
 } where 0 <= first <= end
+
+// The file leaves out the first of a range of one.
+fn Extent.early(self) -> Range? {
+  last = try @last_early
+  Range { first: @first_early else last, last }
+}
 
 pub fn Waiting.new() -> Waiting { Waiting {} }
 
 // `files` has the numbers of this priority's files, in order. They're all backlog.
 pub fn Waiting.restore(saved: Extent, files: [Int]) -> Waiting {
-  require if saved.last_early is some(early) { early < saved.end } else { true }
+  require if saved.early() is some(early) { early.last < saved.end } else { true }
   require every i in 1..files.size { files[i - 1] < files[i] }
   claim every number: Int {
     result.has(number) == (files.has(number) and not saved.has_let_go_of(number))
@@ -56,30 +66,26 @@ pub fn Waiting.restore(saved: Extent, files: [Int]) -> Waiting {
   kept = files.filter(number => not saved.has_let_go_of(number))
   entries = kept.map(number => Entry { number, live_until: MonotonicTime.distant_past() })
   end = if kept.last() is some(newest) { max(saved.end, newest + 1) } else { saved.end }
-  Waiting {
-    entries: Deque.of(entries),
-    end,
-    last_early: saved.last_early,
-    first_early: saved.first_early,
-  }
+  Waiting { entries: Deque.of(entries), end, early: saved.early() }
 }
 
 pub fn Waiting.extent(self) -> Extent {
   claim every entry in @entries { not result.has_let_go_of(entry.number) }
+  claim result.early() == @early
 
   first = @oldest() else @end
   Extent {
     first,
     end: @end,
     skipped: @end - first - @size(),
-    last_early: @last_early,
-    first_early: @first_early,
+    last_early: @early?.last,
+    first_early: if @early?.first == @early?.last { none } else { @early?.first },
   }
 }
 
 // Whether a file with this number is only a leftover.
 pub fn Extent.has_let_go_of(self, number: Int) -> Bool {
-  number < @first or (@last_early is some(last) and (@first_early else last) <= number <= last)
+  number < @first or (@early() is some(early) and early.has(number))
 }
 
 // How many segments should be waiting, going by what was saved, and aren't.
@@ -164,7 +170,7 @@ pub fn Waiting.remove(edit self, number: Int) {
   var at = 0
   while @entries[at].number != number { at += 1 }
   @entries.remove(at)
-  if at > 0 { (@first_early, @last_early) = (none, number) }
+  if at > 0 { @early = Range { first: number, last: number } }
 }
 
 // Removes those of the segments from `first` to `last` that are waiting.
@@ -176,6 +182,7 @@ pub fn Waiting.remove_range(edit self, first: Int, last: Int) {
 
   claim @size() < (old self).size()
 
-  if @oldest() != first { (@first_early, @last_early) = (first, last) }
-  @entries.retain(entry => not (first <= entry.number <= last))
+  gone = Range { first, last }
+  if @oldest() != first { @early = gone }
+  @entries.retain(entry => not gone.has(entry.number))
 }
