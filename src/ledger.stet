@@ -24,6 +24,9 @@ pub type Ledger {
   has_critical_backlog_caught_up: Bool = false,
   // The feeds were being read until this time, and all that was read before it has been saved.
   pub readonly read_until: Moment? = none,
+  // Segments that have been let go, and whose files can't be removed. Without this list, the next
+  // start would take one that went early for a waiting one.
+  pub readonly stuck: List<Segment> = [],
 }
   claim every method { @outbox.continues(old @outbox) }
   claim every method {
@@ -170,6 +173,19 @@ pub fn Ledger.note_restart(edit self, now: Moment) {
   @note(:restarted, min(@read_until else now, now), now)
 }
 
+// ## Files that can't be removed
+
+pub fn Ledger.add_stuck(edit self, segment: Segment) { @stuck.push(segment) }
+
+// Records that the segment's file has gone at last.
+pub fn Ledger.forget_stuck(edit self, segment: Segment) {
+  _ = @stuck.remove(@stuck.find(segment) else panic("only a stuck segment is forgotten"))
+}
+
+pub spec fn Ledger.differs_only_in_stuck(self, earlier: Ledger) -> Bool {
+  identical(self, Ledger { ..earlier, stuck: @stuck })
+}
+
 // ## Saving
 
 // What the ledger's file holds. It doesn't list the waiting segments, which are found by their
@@ -183,7 +199,6 @@ pub data SavedLedger {
   has_critical_caught_up: Bool = false,
   read_until: Moment? = none,
   is_backlog_turn: Bool = false,
-  // Segments that have been let go, and whose files can't be removed. The store keeps this list.
   stuck: List<Segment> = [],
 }
 
@@ -205,6 +220,7 @@ pub SavedLedger is Bytes {
 pub fn Ledger.saved(self) -> SavedLedger {
   claim identical(result.outbox, @outbox) and identical(result.report, @report)
   claim result.read_until == @read_until and result.is_backlog_turn == @is_backlog_turn
+  claim result.stuck == @stuck
 
   SavedLedger {
     outbox: @outbox,
@@ -214,6 +230,7 @@ pub fn Ledger.saved(self) -> SavedLedger {
     has_critical_caught_up: @has_critical_backlog_caught_up,
     read_until: @read_until,
     is_backlog_turn: @is_backlog_turn,
+    stuck: @stuck,
   }
 }
 
@@ -221,20 +238,22 @@ pub fn Ledger.saved(self) -> SavedLedger {
 pub fn Ledger.restore(saved: SavedLedger, found: [Segment]) -> Ledger {
   claim identical(result.outbox, saved.outbox) and identical(result.report, saved.report)
   claim result.read_until == saved.read_until and result.is_backlog_turn == saved.is_backlog_turn
-  claim result.critical.clear_from == 0
+  claim result.stuck == saved.stuck and result.critical.clear_from == 0
   claim every segment: Segment, now: MonotonicTime { not result.is_of(:live, segment, now) }
   claim every segment: Segment {
-    if result.is_waiting(segment) { found.has(segment) }
+    if result.is_waiting(segment) { found.has(segment) and not saved.stuck.has(segment) }
   }
 
+  kept = found.filter(segment => not saved.stuck.has(segment))
   Ledger {
     outbox: saved.outbox,
-    routine: Waiting.restore(saved.routine, numbers_of(:routine, found)),
-    critical: Waiting.restore(saved.critical, numbers_of(:critical, found)),
+    routine: Waiting.restore(saved.routine, numbers_of(:routine, kept)),
+    critical: Waiting.restore(saved.critical, numbers_of(:critical, kept)),
     report: saved.report,
     is_backlog_turn: saved.is_backlog_turn,
     has_critical_backlog_caught_up: saved.has_critical_caught_up,
     read_until: saved.read_until,
+    stuck: saved.stuck,
   }
 }
 

@@ -32,9 +32,6 @@ pub type Store {
   pub readonly live_for: Duration,
   pub readonly marks: Marks,
   pub readonly ledger: Ledger,
-  // Segments that the ledger has let go, and whose files can't be removed. They're saved with it,
-  // or the next start would take one that went early for a waiting one.
-  stuck: List<Segment>,
 }
   claim @ledger.keeps_to(@allowance.max_gaps, @marks)
   claim every method { @ledger.outbox.continues(old @ledger.outbox) }
@@ -86,7 +83,7 @@ pub fn Store.open(
   live_for: Duration,
 ) -> Store {
   claim if succeeds {
-    any load_ledger(_, _) returned saved { result.ledger.outbox.continues(saved.0.outbox) }
+    any load_ledger(_, _) returned saved { result.ledger.outbox.continues(saved.outbox) }
   }
 
   // The stream is drawn in this run, so no copy of the folder can have used it.
@@ -110,7 +107,7 @@ pub fn Store.open(
   files = Folder.open(path)
   names = files.names()
   found = names.filter_map(name => segments.from_name(name))
-  (saved, stuck) = load_ledger(files, found, names.any(name => folder.is_spare_room(name)))
+  saved = load_ledger(files, found, names.any(name => folder.is_spare_room(name)))
   room = Allowance.new(allowed_bytes, saved.max_gaps(marks), saved.max_feed_bytes(feed_names))
   var store = Store {
     folder: files,
@@ -119,8 +116,9 @@ pub fn Store.open(
     live_for,
     marks,
     ledger: saved,
-    stuck: still_stuck(files, stuck),
   }
+
+  store.retry_stuck()
 
   // The allowance may have been lowered since the last run.
   while store.ledger.slots_used() > room.slots { _ = store.drop_next(:critical, []) }
@@ -134,23 +132,21 @@ pub fn Store.open(
 fn new_stream() -> Text { "{uuid.v4(Random.bytes(16))}" }
 
 // Gives the files that an earlier run couldn't remove another try.
-fn still_stuck(files: Folder, stuck: [Segment]) -> List<Segment> {
-  left = stuck.filter(segment => not files.remove(segments.name(segment)))
-  if left.size < stuck.size { files.sync() }
-  left
+fn Store.retry_stuck(edit self) {
+  claim identical(self, Store { ..old self, ledger: @ledger })
+  claim @ledger.differs_only_in_stuck(old @ledger)
+
+  removed = @ledger.stuck.filter(segment => @folder.remove(segments.name(segment)))
+  for segment in removed { @ledger.forget_stuck(segment) }
+  if not removed.is_empty() { @folder.sync() }
 }
 
-// Also returns the segments that were stuck.
-fn load_ledger(
-  files: Folder,
-  segments_found: [Segment],
-  has_spare_room: Bool,
-) -> (Ledger, List<Segment>) {
+fn load_ledger(files: Folder, segments_found: [Segment], has_spare_room: Bool) -> Ledger {
   // The numbers start again only if there's no ledger, and never because it couldn't be read.
   claim if succeeds {
     last Folder.load(_, name) returned found and name == ledger_file and match found {
       :intact(saved) =>
-        bytes.try_decode<SavedLedger>(saved) is some(was) and result.0.outbox.continues(was.outbox)
+        bytes.try_decode<SavedLedger>(saved) is some(was) and result.outbox.continues(was.outbox)
       :missing => true
       :damaged => false
     }
@@ -160,7 +156,7 @@ fn load_ledger(
   claim if succeeds {
     last Folder.load(_, _) returned found
       and if found is :intact(saved) and bytes.try_decode<SavedLedger>(saved) is some(was) {
-        result.1 == was.stuck and every segment in was.stuck { not result.0.is_waiting(segment) }
+        result.stuck == was.stuck and every segment in was.stuck { not result.is_waiting(segment) }
       }
   }
 
@@ -169,7 +165,7 @@ fn load_ledger(
     last Folder.load(_, _) returned found
       and if found is :intact(saved)
           and bytes.try_decode<SavedLedger>(saved)?.read_until is some(stopped) {
-            result.0.report.incidents.get(:restarted) is some(off) and off.from <= stopped
+            result.report.incidents.get(:restarted) is some(off) and off.from <= stopped
           }
   }
 
@@ -178,24 +174,24 @@ fn load_ledger(
     last Folder.load(_, _) returned found
       and if found is :missing {
         if segments_found.size > 0 or has_spare_room {
-          result.0.report.incidents.get(:damaged_file) is some(lost)
+          result.report.incidents.get(:damaged_file) is some(lost)
             and lost.count == 1
             and lost.from == lost.to
-            and result.0.report.incidents.get(:restarted) == lost
+            and result.report.incidents.get(:restarted) == lost
         } else {
-          result.0.report.is_empty()
+          result.report.is_empty()
         }
       }
   }
 
   contents = match files.load(ledger_file, waits_if_denied: true) {
     :intact(saved) => saved
-    :missing => return (start_ledger(segments_found, has_spare_room), [])
+    :missing => return start_ledger(segments_found, has_spare_room)
     :damaged => fail DamagedLedger {}
   }
 
   saved = bytes.try_decode<SavedLedger>(contents) else fail DamagedLedger {}
-  var loaded = Ledger.restore(saved, segments_found.filter(segment => not saved.stuck.has(segment)))
+  var loaded = Ledger.restore(saved, segments_found)
   now = Clock.now()
   missing = loaded.missing_since(saved)
   if missing > 0 {
@@ -204,7 +200,7 @@ fn load_ledger(
   }
 
   loaded.note_restart(now)
-  (loaded, saved.stuck)
+  loaded
 }
 
 // A run saves its ledger before any other file, so those show that there was one.
@@ -221,13 +217,14 @@ fn start_ledger(segments_found: [Segment], has_spare_room: Bool) -> Ledger {
 
 // Saves the ledger, and then removes the files of any of these segments that it has let go.
 fn Store.commit(edit self, touched: [Segment] = []) {
-  claim identical(self, Store { ..old self, stuck: @stuck })
-  claim if succeeds { @stuck.size <= max(old @stuck.size, max_stuck_files) }
+  claim identical(self, Store { ..old self, ledger: @ledger })
+  claim @ledger.differs_only_in_stuck(old @ledger)
   claim if succeeds {
-    Folder.save(name: ledger_file, contents: bytes.encode(SavedLedger {
-      ..@ledger.saved(),
-      stuck: old @stuck,
-    })) returned _
+    @ledger.stuck.size <= max(old @ledger.stuck.size, max_stuck_files)
+  }
+
+  claim if succeeds {
+    Folder.save(name: ledger_file, contents: bytes.encode((old @ledger).saved())) returned _
   }
 
   claim before Folder.remove(_, name) {
@@ -241,17 +238,17 @@ fn Store.commit(edit self, touched: [Segment] = []) {
     after Folder.remove(_, name) returned true {
       Folder.sync returned _ or any segment in touched {
         name == segments.name(segment)
-          and segment.number < @ledger.saved().extent(segment.priority).first
+          and segment.number < (old @ledger).saved().extent(segment.priority).first
       }
     }
   }
 
-  saved = SavedLedger { ..@ledger.saved(), stuck: @stuck }
+  saved = @ledger.saved()
   @folder.save(ledger_file, bytes.encode(saved))
   var needs_sync = false
   for segment in touched {
     extent = saved.extent(segment.priority)
-    if not extent.has_let_go_of(segment.number) or @stuck.has(segment) { continue }
+    if not extent.has_let_go_of(segment.number) or @ledger.stuck.has(segment) { continue }
     if not @folder.remove(segments.name(segment)) { @leave_stuck(segment) }
 
     // A later ledger won't name one that went early, so its file would be sent again if it was
@@ -264,12 +261,17 @@ fn Store.commit(edit self, touched: [Segment] = []) {
 
 // If that's one too many for the allowance to leave out, this waits until any of them will go.
 fn Store.leave_stuck(edit self, segment: Segment) {
+  claim identical(self, Store { ..old self, ledger: @ledger })
+  claim @ledger.differs_only_in_stuck(old @ledger)
+  claim if succeeds { @ledger.stuck.size <= max(old @ledger.stuck.size, max_stuck_files) }
+
   Log.line("{segments.name(segment)} can't be removed, so it's left where it is")
-  @stuck.push(segment)
-  if @stuck.size <= max_stuck_files { return }
+  @ledger.add_stuck(segment)
+  if @ledger.stuck.size <= max_stuck_files { return }
 
   Log.line("over {max_stuck_files} files can't be removed, so all work waits until one can")
-  _ = @stuck.remove(@folder.remove_one_of(@stuck.map(each => segments.name(each))))
+  at = @folder.remove_one_of(@ledger.stuck.map(each => segments.name(each)))
+  @ledger.forget_stuck(@ledger.stuck[at])
   @folder.sync()
 }
 
@@ -279,7 +281,7 @@ fn Store.win_back_spare_room(edit self) {
   claim @ledger.critical == old @ledger.critical and identical(@ledger.outbox, old @ledger.outbox)
   claim @ledger.keeps_to(@allowance.max_gaps, @marks)
   claim before Store.drop_next(_, _, _) { last Folder.hold_spare_room returned false }
-  claim identical(self, Store { ..old self, ledger: @ledger, stuck: @stuck })
+  claim identical(self, Store { ..old self, ledger: @ledger })
   claim if succeeds {
     last Folder.hold_spare_room returned true or not @can_give_way()
   }
@@ -342,7 +344,7 @@ fn Store.read(edit self, segment: Segment) -> List<Sample>? {
       and (result is not none or @ledger.report.incidents.has(:damaged_file))
   }
 
-  claim identical(self, Store { ..old self, ledger: @ledger, stuck: @stuck })
+  claim identical(self, Store { ..old self, ledger: @ledger })
   claim identical(@ledger.outbox, old @ledger.outbox)
   claim segment.priority is :critical or @ledger.critical == old @ledger.critical
   claim if succeeds {
@@ -487,7 +489,7 @@ fn Store.drop_next(edit self, arriving: Priority, arrivals: [Sample]) -> Victim 
     }
   }
 
-  claim identical(self, Store { ..old self, ledger: @ledger, stuck: @stuck })
+  claim identical(self, Store { ..old self, ledger: @ledger })
   claim if (old @ledger).routine.size() > 0 {
     @ledger.critical == old @ledger.critical and identical(@ledger.outbox, old @ledger.outbox)
   }
