@@ -41,9 +41,11 @@ pub type Ledger {
       and identical(@report.withdrawn, old @report.withdrawn)
   }
   claim every pub method except [seal, drop_next, confirm] { identical(@outbox, old @outbox) }
-  claim every pub method except [seal, pass_turn] { @is_backlog_turn == old @is_backlog_turn }
-  claim every pub method except [bypass] { @critical.clear_from == old @critical.clear_from }
-  claim @routine.clear_from == 0
+  claim every pub method except [seal, bypass_damage] { @is_backlog_turn == old @is_backlog_turn }
+  claim every pub method except [bypass_damage] {
+    @critical.past_damage == old @critical.past_damage
+  }
+  claim @routine.past_damage == 0
 
 // The allowance relies on this to keep room for the ledger. It holds one routine batch or its
 // withdrawal, one critical batch and one numbered report at most, and that has one withdrawal.
@@ -138,6 +140,21 @@ pub fn Ledger.note(edit self, incident: Incident, from: Moment, to: Moment, coun
   @report.note(incident, from, to, count)
 }
 
+pub fn Ledger.set_read_until(edit self, time: Moment) { @read_until = time }
+
+pub fn Ledger.note_restart(edit self, now: Moment) {
+  // The incident covers all the time off.
+  claim @report.incidents.get(:restarted) is some(off)
+    and off.from <= now <= off.to
+    and if old @read_until is some(stopped) { off.from <= stopped }
+
+  @note(:restarted, min(@read_until else now, now), now)
+}
+
+// ## Damaged segments
+//
+// src/damage.stet finds them, and is the only caller of these two.
+
 // Lets go of the segments from `first` to the one numbered `last`, which couldn't be read. They're
 // counted in the same step, so that no saved ledger has one without the other. They make no batch,
 // so they take no turn. Returns how many were waiting.
@@ -162,15 +179,20 @@ pub fn Ledger.write_off(edit self, first: Segment, last: Int, now: Moment) -> In
   count
 }
 
-pub fn Ledger.set_read_until(edit self, time: Moment) { @read_until = time }
+// For when `next_to_send` is behind too many damaged segments to wait for. Live samples go next in
+// place of backlog, and critical ones in place of routine. If `last_damaged` numbers a critical
+// segment, the live ones after it go ahead of those up to it.
+pub fn Ledger.bypass_damage(edit self, now: MonotonicTime, last_damaged: Int?) {
+  claim old @is_backlog_turn or not @is_backlog_turn
+  claim @critical.past_damage
+    == if last_damaged is some(number) { number + 1 } else { old @critical.past_damage }
 
-pub fn Ledger.note_restart(edit self, now: Moment) {
-  // The incident covers all the time off.
-  claim @report.incidents.get(:restarted) is some(off)
-    and off.from <= now <= off.to
-    and if old @read_until is some(stopped) { off.from <= stopped }
+  match @kind_to_send(now) {
+    :live => @has_live_critical_caught_up = false
+    :backlog => (@is_backlog_turn, @has_critical_backlog_caught_up) = (false, false)
+  }
 
-  @note(:restarted, min(@read_until else now, now), now)
+  if last_damaged is some(number) { @critical.bypass_damage(number) }
 }
 
 // ## Files that can't be removed
@@ -238,7 +260,7 @@ pub fn Ledger.saved(self) -> SavedLedger {
 pub fn Ledger.restore(saved: SavedLedger, found: [Segment]) -> Ledger {
   claim identical(result.outbox, saved.outbox) and identical(result.report, saved.report)
   claim result.read_until == saved.read_until and result.is_backlog_turn == saved.is_backlog_turn
-  claim result.stuck == saved.stuck and result.critical.clear_from == 0
+  claim result.stuck == saved.stuck and result.critical.past_damage == 0
   claim every segment: Segment, now: MonotonicTime { not result.is_of(:live, segment, now) }
   claim every segment: Segment {
     if result.is_waiting(segment) { found.has(segment) and not saved.stuck.has(segment) }
@@ -279,14 +301,14 @@ pub fn Ledger.next_to_send(self, now: MonotonicTime) -> Segment? {
   // A routine batch holds up the other routine samples, and no critical ones.
   claim if @has_routine_batch() and result is some(next) { next.priority is :critical }
 
-  // No older segment of the same kind and priority is passed over, except by `bypass`.
+  // No older segment of the same kind and priority is passed over, except by `bypass_damage`.
   claim every kind: Kind, other: Segment {
     if result is some(next)
         and next.priority == other.priority
         and @is_of(kind, next, now)
         and @is_of(kind, other, now) {
       next.number <= other.number
-        or (kind is :live and other.number < @waiting(other.priority).clear_from <= next.number)
+        or (kind is :live and other.number < @waiting(other.priority).past_damage <= next.number)
     }
   }
 
@@ -330,24 +352,10 @@ fn Ledger.take_next(edit self, now: MonotonicTime) -> (Kind, Priority)? {
   (kind, segment.priority)
 }
 
-// For when `next_to_send` is behind too many damaged segments to wait for. The backlog's turn goes
-// to live samples, and routine samples' turn to critical ones.
-pub fn Ledger.pass_turn(edit self, now: MonotonicTime) {
-  claim old @is_backlog_turn or not @is_backlog_turn
-
-  match @kind_to_send(now) {
-    :live => @has_live_critical_caught_up = false
-    :backlog => (@is_backlog_turn, @has_critical_backlog_caught_up) = (false, false)
-  }
-}
-
-// Lets the live critical segments after this damaged one go ahead of those up to it.
-pub fn Ledger.bypass(edit self, damaged: Int) { @critical.set_clear_from(damaged + 1) }
-
 // Adds the report to the outbox, and `samples`, which are those of `next_to_send`. A routine batch
 // may still be there from before. Taking both at once means that neither can starve the other.
 pub fn Ledger.seal(edit self, stream: Str, take samples: List<Sample>, now: MonotonicTime) {
-  require @outbox.batches.all(batch => batch.holds(:routine))
+  proved require @outbox.batches.all(batch => batch.holds(:routine))
   spec kept = (old @outbox).batches.size
   claim identical(@outbox.batches[..kept], old @outbox.batches)
   claim (old @report).is_empty()

@@ -3,24 +3,21 @@
 // Saving the ledger is what makes a send or a drop happen. A batch is in the saved ledger before
 // anyone can send it, and a segment's file is removed only after a ledger without it is saved. A
 // new segment needs no such save, since the next run finds it by its name.
+//
+// Only `commit` saves the ledger, and only `write` and `rewrite` save a segment.
+part damage
+
 import bytes
 import uuid
 import ./allowance { Allowance, max_stuck_files, min_slots }
 import ./folder { Folder }
-import ./ledger { Ledger, SavedLedger, Segment, Victim }
+import ./ledger { Ledger, SavedLedger, Segment }
 import ./reports { Incident }
 import ./samples { Marks, Priority, Sample }
 import ./segments
 import ./waiting { Kind }
 
 const ledger_file = "ledger"
-
-// Any number of segments may be damaged, so the search for a sound one stops this often to let
-// other work go on.
-const search_time = 250ms
-
-// Removing a file can take far longer than finding that it's damaged.
-const max_lost_at_once = 512
 
 pub type Store {
   folder: Folder,
@@ -263,7 +260,9 @@ fn Store.commit(edit self, touched: [Segment] = []) {
 fn Store.leave_stuck(edit self, segment: Segment) {
   claim identical(self, Store { ..old self, ledger: @ledger })
   claim @ledger.differs_only_in_stuck(old @ledger)
-  claim if succeeds { @ledger.stuck.size <= max(old @ledger.stuck.size, max_stuck_files) }
+  claim if succeeds {
+    @ledger.stuck.size <= max(old @ledger.stuck.size, max_stuck_files)
+  }
 
   Log.line("{segments.name(segment)} can't be removed, so it's left where it is")
   @ledger.add_stuck(segment)
@@ -303,8 +302,8 @@ fn Store.win_back_spare_room(edit self) {
     invariant (Store.commit never called and identical(@ledger, old @ledger))
       or (last Store.commit(saved, _) returned _ and identical(saved.ledger, @ledger))
 
-    :segment(dropped) = @drop_next(:routine, []) else panic("a routine segment goes first")
-    @commit([dropped])
+    :buffered(gone) = @drop_next(:routine, []) else panic("a routine segment goes first")
+    @commit(gone)
   }
 }
 
@@ -333,56 +332,6 @@ fn Store.load(self, segment: Segment) -> List<Sample>? {
 
   :intact(saved) = @folder.load(segments.name(segment)) else return none
   bytes.try_decode<List<Sample>>(saved)
-}
-
-// A segment that can't be read is reported and let go. Saving the ledger for each of thousands
-// would take minutes, so the damaged ones that follow it go too.
-fn Store.read(edit self, segment: Segment) -> List<Sample>? {
-  proved require @ledger.is_waiting(segment)
-  claim if succeeds {
-    any Store.load(_, loaded) returned held { loaded == segment and held == result }
-      and (result is not none or @ledger.report.incidents.has(:damaged_file))
-  }
-
-  claim identical(self, Store { ..old self, ledger: @ledger })
-  claim identical(@ledger.outbox, old @ledger.outbox)
-  claim segment.priority is :critical or @ledger.critical == old @ledger.critical
-  claim if succeeds {
-    if result is none {
-      @ledger.slots_held() < (old @ledger).slots_held()
-    } else {
-      identical(self, old self)
-    }
-  }
-
-  // No segment is written off unless its own file was found wanting.
-  claim before Ledger.write_off(_, first, last, _) {
-    every number in first.number..=last {
-      Store.load(segment: Segment { ..first, number }) returned none
-    }
-  }
-
-  stop_at = Clock.monotonic() + search_time
-  if @load(segment) is some(held) { return held }
-
-  // A number that has gone early has no file, so it doesn't end the search.
-  var lost: List<Segment> = [segment]
-  for number in segment.number + 1..@ledger.waiting(segment.priority).end {
-    next = Segment { ..segment, number }
-    if lost.size == max_lost_at_once or Clock.monotonic() >= stop_at { break }
-    if @load(next) is not none { break }
-    lost.push(next)
-  }
-
-  count = @ledger.write_off(segment, segment.number + lost.size - 1, Clock.now())
-  if count == 1 {
-    Log.line("{segments.name(segment)} is damaged or missing, so its samples are lost")
-  } else {
-    Log.line("{count} segments from {segments.name(segment)} on are damaged or missing, and lost")
-  }
-
-  @commit(lost)
-  none
 }
 
 fn Store.write(self, segment: Segment, held: [Sample]) {
@@ -430,7 +379,7 @@ pub fn Store.add(edit self, arrivals: [Sample]) {
 fn Store.top_up(edit self, priority: Priority, arrivals: [Sample]) -> Int {
   // The file keeps all that it held, and gains the first of the arrivals.
   claim before Store.rewrite(_, written, contents) {
-    last Store.read(_, segment) returned some(held)
+    last Store.load_or_commit_loss(_, segment) returned some(held)
       and segment == written
       and held.size < contents.size <= held.size + arrivals.size
       and contents == held + arrivals[..contents.size - held.size]
@@ -438,14 +387,17 @@ fn Store.top_up(edit self, priority: Priority, arrivals: [Sample]) -> Int {
 
   number = @ledger.waiting(priority).unfinished() else return 0
   newest = Segment { priority, number }
-  var joined = @read(newest) else return 0
+  var joined = @load_or_commit_loss(newest) else return 0
   already_held = joined.size
   joined.extend(arrivals)
   count = segments.count_that_fit(joined)
   if count <= already_held { return 0 }
 
   // A save that failed may have taken effect, and only the file can tell.
-  if not @rewrite(newest, joined[..count]) and @read(newest)?.size != count { return 0 }
+  if not @rewrite(newest, joined[..count]) and @load_or_commit_loss(newest)?.size != count {
+    return 0
+  }
+
   @ledger.top_up(priority, Clock.monotonic() + @live_for)
   count - already_held
 }
@@ -467,8 +419,7 @@ fn Store.start_segment(edit self, priority: Priority, arrivals: [Sample]) {
 
   if not @allowance.has_free_slot(@ledger.slots_used(), @free_bytes()) {
     match @drop_next(priority, arrivals) {
-      :segment(dropped) => @commit([dropped])
-      :batch(_) => @commit()
+      :buffered(gone) => @commit(gone)
       :arrivals => return @commit()
     }
   }
@@ -477,13 +428,20 @@ fn Store.start_segment(edit self, priority: Priority, arrivals: [Sample]) {
   @ledger.add_segment(priority, Clock.monotonic() + @live_for)
 }
 
-// Drops one slot's worth of samples from the ledger, for the caller to commit.
-fn Store.drop_next(edit self, arriving: Priority, arrivals: [Sample]) -> Victim {
+// What a drop cost. Buffered samples were in these segments, or else in a batch, which has no file.
+type Dropped = buffered(List<Segment>) | arrivals
+
+// Drops one slot's worth of samples from the ledger, or any damaged segments that were next to go,
+// for the caller to commit.
+fn Store.drop_next(edit self, arriving: Priority, arrivals: [Sample]) -> Dropped {
+  claim never uses Store.commit
+
   // The gap is made from the samples that are really going.
   claim before Ledger.drop_next(ledger, priority, lost, marks) {
     priority == arriving and identical(marks, old @marks) and match ledger.next_to_drop(priority) {
-      :segment(victim) =>
-        last Store.read(_, segment) returned some(held) and segment == victim and held == lost
+      :segment(victim) => last Store.load_or_let_go(_, segment) returned :sound(held)
+        and segment == victim
+        and held == lost
       :batch(_) => true
       :arrivals => lost == arrivals
     }
@@ -502,15 +460,23 @@ fn Store.drop_next(edit self, arriving: Priority, arrivals: [Sample]) -> Victim 
     Log.line("the buffer is full, so samples are being dropped")
   }
 
-  victim = @ledger.next_to_drop(arriving)
-  lost: List<Sample> = match victim {
-    :segment(segment) => @read(segment) else return victim
-    :batch(_) => []
-    :arrivals => copy arrivals
+  match @ledger.next_to_drop(arriving) {
+    :segment(segment) => match @load_or_let_go(segment) {
+      :sound(held) => {
+        @ledger.drop_next(arriving, held, @marks)
+        :buffered([segment])
+      }
+      :lost(damaged) => :buffered(damaged)
+    }
+    :batch(_) => {
+      @ledger.drop_next(arriving, [], @marks)
+      :buffered([])
+    }
+    :arrivals => {
+      @ledger.drop_next(arriving, arrivals, @marks)
+      :arrivals
+    }
   }
-
-  @ledger.drop_next(arriving, lost, @marks)
-  victim
 }
 
 // ## Sending them
@@ -526,69 +492,20 @@ pub fn Store.fill_outbox(edit self) {
   // A batch is made from the segment that it replaces.
   claim before Ledger.seal(ledger, _, sealed, now) {
     if ledger.next_to_send(now) is some(next) {
-      last Store.read(_, segment) returned some(held) and segment == next and held == sealed
+      last Store.load_or_commit_loss(_, segment) returned some(held)
+        and segment == next
+        and held == sealed
     }
   }
-
-  // Only damaged segments can cost anybody a turn, or their place in the queue.
-  claim before Ledger.pass_turn(_, _) { last Store.read returned none }
-  claim before Store.clear_way_for_alarms(_) { last Store.read returned none }
 
   if not @can_fill_outbox() { return }
 
-  stop_at = Clock.monotonic() + search_time
-  while not @try_to_seal() {
-    invariant identical(@ledger.outbox, old @ledger.outbox)
-
-    if Clock.monotonic() >= stop_at {
-      @ledger.pass_turn(Clock.monotonic())
-      @clear_way_for_alarms()
-      break
-    }
+  if @load_next_or_commit_losses() is some(next) {
+    @ledger.seal(@stream, next.samples, next.chosen_at)
+    if next.segment is some(segment) { @commit([segment]) } else { @commit() }
   }
 
   @win_back_spare_room()
-}
-
-// The damaged segments may be live alarms too, which a new one would have to wait behind. So this
-// looks back from the newest for the last that's damaged.
-fn Store.clear_way_for_alarms(edit self) {
-  claim before Ledger.bypass(_, damaged) {
-    last Store.load(_, segment) returned none
-      and segment == Segment { priority: :critical, number: damaged }
-  }
-
-  now = Clock.monotonic()
-  next = @ledger.critical.oldest_of(:live, now) else return
-  if next < @ledger.critical.clear_from { return }
-
-  for number in reverse next..@ledger.critical.end {
-    if Clock.monotonic() >= now + search_time { return }
-    if @load(Segment { priority: :critical, number }) is none { return @ledger.bypass(number) }
-  }
-}
-
-// Returns false if it only got rid of damaged segments.
-fn Store.try_to_seal(edit self) -> Bool {
-  claim if succeeds {
-    last Store.commit(saved, _) returned _ and identical(saved.ledger, @ledger)
-  }
-
-  claim if succeeds and not result {
-    last Store.read returned none and identical(@ledger.outbox, old @ledger.outbox)
-  }
-
-  now = Clock.monotonic()
-  segment = @ledger.next_to_send(now) else {
-    @ledger.seal(@stream, [], now)
-    @commit()
-    return true
-  }
-
-  held = @read(segment) else return false
-  @ledger.seal(@stream, held, now)
-  @commit([segment])
-  true
 }
 
 // Whether samples are waiting that go ahead of another try of a routine batch. The critical

@@ -21,7 +21,7 @@ pub type Waiting {
   // The last segments to go ahead of an older one.
   early: Range? = none,
   // Live segments from this number on go ahead of older ones, among which many are damaged.
-  pub readonly clear_from: Int = 0,
+  pub readonly past_damage: Int = 0,
 }
   claim @end >= 0 and every entry in @entries { 0 <= entry.number < @end }
   claim every i in 0..@entries.size, j in 0..i {
@@ -112,11 +112,11 @@ pub fn Waiting.oldest_of(self, kind: Kind, now: MonotonicTime) -> Int? {
   claim every number: Int {
     if @has_of(kind, number, now) {
       result is some(oldest)
-        and (oldest <= number or (kind is :live and number < @clear_from <= oldest))
+        and (oldest <= number or (kind is :live and number < @past_damage <= oldest))
     }
   }
 
-  from = if kind is :live { @clear_from } else { 0 }
+  from = if kind is :live { @past_damage } else { 0 }
   @oldest_from(from, kind, now) else if from > 0 { @oldest_from(0, kind, now) } else { none }
 }
 
@@ -133,7 +133,7 @@ fn Waiting.oldest_from(self, from: Int, kind: Kind, now: MonotonicTime) -> Int? 
   none
 }
 
-pub fn Waiting.set_clear_from(edit self, number: Int) { @clear_from = number }
+pub fn Waiting.bypass_damage(edit self, last_damaged: Int) { @past_damage = last_damaged + 1 }
 
 pub proof fn has_an_oldest_of_some_kind(waiting: Waiting, now: MonotonicTime) {
   claim (waiting.size() == 0)
