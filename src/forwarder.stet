@@ -83,9 +83,9 @@ fn send_batches(destination: Office) {
     }
   }
 
-  var routine_tries = Tries.new(none), urgent_tries = Tries.new(none)
+  var routine_tries = Tries.new(none), other_tries = Tries.new(none)
   while queue.pop(handover) is :ok(batch) {
-    edit tries = if batch.holds(:routine) { routine_tries } else { urgent_tries }
+    edit tries = if batch.holds(:routine) { routine_tries } else { other_tries }
     if tries.number != batch.number { tries = Tries.new(batch.number) }
 
     destination.post(batch) catch e {
@@ -117,19 +117,20 @@ type Keeper {
   unsaved_read_until: Moment? = none,
   save_due: MonotonicTime? = none,
   is_sender_busy: Bool = false,
-  is_routine_turn: Bool = false,
+  // Whether this round ends with a try of the routine batch, if there is one.
+  may_try_routine: Bool = false,
   routine_pause_end: MonotonicTime? = none,
   is_catching_up: Bool = false,
   warned_channels: Set<Text> = Set(),
 }
 
 fn Keeper.run(edit self) {
-  @take_turn([])
-  while events.receive(@time_until_turn()) is some(received) { @take_turn(received) }
+  @step([])
+  while events.receive(@time_until_step()) is some(received) { @step(received) }
   @save()
 }
 
-fn Keeper.take_turn(edit self, received: [Event]) {
+fn Keeper.step(edit self, received: [Event]) {
   started = Clock.monotonic()
   for event in received { @handle(event) }
   if time_until(@save_due) <= 0s or @unsaved_count() >= max_unsaved { @save() }
@@ -140,7 +141,7 @@ fn Keeper.take_turn(edit self, received: [Event]) {
   if @save_due is none and @unsaved_count() > 0 { @save_due = started + save_interval }
 }
 
-fn Keeper.time_until_turn(self) -> Duration {
+fn Keeper.time_until_step(self) -> Duration {
   if @is_sender_busy { return time_until(@save_due) }
   if @store.can_fill_outbox() { return search_pause }
   min(time_until(@save_due), time_until(@routine_pause_end))
@@ -180,10 +181,10 @@ fn Keeper.handle(edit self, event: Event) {
   }
 }
 
-// Alarms may have gathered meanwhile, so the routine batch has to wait for another turn.
+// Alarms may have gathered meanwhile, so the routine batch has to wait for another round.
 fn Keeper.end_failed_try(edit self) {
   @is_sender_busy = false
-  @is_routine_turn = false
+  @may_try_routine = false
 }
 
 // Every way for the last of the backlog to go, even a drop, ends with a confirmation.
@@ -219,25 +220,35 @@ fn Keeper.offer_batch(edit self) {
   @is_sender_busy = true
 }
 
-fn Keeper.next_to_try(self) -> Batch? { @store.ledger.outbox.next_to_try(@is_routine_turn) }
+fn Keeper.next_to_try(self) -> Batch? { @store.ledger.outbox.next_to_try(@may_try_routine) }
 
-// A round is the report and one batch of samples. A routine batch that's left from an earlier round
-// or run is tried once its pause is over and the report and the urgent samples have caught up. If
-// that takes a round, alarms that come during the round wait for that try, or a trickle of them
-// could put it off for ever.
+// Where the next try stands, for a routine batch that's left from an earlier round or run.
+type Retry = unneeded | pausing | due
+
+fn Keeper.routine_retry(self, now: MonotonicTime) -> Retry {
+  if not @store.ledger.outbox.has_routine_batch() { return :unneeded }
+  if @routine_pause_end is some(end) and now < end { :pausing } else { :due }
+}
+
+// A round is the report and one new batch of samples. A retry that's due takes the round's place if
+// nothing goes ahead of it, or else ends the round if that leaves no samples ahead of it. Alarms
+// that come during the round then wait for it, or a trickle of them could put it off for ever.
 fn Keeper.start_round(edit self) {
-  is_pause_over = not (@routine_pause_end is some(end) and Clock.monotonic() < end)
+  now = Clock.monotonic()
 
-  // What has only just been read goes ahead of it too.
-  if is_pause_over and @store.ledger.outbox.has_routine() { @save() }
+  // What has only just been read goes ahead of a retry too. Saving it may withdraw the batch.
+  if @routine_retry(now) is :due { @save() }
 
-  is_left_over = @store.ledger.outbox.has_routine()
-  is_due = is_left_over and is_pause_over
-  @is_routine_turn = is_due and @store.ledger.report.is_empty() and not @store.has_urgent_samples()
-  if not @is_routine_turn {
-    @store.fill_outbox()
-    @is_routine_turn = not is_left_over or (is_due and not @store.has_urgent_samples())
+  retry = @routine_retry(now)
+  is_retry_first =
+    retry is :due and @store.ledger.report.is_empty() and not @store.has_samples_ahead_of_retry()
+  if not is_retry_first { @store.fill_outbox() }
+
+  @may_try_routine = match retry {
+    :unneeded => true  // Any routine batch is this round's own.
+    :pausing => false
+    :due => is_retry_first or not @store.has_samples_ahead_of_retry()
   }
 
-  if @is_routine_turn { @routine_pause_end = none }
+  if @may_try_routine { @routine_pause_end = none }
 }

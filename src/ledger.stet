@@ -17,7 +17,7 @@ pub type Ledger {
   pub readonly critical: Waiting,
   // What has gone missing since the last report was put in the outbox.
   pub readonly report: Report = Report {},
-  // Whether the last batch of samples was live.
+  // Live samples and the backlog take turns at the next new batch of samples.
   pub readonly is_backlog_turn: Bool = false,
   // Whether the last batch of each kind took all of that kind's critical samples.
   has_live_critical_caught_up: Bool = false,
@@ -323,11 +323,11 @@ fn Ledger.kind_to_send(self, now: MonotonicTime) -> Kind {
   if @next_of(due, now) is none { other } else { due }
 }
 
-// Critical samples go first, but routine ones get a turn whenever those have caught up. Otherwise
+// Critical samples go first, but routine ones go next whenever those have caught up. Otherwise
 // one critical sample in each round trip would keep the link to itself, and leave it nearly idle.
 fn Ledger.next_of(self, kind: Kind, now: MonotonicTime) -> Segment? {
   critical = @oldest_of(:critical, kind, now)
-  if @outbox.has_routine() { return critical }
+  if @outbox.has_routine_batch() { return critical }
 
   routine = @oldest_of(:routine, kind, now)
   has_caught_up = match kind {
@@ -440,13 +440,13 @@ spec fn Ledger.has_routine_batch(self) -> Bool {
   any batch in @outbox.batches { batch.contents is :samples(:routine, _) }
 }
 
-spec fn Ledger.has_routine(self) -> Bool { @routine.size() > 0 or @has_routine_batch() }
+spec fn Ledger.has_routine_samples(self) -> Bool { @routine.size() > 0 or @has_routine_batch() }
 
 // What has to go when samples arrive and there's no slot for them.
 pub type Victim = segment(Segment) | batch(at: Int) | arrivals
 
 pub fn Ledger.next_to_drop(self, arriving: Priority) -> Victim {
-  claim if @has_routine() { result is not :arrivals }
+  claim if @has_routine_samples() { result is not :arrivals }
   claim if arriving is :critical and @critical.size() > 0 { result is not :arrivals }
 
   if @oldest(:routine) is some(segment) { return :segment(segment) }
@@ -458,7 +458,7 @@ pub fn Ledger.next_to_drop(self, arriving: Priority) -> Victim {
 // Drops `next_to_drop`, and records the loss. `samples` are the victim's, unless it's a batch.
 pub fn Ledger.drop_next(edit self, arriving: Priority, samples: [Sample], marks: Marks) {
   // No stored critical sample is dropped while there's a routine one.
-  claim if (old self).has_routine() or arriving is :routine { @critical == old @critical }
+  claim if (old self).has_routine_samples() or arriving is :routine { @critical == old @critical }
   claim every batch in old @outbox.batches {
     batch.contents is :samples(:routine, _) or @outbox.batches.has(batch)
   }

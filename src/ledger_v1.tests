@@ -53,7 +53,7 @@ fn delivered_from(ledger_hex: Str) -> List<Batch> {
   var store = Store.open("buffer", 341_000, rig_marks, rig_feeds, 2m), delivered = List<Batch>()
   loop {
     store.fill_outbox()
-    batch = store.ledger.outbox.next_to_try(is_routine_turn: true) else return delivered
+    batch = store.ledger.outbox.next_to_try(may_try_routine: true) else return delivered
     store.confirm(batch.number)
     delivered.push(batch)
   }

@@ -41,22 +41,22 @@ pub fn Outbox.of(take batches: List<Batch>, next_number: Int) -> Outbox {
   Outbox { batches, next_number }
 }
 
-pub fn Outbox.has_routine(self) -> Bool { @batches.any(batch => batch.holds(:routine)) }
+pub fn Outbox.has_routine_batch(self) -> Bool { @batches.any(batch => batch.holds(:routine)) }
 
 // Reports and critical samples go in order, and ahead of a routine batch, even an older one.
-pub fn Outbox.next_to_try(self, is_routine_turn: Bool) -> Batch? {
+pub fn Outbox.next_to_try(self, may_try_routine: Bool) -> Batch? {
   claim if result is some(next) and next.contents is :samples(:routine, _) {
-    is_routine_turn and every batch in @batches { batch.contents is :samples(:routine, _) }
+    may_try_routine and every batch in @batches { batch.contents is :samples(:routine, _) }
   }
 
   claim if result is none {
     every batch in @batches {
-      batch.contents is :samples(:routine, _) and not is_routine_turn
+      batch.contents is :samples(:routine, _) and not may_try_routine
     }
   }
 
-  if @batches.first_where(batch => not batch.holds(:routine)) is some(urgent) { return urgent }
-  if is_routine_turn { copy @batches.first() } else { none }
+  if @batches.first_where(batch => not batch.holds(:routine)) is some(first) { return first }
+  if may_try_routine { copy @batches.first() } else { none }
 }
 
 pub fn Outbox.add(edit self, stream: Str, take contents: Contents, is_backlog: Bool = false) {

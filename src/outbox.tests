@@ -11,7 +11,7 @@ test "batches are numbered from 1, and a number isn't used again once its batch 
   expect outbox.batches.map(batch => batch.holds(:critical)) == [false, true]
 }
 
-test "a routine batch is tried only in its turn, and after the others" {
+test "a routine batch is tried only when it may be, and after the others" {
   var outbox = Outbox.new()
   outbox.add("s", :samples(:routine, [reading("depth", 1)]))
   expect outbox.next_to_try(false) is none and outbox.next_to_try(true)?.number == 1

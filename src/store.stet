@@ -510,7 +510,7 @@ pub fn Store.fill_outbox(edit self) {
 
 // Whether samples are waiting that go ahead of another try of a routine batch. The critical
 // backlog doesn't, since that would hold up the live routine samples, unless nothing is ever live.
-pub fn Store.has_urgent_samples(self) -> Bool {
+pub fn Store.has_samples_ahead_of_retry(self) -> Bool {
   kind: Kind = if @live_for == 0s { :backlog } else { :live }
   @ledger.critical.oldest_of(kind, Clock.monotonic()) is not none
 }

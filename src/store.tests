@@ -31,7 +31,7 @@ fn readings(channel: Str, from: Int, to: Int) -> List<Sample> {
 fn Store.deliver_one(edit self) -> Batch? {
   numbered = @ledger.outbox.next_number
   while @can_fill_outbox() and @ledger.outbox.next_number == numbered { @fill_outbox() }
-  batch = try @ledger.outbox.next_to_try(is_routine_turn: true)
+  batch = try @ledger.outbox.next_to_try(may_try_routine: true)
   @confirm(batch.number)
   batch
 }
@@ -342,7 +342,7 @@ fn bytes_on_disk() -> Int {
   FileInfo.files.values().sum(contents => contents.size.round_up(4096))
 }
 
-fn Store.has_routine(self) -> Bool {
+fn Store.has_routine_samples(self) -> Bool {
   @ledger.routine.size() > 0 or @ledger.outbox.batches.any(batch => batch.holds(:routine))
 }
 
@@ -358,7 +358,7 @@ test "whatever happens, each sample is delivered or reported, within the allowan
         counts: [(Str, Int)] = [("alarm", alarm), ("depth", depth), ("pressure", pressure)]
         alarms_lost = copy store.ledger.report.gaps.by_channel.get("alarm")
         store.add(next_arrivals(edit added, counts))
-        if store.has_routine() {
+        if store.has_routine_samples() {
           expect store.ledger.report.gaps.by_channel.get("alarm") == alarms_lost
         }
       }
@@ -581,7 +581,7 @@ test "however a disk runs short, routine samples give way and work goes on" (
 
 // ## A link that comes and goes
 
-type Turn =
+type LinkEvent =
   | arrive(depth: Burst, alarm: Burst)
   | wait(seconds: u8)
   | fail_to_send
@@ -590,7 +590,7 @@ type Turn =
   | cut_power
 
 type Deliveries = Int where 1 <= it <= 4
-type Turns = List<Turn> where it.size <= 25
+type LinkEvents = List<LinkEvent> where it.size <= 25
 
 // A sample that has no batch yet. It's live for two minutes after it was added, or until a restart.
 data Unsent { sample: Sample, live_until: MonotonicTime }
@@ -627,14 +627,14 @@ fn Watcher.expect_fair(edit self, batch: Batch, is_routine_held_up: Bool) {
 
 // Returns the samples that were added, and the batches that were delivered.
 fn live_through(
-  turns: [Turn],
+  events: [LinkEvent],
   allowed_bytes: Int,
   check: fn(Batch, Bool, edit Watcher),
 ) -> (List<Sample>, List<Batch>) {
   var store = open(allowed_bytes, live_for: 2m), watcher = Watcher {}
   var added = List<Sample>(), delivered = List<Batch>()
-  for turn in turns {
-    match turn {
+  for event in events {
+    match event {
       :arrive(depth, alarm) => {
         arrivals = next_arrivals(edit added, [("depth", depth), ("alarm", alarm)])
         store.add(arrivals)
@@ -648,15 +648,15 @@ fn live_through(
         store = open(allowed_bytes, live_for: 2m)
         for edit next in watcher.unsent { next.live_until = MonotonicTime.distant_past() }
       }
-      else => for _ in 0..if turn is :deliver(count) { count } else { 1 } {
+      else => for _ in 0..if event is :deliver(count) { count } else { 1 } {
         before = copy store.ledger.outbox
         store.fill_outbox()
         for batch in store.ledger.outbox.batches[before.batches.size..] {
-          check(batch, before.has_routine(), edit watcher)
+          check(batch, before.has_routine_batch(), edit watcher)
         }
 
         for batch in copy store.ledger.outbox.batches {
-          if turn is :fail_to_send or (turn is :refuse_routine and batch.holds(:routine)) {
+          if event is :fail_to_send or (event is :refuse_routine and batch.holds(:routine)) {
             continue
           }
 
@@ -675,10 +675,10 @@ fn live_through(
 }
 
 test "whatever the link does, each batch has the right label, and the kinds take turns" (
-  turns: Turns,
+  events: LinkEvents,
 ) {
   set_time_limit(120s)
-  (added, delivered) = live_through(turns, 10_000_000, (batch, is_held_up, edit watcher) => {
+  (added, delivered) = live_through(events, 10_000_000, (batch, is_held_up, edit watcher) => {
     watcher.expect_fair(batch, is_held_up)
   })
 
@@ -686,10 +686,10 @@ test "whatever the link does, each batch has the right label, and the kinds take
 }
 
 test "whatever the link does as room runs out, each sample arrives once or is in a gap" (
-  turns: Turns,
+  events: LinkEvents,
 ) {
   set_time_limit(120s)
-  (added, delivered) = live_through(turns, four_slots + 80_000, (_, _, edit _) => {})
+  (added, delivered) = live_through(events, four_slots + 80_000, (_, _, edit _) => {})
   expect_explained(added, delivered)
 }
 
@@ -702,7 +702,7 @@ type Mishaps = List<Mishap> where it.size <= 30
 // Posts the next batch to an office that keeps the first body for each stream and number.
 fn Store.post_one(edit self, edit office: Map<(Text, Int), Text>) -> Batch? {
   @fill_outbox()
-  batch = try @ledger.outbox.next_to_try(is_routine_turn: true)
+  batch = try @ledger.outbox.next_to_try(may_try_routine: true)
   body = wire.encode(batch)
   expect office.get_or_insert((copy batch.stream, batch.number), body) == body
   batch
