@@ -23,7 +23,7 @@ These add to SPEC.md and README.md.
 - The time for `restarted` is saved every 20 s even when the feeds are quiet, and at a stop. Restarts that come before their report is numbered share one incident, from the first stop to the last start.
 
 ### Room
-- Samples are dropped a segment at a time. Within a priority the oldest goes first, live or not. An unconfirmed routine batch is withdrawn whole after the other routine samples and before any critical one, and its number is retired. A numbered critical batch stays.
+- Room is counted, and samples are dropped, a segment at a time. Within a priority the oldest goes first, live or not. An unconfirmed routine batch is withdrawn whole after the other routine samples and before any critical one, and its number is retired. A numbered critical batch stays.
 - Routine samples that arrive when the buffer is full of critical ones go straight into a gap.
 - In an allowance, K is 1,024 bytes. With three channels and up to four feeds with names like 192.168.0.9:7001, 268K of it is set aside for reports and for a full disk, and the least allowance is 333K. Each further channel adds about 2K and each further feed about 1K, or more for a long name, in steps of 16K. A feed that's no longer given counts too, if a start finds its incidents unconfirmed.
 - The allowance supposes blocks of 4 KB, and 128 bytes of the folder's index for each segment. It leaves out other people's files in the folder, and the size that the folder's own index keeps from a larger allowance.
@@ -32,7 +32,7 @@ These add to SPEC.md and README.md.
 - If the disk fails, or is full with no spare room left and no routine segment that can give way, reading and sending wait until it works again. A stop that can't save within 30 s ends by its signal.
 
 ### Sending
-- Whose turn it is, live or backlog, outlasts a restart, and a repeated try takes nobody's turn. If damaged segments take over a quarter of a second to get past, the backlog's turn goes to live samples, and critical samples go next in place of routine ones.
+- Whose turn it is, live or backlog, outlasts a restart. Reports, drops, repeated tries and damaged segments take nobody's turn. But if damaged segments take over a quarter of a second to get past, the backlog's turn goes to live samples, and critical samples go next in place of routine ones.
 - A failing critical batch or report holds up all the rest. Redirects and Retry-After aren't followed.
 - A routine batch that has failed, or that an earlier run left, holds up all the other routine samples, live or not. It has pauses of its own, and is tried again once its pause is over and the report and the live critical samples have caught up. With `--live 0s` it waits for all the critical samples. An alarm that comes while the last of those are on their way waits for the one try.
 - `--timeout` covers silence, so a try goes on while the link is taking the batch, for up to an hour. A proxy or a modem that takes a whole batch at once, usually under 70 KB of JSON, seems silent while it passes it on.
