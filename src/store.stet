@@ -498,6 +498,8 @@ pub fn Store.fill_outbox(edit self) {
     }
   }
 
+  claim never uses Ledger.bypass_damage except [Store.load_next_or_commit_losses]
+
   if not @can_fill_outbox() { return }
 
   if @load_next_or_commit_losses() is some(next) {
